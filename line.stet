@@ -1,0 +1,98 @@
+// One row of cells. Only this module changes cells, so it alone keeps wide characters whole.
+
+import ./style { Style }
+
+// A character in a cell.
+pub data Glyph {
+  char: Char,
+  // The characters of no width that came after it, such as accents.
+  marks: Text = "",
+  style: Style = Style {},
+  // The number of the write that produced it.
+  write: Size,
+}
+
+pub fn Glyph.text(self) -> Text { "{@char}{@marks}" }
+
+pub fn Glyph.is_visible(self) -> Bool {
+  not @char.is_space() or not @marks.is_empty() or @style.shows_spaces()
+}
+
+// A wide character is a `wide` cell and the `second_half` after it.
+pub type Cell = blank | narrow(Glyph) | wide(Glyph) | second_half
+
+// The list stops after the last cell that was written, and the rest of the row is blank.
+pub type Line { pub readonly cells: List<Cell> = [] }
+  claim has_no_halves(@cells)
+
+pub spec fn has_no_halves(cells: [Cell]) -> Bool {
+  every column, cell in cells {
+    (if cell is :wide(_) {
+      column + 1 < cells.size and cells[column + 1] is :second_half
+    }) and (if cell is :second_half { column > 0 and cells[column - 1] is :wide(_) })
+  }
+}
+
+// Returns the character that begins in a column.
+pub fn Line.glyph(self, column: Int) -> read Glyph? {
+  match try @cells.get(column) {
+    :narrow(glyph) | :wide(glyph) => glyph
+    :blank | :second_half => none
+  }
+}
+
+// Returns the column in which the character that covers a column begins.
+pub fn Line.first_column(self, column: Size) -> Size {
+  if @cells.get(column) is some(:second_half) { column - 1 } else { column }
+}
+
+// Blanks the columns from start up to end, and all of any wide character that they cut through.
+pub fn Line.erase(edit self, start: Size, end: Size) {
+  if start >= min(end, @cells.size) { return }
+
+  first = @first_column(start)
+  after = if @cells.get(end) is some(:second_half) { end + 1 } else { end }
+  if after >= @cells.size {
+    @cells.truncate(first)
+  } else {
+    for column in first..after { @cells[column] = :blank }
+  }
+}
+
+// Puts a character in a column, in place of every character that it overlaps.
+pub fn Line.put(edit self, column: Size, take glyph: Glyph, is_wide: Bool) {
+  end = column + if is_wide { 2 } else { 1 }
+  @erase(column, end)
+  @cells.grow_to(end, :blank)
+  if is_wide {
+    @cells[column] = :wide(glyph)
+    @cells[column + 1] = :second_half
+  } else {
+    @cells[column] = :narrow(glyph)
+  }
+}
+
+// Adds a character of no width to the one that covers a column. A terminal drops it if there's
+// none.
+pub fn Line.add_mark(edit self, column: Size, mark: Char) {
+  first = @first_column(column)
+  if edit @cells.get(first) is some(:narrow(glyph) | :wide(glyph)) { glyph.marks.push_char(mark) }
+}
+
+// Returns the characters that begin in the columns from start up to end, with a space for each
+// blank cell before the last of them.
+pub fn Line.text(self, start: Size, end: Size) -> Text {
+  var text = "", gap = 0
+  for column in start..min(end, @cells.size) {
+    if @glyph(column) is some(glyph) {
+      text.add(" ".repeat(gap))
+      text.push_char(glyph.char)
+      text.add(glyph.marks)
+      gap = 0
+    } else if @cells[column] is :blank or column == start {
+      gap += 1
+    }
+  }
+
+  text
+}

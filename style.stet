@@ -1,0 +1,20 @@
+// How text looks, apart from which characters it has.
+
+// A terminal's palette begins with black, red, green, yellow, blue, magenta, cyan and white.
+pub type Color = default | palette(u8) | rgb(u8, u8, u8)
+
+pub data Style {
+  foreground: Color = :default,
+  background: Color = :default,
+  bold: Bool = false,
+  dim: Bool = false,
+  italic: Bool = false,
+  underline: Bool = false,
+  strikethrough: Bool = false,
+  inverse: Bool = false,
+}
+
+// Whether a space in this style can be seen, as in a bar that's drawn with a colored background.
+pub fn Style.shows_spaces(self) -> Bool {
+  @background != :default or @underline or @strikethrough or @inverse
+}
