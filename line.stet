@@ -22,7 +22,7 @@ pub fn Glyph.is_visible(self) -> Bool {
 pub type Cell = blank | narrow(Glyph) | wide(Glyph) | second_half
 
 // The list stops after the last cell that was written, and the rest of the row is blank.
-pub type Line { pub readonly cells: List<Cell> = [] }
+pub type Line { pub readonly cells: List<Cell> }
   claim has_no_halves(@cells)
 
 pub spec fn has_no_halves(cells: [Cell]) -> Bool {
@@ -32,6 +32,8 @@ pub spec fn has_no_halves(cells: [Cell]) -> Bool {
     }) and (if cell is :second_half { column > 0 and cells[column - 1] is :wide(_) })
   }
 }
+
+pub fn Line.new() -> Line { Line { cells: [] } }
 
 // Returns the character that begins in a column.
 pub fn Line.glyph(self, column: Int) -> read Glyph? {

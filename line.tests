@@ -1,6 +1,6 @@
 // Makes a line in which 日 and 本 are wide.
 fn line_of(text: Str) -> Line {
-  var line = Line {}
+  var line = Line.new()
   for char in text.chars {
     line.put(line.cells.size, Glyph { char, write: 0 }, char is '日' | '本')
   }

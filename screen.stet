@@ -1,0 +1,100 @@
+// The virtual screen: its cells, cursor and scrollback, and the writes that produced them.
+
+import ./line { Glyph, Line }
+import ./style { Style }
+
+// A terminal reports its size in 16 bits.
+pub type Extent = Int where 1 <= it <= 65_535
+
+// The columns that a character takes.
+pub type Width = u8 where it <= 2
+
+// A cell that keeps its name when the screen scrolls. Line 0 is the row that was at the top to
+// begin with, so lines and rows agree until the screen first scrolls.
+pub data Place { line: Size, column: Size }
+
+Place is Ordered
+
+// A stretch of text without control characters. Writes are numbered from 0 as they're played.
+pub data Write { number: Size, time: Duration, text: Text }
+
+// A character on the screen, and the write that put it there.
+pub data Character { text: Text, place: Place, is_wide: Bool, style: Style, write: Write }
+
+// Rows and columns count from 0 at the top left of the screen.
+pub data Position { row: Size, column: Size }
+
+pub type Screen {
+  pub readonly columns: Extent,
+  pub readonly rows: Extent,
+  // The scrollback, and then the rows of the screen.
+  internal readonly lines: List<Line>,
+  pub readonly writes: List<Write> = [],
+  pub readonly cursor: Position = Position { row: 0, column: 0 },
+  // After the last column is written, the cursor waits on it. Only more text takes it to the next
+  // row.
+  is_wrap_pending: Bool = false,
+  style: Style = Style {},
+}
+  claim @lines.size >= @rows and @cursor.row < @rows and @cursor.column < @columns
+
+internal fn Screen.new(columns: Extent, rows: Extent) -> Screen {
+  Screen { columns, rows, lines: List.filled(rows, Line.new()) }
+}
+
+// The number of lines that have scrolled off the top, which is also the line that row 0 shows.
+pub fn Screen.scrollback_size(self) -> Size { @lines.size - @rows }
+
+internal fn Screen.cursor_line(self) -> Size { @scrollback_size() + @cursor.row }
+
+// Returns the character that covers a cell, or none if it's blank. Row -1 is the newest line of the
+// scrollback.
+pub fn Screen.character(self, row: Int, column: Int) -> Character? {
+  require -@scrollback_size() <= row < @rows and 0 <= column < @columns
+
+  line = @scrollback_size() + row
+  first = @lines[line].first_column(column)
+  glyph = try @lines[line].glyph(first)
+  Character {
+    text: glyph.text(),
+    place: Place { line, column: first },
+    is_wide: @lines[line].cells[first] is :wide(_),
+    style: glyph.style,
+    write: @writes[glyph.write],
+  }
+}
+
+// Plays one write, given the width of each of its characters.
+internal fn Screen.write(edit self, time: Duration, text: Str, widths: [Width]) {
+  number = @writes.size
+  @writes.push(Write { number, time, text })
+  for index, char in text.char_list() {
+    if widths[index] == 0 { @add_mark(char) } else { @print(char, widths[index], number) }
+  }
+}
+
+fn Screen.print(edit self, char: Char, width: Int, write: Size) {
+  require 1 <= width <= min(2, @columns)
+
+  if @is_wrap_pending or @cursor.column + width > @columns { @new_line() }
+
+  line = @cursor_line()
+  @lines[line].put(@cursor.column, Glyph { char, style: @style, write }, width == 2)
+  @is_wrap_pending = @cursor.column + width == @columns
+  @cursor.column = min(@cursor.column + width, @columns - 1)
+}
+
+fn Screen.add_mark(edit self, mark: Char) {
+  column = if @is_wrap_pending { @cursor.column } else { @cursor.column - 1 }
+  line = @cursor_line()
+  if column >= 0 { @lines[line].add_mark(column, mark) }
+}
+
+// Goes to the start of the next row, and scrolls if there's none.
+fn Screen.new_line(edit self) {
+  if @cursor.row + 1 < @rows { @cursor.row += 1 } else { @lines.push(Line.new()) }
+  @cursor.column = 0
+  @is_wrap_pending = false
+}
+
+internal fn Screen.set_style(edit self, style: Style) { @style = style }
