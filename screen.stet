@@ -3,6 +3,8 @@
 import ./line { Glyph, Line }
 import ./style { Style }
 
+const tab_stop = 8
+
 // A terminal reports its size in 16 bits.
 pub type Extent = Int where 1 <= it <= 65_535
 
@@ -24,6 +26,32 @@ pub data Character { text: Text, place: Place, is_wide: Bool, style: Style, writ
 // Rows and columns count from 0 at the top left of the screen.
 pub data Position { row: Size, column: Size }
 
+// A move stops at the edge of the screen, as it does on a terminal. Only `new_line` and `line_feed`
+// scroll. A line feed keeps the column, as "\n" does on a terminal in raw mode.
+pub type Move =
+  | to(Position)
+  | to_column(Size)
+  | up(Size)
+  | down(Size)
+  | left(Size)
+  | right(Size)
+  | tab
+  | new_line
+  | line_feed
+  | save
+  | restore
+
+// Each erasure includes the cell under the cursor, and none moves the cursor or touches the
+// scrollback.
+pub type Erasure =
+  | cells(Size)
+  | to_line_end
+  | to_line_start
+  | line
+  | to_screen_end
+  | to_screen_start
+  | screen
+
 pub type Screen {
   pub readonly columns: Extent,
   pub readonly rows: Extent,
@@ -34,6 +62,7 @@ pub type Screen {
   // After the last column is written, the cursor waits on it. Only more text takes it to the next
   // row.
   is_wrap_pending: Bool = false,
+  saved_cursor: Position = Position { row: 0, column: 0 },
   style: Style = Style {},
 }
   claim @lines.size >= @rows and @cursor.row < @rows and @cursor.column < @columns
@@ -76,7 +105,7 @@ internal fn Screen.write(edit self, time: Duration, text: Str, widths: [Width]) 
 fn Screen.print(edit self, char: Char, width: Int, write: Size) {
   require 1 <= width <= min(2, @columns)
 
-  if @is_wrap_pending or @cursor.column + width > @columns { @new_line() }
+  if @is_wrap_pending or @cursor.column + width > @columns { @move(:new_line) }
 
   line = @cursor_line()
   @lines[line].put(@cursor.column, Glyph { char, style: @style, write }, width == 2)
@@ -90,11 +119,52 @@ fn Screen.add_mark(edit self, mark: Char) {
   if column >= 0 { @lines[line].add_mark(column, mark) }
 }
 
-// Goes to the start of the next row, and scrolls if there's none.
-fn Screen.new_line(edit self) {
-  if @cursor.row + 1 < @rows { @cursor.row += 1 } else { @lines.push(Line.new()) }
-  @cursor.column = 0
+internal fn Screen.move(edit self, move: Move) {
+  Position { row, column } = @cursor
+  match move {
+    :to(position) => @go_to(position.row, position.column)
+    :to_column(target) => @go_to(row, target)
+    :up(count) => @go_to(row - count, column)
+    :down(count) => @go_to(row + count, column)
+    :left(count) => @go_to(row, column - count)
+    :right(count) => @go_to(row, column + count)
+    // A tab can't leave the last column, so the text after it still has to wrap.
+    :tab => if not @is_wrap_pending { @go_to(row, (column / tab_stop + 1) * tab_stop) }
+    :new_line => @go_to_next_row(0)
+    :line_feed => @go_to_next_row(column)
+    :save => @saved_cursor = @cursor
+    :restore => @go_to(@saved_cursor.row, @saved_cursor.column)
+  }
+}
+
+fn Screen.go_to(edit self, row: Int, column: Int) {
+  @cursor = Position { row: row.clamp(0, @rows - 1), column: column.clamp(0, @columns - 1) }
   @is_wrap_pending = false
+}
+
+fn Screen.go_to_next_row(edit self, column: Size) {
+  if @cursor.row == @rows - 1 { @lines.push(Line.new()) }
+  @go_to(@cursor.row + 1, column)
+}
+
+internal fn Screen.erase(edit self, erasure: Erasure) {
+  line = @cursor_line()
+  column = @cursor.column
+  (start, end) = match erasure {
+    :cells(count) => (column, min(column + count, @columns))
+    :to_line_end | :to_screen_end => (column, @columns)
+    :to_line_start | :to_screen_start => (0, column + 1)
+    :line | :screen => (0, @columns)
+  }
+
+  @lines[line].erase(start, end)
+  if erasure is :to_screen_start | :screen { @erase_lines(@scrollback_size(), line) }
+  if erasure is :to_screen_end | :screen { @erase_lines(line + 1, @lines.size) }
+  @is_wrap_pending = false
+}
+
+fn Screen.erase_lines(edit self, start: Size, end: Size) {
+  for line in start..end { @lines[line] = Line.new() }
 }
 
 internal fn Screen.set_style(edit self, style: Style) { @style = style }
