@@ -1,0 +1,72 @@
+// What a recording keeps of each command, and how a tester's text is turned into it.
+
+import ./screen { Erasure, Extent, Move, Screen, Width }
+import ./style { Style }
+
+pub type Action = write(Text, List<Width>) | move(Move) | erase(Erasure) | set_style(Style)
+pub data Step { time: Duration, action: Action }
+
+// Why a command was refused.
+pub type Refusal = time_went_back(Duration) | control_character(Char) | bad_width(Char, Int)
+
+Refusal is Shown {
+  fn text(self) -> Text {
+    match self {
+      :time_went_back(latest) => "the recording has already reached {latest}"
+      :control_character(char) => {
+        "the text has the control character {code_point(char)}: pass it as a move, erasure or style"
+      }
+      :bad_width(char, width) => {
+        "{code_point(char)} has a width of {width}, but a width is 0, 1 or 2, and has to fit in a row"
+      }
+    }
+  }
+}
+
+fn code_point(char: Char) -> Text { "U+{Int(char).hex(4).upper_ascii()}" }
+
+pub fn Step.apply(self, edit screen: Screen) {
+  match @action {
+    :write(text, widths) => screen.write(@time, text, widths)
+    :move(move) => screen.move(move)
+    :erase(erasure) => screen.erase(erasure)
+    :set_style(style) => screen.set_style(style)
+  }
+}
+
+// Splits text into writes, and the moves that its control characters stand for.
+pub fn actions_of(text: Str, columns: Extent, width_of: fn(Char) -> Int) -> List<Action>
+    fails Refusal {
+  var actions = List<Action>(), stretch = "", widths = List<Width>()
+  for char in text.chars {
+    if is_control(char) {
+      if not stretch.is_empty() {
+        actions.push(:write(replace(edit stretch, ""), replace(edit widths, [])))
+      }
+
+      if move_of(char) is some(move) { actions.push(:move(move)) }
+    } else {
+      width = width_of(char)
+      if not 0 <= width <= min(2, columns) { fail :bad_width(char, width) }
+      stretch.push_char(char)
+      widths.push(Width(width))
+    }
+  }
+
+  if not stretch.is_empty() { actions.push(:write(stretch, widths)) }
+  actions
+}
+
+fn is_control(char: Char) -> Bool { char is '\u{0}'..='\u{1f}' | '\u{7f}'..='\u{9f}' }
+
+fn move_of(control: Char) -> Move? fails Refusal {
+  match control {
+    '\n' => :new_line
+    '\r' => :to_column(0)
+    '\t' => :tab
+    '\u{8}' => :left(1)
+    '\u{7}' => none  // The bell shows nothing.
+    // Skipping an escape would print the rest of its sequence, which no terminal would show.
+    else => fail :control_character(control)
+  }
+}
