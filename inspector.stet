@@ -8,14 +8,18 @@ import ./screen
 import ./steps { Action, Step }
 import ./style
 
+pub type Box = screen.Box
 pub type Character = screen.Character
 pub type Color = style.Color
 pub type Erasure = screen.Erasure
+pub type Expectation = screen.Expectation
 pub type Extent = screen.Extent
+pub type Mismatch = screen.Mismatch
 pub type Move = screen.Move
 pub type Place = screen.Place
 pub type Position = screen.Position
 pub type Refusal = steps.Refusal
+pub type Region = screen.Region
 pub type Screen = screen.Screen
 pub type Style = style.Style
 pub type Write = screen.Write
@@ -88,6 +92,25 @@ pub fn Recording.each_frame<E>(self, visit: fn(Duration, Screen) fails E) fails 
   }
 
   visit(time, replayed)
+}
+
+// A stretch of time. `until` is none if it hadn't ended when the recording did.
+pub data Period { from: Duration, until: Duration? }
+
+// Returns the periods in which a region met an expectation, so an empty list means that it never
+// did.
+pub fn Recording.periods(self, region: Region, expected: Expectation) -> List<Period> {
+  var periods = List<Period>(), start: Duration? = none
+  @each_frame((time, shown) => {
+    if shown.meets(region, expected) {
+      start = start else time
+    } else if start.take() is some(from) {
+      periods.push(Period { from, until: time })
+    }
+  })
+
+  if start is some(from) { periods.push(Period { from, until: none }) }
+  periods
 }
 
 fn Recording.blank_screen(self) -> Screen { Screen.new(@screen.columns, @screen.rows) }

@@ -21,8 +21,12 @@ pub fn Glyph.is_visible(self) -> Bool {
 // A wide character is a `wide` cell and the `second_half` after it.
 pub type Cell = blank | narrow(Glyph) | wide(Glyph) | second_half
 
-// The list stops after the last cell that was written, and the rest of the row is blank.
-pub type Line { pub readonly cells: List<Cell> }
+pub type Line {
+  // The list stops after the last cell that was written, and the rest of the row is blank.
+  pub readonly cells: List<Cell>,
+  // Whether text ran off the end of this row and on to the next.
+  pub wraps: Bool = false,
+}
   claim has_no_halves(@cells)
 
 pub spec fn has_no_halves(cells: [Cell]) -> Bool {
@@ -81,17 +85,17 @@ pub fn Line.add_mark(edit self, column: Size, mark: Char) {
   if edit @cells.get(first) is some(:narrow(glyph) | :wide(glyph)) { glyph.marks.push_char(mark) }
 }
 
-// Returns the characters that begin in the columns from start up to end, with a space for each
+// Returns the characters that cover the columns from start up to end, with a space for each
 // blank cell before the last of them.
 pub fn Line.text(self, start: Size, end: Size) -> Text {
   var text = "", gap = 0
-  for column in start..min(end, @cells.size) {
+  for column in @first_column(start)..min(end, @cells.size) {
     if @glyph(column) is some(glyph) {
       text.add(" ".repeat(gap))
       text.push_char(glyph.char)
       text.add(glyph.marks)
       gap = 0
-    } else if @cells[column] is :blank or column == start {
+    } else if @cells[column] is :blank {
       gap += 1
     }
   }

@@ -45,9 +45,9 @@ test "a mark joins the character that covers its column, and is dropped if there
   expect line.text(0, 20) == "e\u{301}日\u{301}"
 }
 
-test "a wide character is read with the column that it begins in" {
+test "a wide character is read whole from either of its columns" {
   expect line_of("日本").text(0, 1) == "日"
-  expect line_of("日本").text(1, 4) == " 本"
+  expect line_of("日本").text(1, 4) == "日本"
 }
 
 test "a space can only be seen if its style shows" {

@@ -1,5 +1,7 @@
 // The virtual screen: its cells, cursor and scrollback, and the writes that produced them.
 
+part regions
+
 import ./line { Glyph, Line }
 import ./style { Style }
 
@@ -105,12 +107,18 @@ internal fn Screen.write(edit self, time: Duration, text: Str, widths: [Width]) 
 fn Screen.print(edit self, char: Char, width: Int, write: Size) {
   require 1 <= width <= min(2, @columns)
 
-  if @is_wrap_pending or @cursor.column + width > @columns { @move(:new_line) }
+  if @is_wrap_pending or @cursor.column + width > @columns { @wrap() }
 
   line = @cursor_line()
   @lines[line].put(@cursor.column, Glyph { char, style: @style, write }, width == 2)
   @is_wrap_pending = @cursor.column + width == @columns
   @cursor.column = min(@cursor.column + width, @columns - 1)
+}
+
+fn Screen.wrap(edit self) {
+  line = @cursor_line()
+  @lines[line].wraps = true
+  @go_to_next_row(0)
 }
 
 fn Screen.add_mark(edit self, mark: Char) {
@@ -158,6 +166,7 @@ internal fn Screen.erase(edit self, erasure: Erasure) {
   }
 
   @lines[line].erase(start, end)
+  if end == @columns { @lines[line].wraps = false }
   if erasure is :to_screen_start | :screen { @erase_lines(@scrollback_size(), line) }
   if erasure is :to_screen_end | :screen { @erase_lines(line + 1, @lines.size) }
   @is_wrap_pending = false

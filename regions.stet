@@ -1,0 +1,124 @@
+// Reading a part of the screen, and asserting what it shows.
+
+part of screen
+
+pub data Box { top: Size, left: Size, rows: Extent, columns: Extent }
+
+// `everything` is the scrollback and then the screen. A region has to lie within the screen, so
+// that a mistyped one can't pass for blank. It takes in all of any wide character that it touches.
+pub type Region = screen | scrollback | everything | row(Size) | box(Box)
+
+pub type Expectation =
+  // The region's `text` is exactly this.
+  | reads(Text)
+  // The text is somewhere in the region, even if it wrapped from one row to the next.
+  | contains(Text)
+  | lacks(Text)
+  // Nothing in the region can be seen.
+  | blank
+  // Something in the region can be seen, and all of that has this style.
+  | styled(Style)
+
+// An expectation that wasn't met, and the text that the region had.
+pub data Mismatch { region: Region, expected: Expectation, found: Text }
+
+Mismatch is Shown {
+  fn text(self) -> Text {
+    wanted = match @expected {
+      :reads(text) => "read\n{quoted(text)}\n"
+      :contains(text) => "contain\n{quoted(text)}\n"
+      :lacks(text) => "lack\n{quoted(text)}\n"
+      :blank => "be blank, "
+      :styled(style) => "have text only in {style}, "
+    }
+
+    "expected {@region} to {wanted}but it reads\n{quoted(@found)}"
+  }
+}
+
+fn quoted(text: Str) -> Text { text.split('\n').map(row => "  |{row}").join("\n") }
+
+// The lines and columns of a region. Each end is one past the last.
+data Bounds { first_line: Size, end_line: Size, first_column: Size, end_column: Size }
+
+fn Screen.bounds(self, region: Region) -> Bounds {
+  top = @scrollback_size()
+  all = Bounds { first_line: 0, end_line: @lines.size, first_column: 0, end_column: @columns }
+  bounds = match region {
+    :everything => all
+    :screen => Bounds { ..all, first_line: top }
+    :scrollback => Bounds { ..all, end_line: top }
+    :row(row) => Bounds { ..all, first_line: top + row, end_line: top + row + 1 }
+    :box(box) => Bounds {
+      first_line: top + box.top,
+      end_line: top + box.top + box.rows,
+      first_column: box.left,
+      end_column: box.left + box.columns,
+    }
+  }
+
+  if bounds.end_line > @lines.size or bounds.end_column > @columns {
+    panic("the region doesn't lie within the screen")
+  }
+
+  bounds
+}
+
+// Returns a region's rows with newlines between them, leaving out the spaces at the end of each row
+// and the empty rows at the bottom.
+pub fn Screen.text(self, region: Region = :screen) -> Text {
+  Bounds { first_line, end_line, first_column, end_column } = @bounds(region)
+  var rows = List<Text>()
+  for line in @lines[first_line..end_line] {
+    rows.push(line.text(first_column, end_column).trim_end_chars(" "))
+  }
+
+  while rows.last() == "" { _ = rows.pop() }
+  rows.join("\n")
+}
+
+pub fn Screen.meets(self, region: Region, expected: Expectation) -> Bool {
+  match expected {
+    :reads(text) => @text(region) == text
+    :contains(text) => @contains(region, text)
+    :lacks(text) => not @contains(region, text)
+    :blank => @visible_styles(region).is_empty()
+    :styled(style) => @visible_styles(region) == [style]
+  }
+}
+
+// Like `meets`, but it fails with a message that shows what the region had.
+pub fn Screen.check(self, region: Region, expected: Expectation) fails Mismatch {
+  if not @meets(region, expected) { fail Mismatch { region, expected, found: @text(region) } }
+}
+
+fn Screen.contains(self, region: Region, text: Str) -> Bool {
+  @unwrapped_text(region).contains(text) or @text(region).contains(text)
+}
+
+// Returns a region as it was written, with the spaces that end its rows and no break where it
+// wrapped.
+fn Screen.unwrapped_text(self, region: Region) -> Text {
+  Bounds { first_line, end_line, first_column, end_column } = @bounds(region)
+  has_whole_rows = first_column == 0 and end_column == @columns
+  var text = ""
+  for number in first_line..end_line {
+    if number > first_line and not (has_whole_rows and @lines[number - 1].wraps) { text.push('\n') }
+    text.add(@lines[number].text(first_column, end_column))
+  }
+
+  text
+}
+
+// Returns each style that can be seen in a region, once.
+fn Screen.visible_styles(self, region: Region) -> List<Style> {
+  Bounds { first_line, end_line, first_column, end_column } = @bounds(region)
+  var styles = Set<Style>()
+  for line in @lines[first_line..end_line] {
+    for column in line.first_column(first_column)..min(end_column, line.cells.size) {
+      if line.glyph(column) is some(glyph) and glyph.is_visible() { styles.add(glyph.style) }
+    }
+  }
+
+  styles.keys()
+}

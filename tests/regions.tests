@@ -1,0 +1,80 @@
+import inspector { Box, Expectation, Period, Recording, Region, Screen, Style, standard_width }
+
+// The scrollback has "gone", and the rows are "a long l", "ine", "日本 > " and an empty one.
+fn sample() -> Screen {
+  var recording = Recording.new(8, 4, standard_width)
+  recording.write(0s, "gone\na long line\n")
+  recording.set_style(0s, Style { bold: true })
+  recording.write(0s, "日本")
+  recording.set_style(0s, Style {})
+  recording.write(0s, " > \n")
+  recording.screen
+}
+
+fn box(top: Size, left: Size, rows: Int, columns: Int) -> Region {
+  :box(Box { top, left, rows, columns })
+}
+
+fn text_of(region: Region) -> Text { sample().text(region) }
+
+test text_of {
+  :screen         => "a long l\nine\n日本 >"
+  :scrollback     => "gone"
+  :everything     => "gone\na long l\nine\n日本 >"
+  :row(1)         => "ine"
+  :row(3)         => ""
+  box(0, 2, 2, 3) => "lon\ne"
+  box(2, 1, 1, 2) => "日本"
+}
+
+fn meets(region: Region, expected: Expectation) -> Bool { sample().meets(region, expected) }
+
+test meets {
+  :row(1), :reads("ine")                         => true
+  :row(1), :reads("in")                          => false
+  :screen, :contains("long line")                => true
+  :screen, :contains("l\nine")                   => true
+  :screen, :contains("> ")                       => true
+  :screen, :contains("ine日")                    => false
+  box(0, 0, 2, 3), :contains("line")             => false
+  :screen, :lacks("gone")                        => true
+  :everything, :lacks("gone")                    => false
+  :screen, :lacks("line")                        => false
+  :row(3), :blank                                => true
+  box(2, 4, 1, 1), :blank                        => true
+  box(2, 3, 1, 1), :blank                        => false
+  box(2, 0, 1, 5), :styled(Style { bold: true }) => true
+  :row(2), :styled(Style { bold: true })         => false
+  :row(3), :styled(Style {})                     => false
+}
+
+test "a row whose end was erased no longer joins the next" {
+  var recording = Recording.new(4, 2, standard_width)
+  recording.write(0s, "abcdef")
+  recording.move(0s, :up(1))
+  recording.erase(0s, :to_line_end)
+  recording.screen.check(:screen, :reads("ab\nef"))
+  expect recording.screen.meets(:screen, :lacks("abef"))
+}
+
+test "a mismatch shows what the region had" {
+  var message = ""
+  shown = sample()
+  shown.check(box(0, 0, 2, 3), :contains("done")) catch mismatch { message = "{mismatch}" }
+  expect message.ends_with(" to contain\n  |done\nbut it reads\n  |a l\n  |ine")
+}
+
+test "periods say when something was on show" {
+  var recording = Recording.new(8, 1, standard_width)
+  for (time, text) in [(10ms, "wait"), (20ms, "\rwait."), (30ms, "\rdone "), (40ms, "\rwait")] {
+    recording.write(time, text)
+  }
+
+  // Nobody sees this, since it's replaced in the same frame.
+  recording.write(50ms, "\roops\rwait")
+
+  expect recording.periods(:row(0), :contains("wait"))
+    == [Period { from: 10ms, until: 30ms }, Period { from: 40ms, until: none }]
+  expect recording.periods(:screen, :blank) == [Period { from: 0s, until: 10ms }]
+  expect recording.periods(:screen, :contains("oops")).is_empty()
+}
