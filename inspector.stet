@@ -4,6 +4,7 @@
 pub module
 
 import unicode
+import ./line
 import ./screen
 import ./steps { Action, Step }
 import ./style
@@ -14,9 +15,10 @@ pub type Color = style.Color
 pub type Erasure = screen.Erasure
 pub type Expectation = screen.Expectation
 pub type Extent = screen.Extent
+pub type Leftover = screen.Leftover
 pub type Mismatch = screen.Mismatch
 pub type Move = screen.Move
-pub type Place = screen.Place
+pub type Place = line.Place
 pub type Position = screen.Position
 pub type Refusal = steps.Refusal
 pub type Region = screen.Region

@@ -2,6 +2,12 @@
 
 import ./style { Style }
 
+// A cell that keeps its name when the screen scrolls. Line 0 is the row that was at the top to
+// begin with, so lines and rows agree until the screen first scrolls.
+pub data Place { line: Size, column: Size }
+
+Place is Ordered
+
 // A character in a cell.
 pub data Glyph {
   char: Char,
@@ -10,6 +16,11 @@ pub data Glyph {
   style: Style = Style {},
   // The number of the write that produced it.
   write: Size,
+  // The column where its row began when it was written: that of the first visible character before
+  // it, or else its own.
+  row_start: Size = 0,
+  // Where its line began, if the line had wrapped onto this row.
+  wrapped_from: Place? = none,
 }
 
 pub fn Glyph.text(self) -> Text { "{@char}{@marks}" }
@@ -50,6 +61,15 @@ pub fn Line.glyph(self, column: Int) -> read Glyph? {
 // Returns the column in which the character that covers a column begins.
 pub fn Line.first_column(self, column: Size) -> Size {
   if @cells.get(column) is some(:second_half) { column - 1 } else { column }
+}
+
+// Returns the column of the first visible character, if there's one before `end`.
+pub fn Line.first_visible(self, end: Size) -> Size? {
+  for column in 0..min(end, @cells.size) {
+    if @glyph(column) is some(glyph) and glyph.is_visible() { return column }
+  }
+
+  none
 }
 
 // Blanks the columns from start up to end, and all of any wide character that they cut through.

@@ -1,8 +1,8 @@
 // The virtual screen: its cells, cursor and scrollback, and the writes that produced them.
 
-part regions
+part leftovers, regions
 
-import ./line { Glyph, Line }
+import ./line { Glyph, Line, Place }
 import ./style { Style }
 
 const tab_stop = 8
@@ -12,12 +12,6 @@ pub type Extent = Int where 1 <= it <= 65_535
 
 // The columns that a character takes.
 pub type Width = u8 where it <= 2
-
-// A cell that keeps its name when the screen scrolls. Line 0 is the row that was at the top to
-// begin with, so lines and rows agree until the screen first scrolls.
-pub data Place { line: Size, column: Size }
-
-Place is Ordered
 
 // A stretch of text without control characters. Writes are numbered from 0 as they're played.
 pub data Write { number: Size, time: Duration, text: Text }
@@ -64,6 +58,8 @@ pub type Screen {
   // After the last column is written, the cursor waits on it. Only more text takes it to the next
   // row.
   is_wrap_pending: Bool = false,
+  // Where the line that's being written began, if it has wrapped onto the cursor's row.
+  wrapped_from: Place? = none,
   saved_cursor: Position = Position { row: 0, column: 0 },
   style: Style = Style {},
 }
@@ -110,7 +106,12 @@ fn Screen.print(edit self, char: Char, width: Int, write: Size) {
   if @is_wrap_pending or @cursor.column + width > @columns { @wrap() }
 
   line = @cursor_line()
-  @lines[line].put(@cursor.column, Glyph { char, style: @style, write }, width == 2)
+
+  // A wide character that this one cuts in half is about to go, so it can't be the row's beginning.
+  row_start =
+    @lines[line].first_visible(@lines[line].first_column(@cursor.column)) else @cursor.column
+  glyph = Glyph { char, style: @style, write, row_start, wrapped_from: @wrapped_from }
+  @lines[line].put(@cursor.column, glyph, width == 2)
   @is_wrap_pending = @cursor.column + width == @columns
   @cursor.column = min(@cursor.column + width, @columns - 1)
 }
@@ -118,7 +119,10 @@ fn Screen.print(edit self, char: Char, width: Int, write: Size) {
 fn Screen.wrap(edit self) {
   line = @cursor_line()
   @lines[line].wraps = true
+  line_start =
+    @wrapped_from else @lines[line].first_visible(@columns).map(column => Place { line, column })
   @go_to_next_row(0)
+  @wrapped_from = line_start
 }
 
 fn Screen.add_mark(edit self, mark: Char) {
@@ -146,6 +150,8 @@ internal fn Screen.move(edit self, move: Move) {
 }
 
 fn Screen.go_to(edit self, row: Int, column: Int) {
+  // Moving along the row carries on the same line, and any other move starts a new one.
+  if row != @cursor.row or column < @cursor.column { @wrapped_from = none }
   @cursor = Position { row: row.clamp(0, @rows - 1), column: column.clamp(0, @columns - 1) }
   @is_wrap_pending = false
 }

@@ -1,0 +1,92 @@
+import inspector { Leftover, Place, Position, Recording, Style, Write, standard_width }
+
+fn recording_of(text: Str, columns: Int = 20) -> Recording {
+  var recording = Recording.new(columns, 3, standard_width)
+  recording.write(0s, text)
+  recording
+}
+
+fn tails(recording: Recording) -> Text {
+  recording.screen.leftovers().map(leftover => leftover.text).join("|")
+}
+
+fn tails_after(text: Str) -> Text { tails(recording_of(text)) }
+
+test tails_after {
+  "Downloading 100%\rDone"               => "loading 100%"
+  "Loading...\rLoading"                  => "..."
+  "Loading\r    "                        => "ing"
+  "9 files\r10 files"                    => ""
+  "10 files\r9 files"                    => "s"
+  "10 files\r9 files "                   => ""
+  "done     \rok  "                      => ""
+  "name\tvalue\rx"                       => "ame    value"
+  "aaaaaaaaaaa\rb\tc"                    => "aaaaaaa|aa"
+  "日本語\rabc"                          => "語"
+  " abcd\r日"                            => "bcd"
+  // The beginning of a line is its first visible character.
+  "  apple\r> "                          => ""
+  "  apple\r  fig"                       => "le"
+  // These replace no beginning.
+  "first\nsecond"                        => ""
+  "\tright\rleft"                        => ""
+  "Progress: 100%\u{8}\u{8}\u{8}\u{8}5%" => ""
+  // A tail stays a leftover in the scrollback.
+  "long\rok\n\n\n\n"                     => "ng"
+}
+
+test "a leftover names its place and both writes" {
+  var recording = recording_of("\nCopy 日本")
+  recording.write(5ms, "\rDone")
+  expect recording.screen.leftovers() == [
+    Leftover {
+      text: "日本",
+      place: Place { line: 1, column: 5 },
+      end_column: 9,
+      write: Write { number: 0, time: 0s, text: "Copy 日本" },
+      replaced_by: Write { number: 1, time: 5ms, text: "Done" },
+    },
+  ]
+
+  expect recording.screen_at(4ms).leftovers().is_empty()
+}
+
+test "erasing the tail leaves no leftover, and nor does only erasing the beginning" {
+  var tidy = recording_of("Downloading\rDone")
+  tidy.erase(0s, :to_line_end)
+  expect tails(tidy) == ""
+
+  var headless = recording_of("Downloading\r")
+  headless.erase(0s, :cells(4))
+  expect tails(headless) == ""
+  headless.write(0s, "Done")
+  expect tails(headless) == "loading"
+}
+
+test "the rows that a line wrapped onto are part of its tail" {
+  var recording = recording_of("abcdefghij", columns: 4)
+  recording.move(0s, :to(Position { row: 0, column: 0 }))
+  recording.erase(0s, :line)
+  recording.write(0s, "ok")
+  expect tails(recording) == "efgh|ij"
+}
+
+test "a carriage return on a wrapped line only replaces the beginning of its last row" {
+  expect tails(recording_of("abcdefg\rx", columns: 4)) == "fg"
+}
+
+test "a row that was written afresh is no longer part of the line that wrapped onto it" {
+  var recording = recording_of("abcdef\rnew", columns: 4)
+  recording.move(0s, :to(Position { row: 0, column: 0 }))
+  recording.write(0s, "wxyz")
+  expect tails(recording) == ""
+}
+
+test "the highlighted spaces of a longer menu entry are a leftover" {
+  var recording = Recording.new(20, 1, standard_width)
+  recording.set_style(0s, Style { inverse: true })
+  recording.write(0s, "fig  ")
+  recording.set_style(0s, Style {})
+  recording.write(0s, "\rfig")
+  expect tails(recording) == "  "
+}
