@@ -8,6 +8,7 @@ import ./line
 import ./screen
 import ./steps { Action, Step }
 import ./style
+import ./tail_log { TailLog }
 
 pub type Box = screen.Box
 pub type Character = screen.Character
@@ -23,6 +24,7 @@ pub type Position = screen.Position
 pub type Refusal = steps.Refusal
 pub type Region = screen.Region
 pub type Screen = screen.Screen
+pub type StaleTail = tail_log.StaleTail
 pub type Style = style.Style
 pub type Write = screen.Write
 
@@ -113,6 +115,14 @@ pub fn Recording.periods(self, region: Region, expected: Expectation) -> List<Pe
 
   if start is some(from) { periods.push(Period { from, until: none }) }
   periods
+}
+
+// Returns the leftovers that ever stood for at least a given time, in the order that they appeared.
+// A program that redraws a line in pieces leaves a tail between them, so allow for that.
+pub fn Recording.stale_tails(self, at_least: Duration = 0s) -> List<StaleTail> {
+  var log = TailLog.new(at_least)
+  @each_frame((time, shown) => log.see_frame(time, shown))
+  log.report()
 }
 
 fn Recording.blank_screen(self) -> Screen { Screen.new(@screen.columns, @screen.rows) }
