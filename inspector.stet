@@ -9,6 +9,7 @@ import ./screen
 import ./steps { Action, Step }
 import ./style
 import ./tail_log { TailLog }
+import ./watcher { Watcher }
 
 pub type Box = screen.Box
 pub type Character = screen.Character
@@ -26,6 +27,7 @@ pub type Region = screen.Region
 pub type Screen = screen.Screen
 pub type StaleTail = tail_log.StaleTail
 pub type Style = style.Style
+pub type Vanished = watcher.Vanished
 pub type Write = screen.Write
 
 // The width function for most terminals, in which East Asian characters and emoji take two columns.
@@ -123,6 +125,24 @@ pub fn Recording.stale_tails(self, at_least: Duration = 0s) -> List<StaleTail> {
   var log = TailLog.new(at_least)
   @each_frame((time, shown) => log.see_frame(time, shown))
   log.report()
+}
+
+// Returns each write that lost a character which had been on show for less than `sooner_than`, in
+// the order that they were written. Text that's drawn again or scrolls away isn't lost.
+pub fn Recording.vanished(self, sooner_than: Duration) -> List<Vanished> {
+  @watch(sooner_than).vanished()
+}
+
+fn Recording.watch(self, limit: Duration) -> Watcher {
+  var viewer = Watcher.new(limit), replayed = @blank_screen()
+  for index, step in @steps {
+    first_line = replayed.cursor_line()
+    step.apply(edit replayed)
+    if step.action is :write(_, _) { viewer.see_write(replayed, first_line) }
+    if @steps.get(index + 1)?.time != step.time { viewer.see_frame(step.time, replayed) }
+  }
+
+  viewer
 }
 
 fn Recording.blank_screen(self) -> Screen { Screen.new(@screen.columns, @screen.rows) }

@@ -29,6 +29,12 @@ pub fn Glyph.is_visible(self) -> Bool {
   not @char.is_space() or not @marks.is_empty() or @style.shows_spaces()
 }
 
+// Whether a person who had seen `earlier` would still see it in this glyph. A new style or an added
+// accent doesn't take a character away.
+pub fn Glyph.reads_as(self, earlier: Glyph) -> Bool {
+  @char == earlier.char and @marks.starts_with(earlier.marks)
+}
+
 // A wide character is a `wide` cell and the `second_half` after it.
 pub type Cell = blank | narrow(Glyph) | wide(Glyph) | second_half
 
@@ -58,6 +64,11 @@ pub fn Line.glyph(self, column: Int) -> read Glyph? {
   }
 }
 
+pub fn Line.visible_glyph(self, column: Int) -> read Glyph? {
+  glyph = try @glyph(column)
+  if glyph.is_visible() { glyph } else { none }
+}
+
 // Returns the column in which the character that covers a column begins.
 pub fn Line.first_column(self, column: Size) -> Size {
   if @cells.get(column) is some(:second_half) { column - 1 } else { column }
@@ -66,7 +77,7 @@ pub fn Line.first_column(self, column: Size) -> Size {
 // Returns the column of the first visible character, if there's one before `end`.
 pub fn Line.first_visible(self, end: Size) -> Size? {
   for column in 0..min(end, @cells.size) {
-    if @glyph(column) is some(glyph) and glyph.is_visible() { return column }
+    if @visible_glyph(column) is not none { return column }
   }
 
   none

@@ -116,7 +116,7 @@ fn Screen.visible_styles(self, region: Region) -> List<Style> {
   var styles = Set<Style>()
   for line in @lines[first_line..end_line] {
     for column in line.first_column(first_column)..min(end_column, line.cells.size) {
-      if line.glyph(column) is some(glyph) and glyph.is_visible() { styles.add(glyph.style) }
+      if line.visible_glyph(column) is some(glyph) { styles.add(glyph.style) }
     }
   }
 

@@ -1,0 +1,56 @@
+import inspector { Place, Recording, Style, Vanished, Write }
+import ./timed { played }
+
+fn lost(recording: Recording) -> List<(Text, Duration, Duration)> {
+  recording.vanished(100ms).map(loss => (loss.write.text, loss.appeared, loss.vanished))
+}
+
+test "a message that's overwritten too soon is reported with its write and place" {
+  expect played([(0s, "\n"), (1s, "Warning"), (1020ms, "\rWorking")]).vanished(100ms) == [
+    Vanished {
+      write: Write { number: 0, time: 1s, text: "Warning" },
+      place: Place { line: 1, column: 1 },
+      appeared: 1s,
+      vanished: 1020ms,
+    },
+  ]
+}
+
+test "a message that lasts as long as the limit was readable" {
+  expect lost(played([(0s, "one"), (100ms, "\rtwo"), (199ms, "\rsix")])) == [("two", 100ms, 199ms)]
+}
+
+test "a message that's replaced in its own frame is reported" {
+  expect lost(played([(5ms, "oops\rfine")])) == [("oops", 5ms, 5ms)]
+}
+
+test "an erased message is reported once, however many pieces it goes in" {
+  var recording = played([(0s, "oops\r")])
+  recording.erase(10ms, :cells(1))
+  recording.erase(20ms, :screen)
+  expect lost(recording) == [("oops", 0s, 10ms)]
+}
+
+test "text that's drawn again keeps its age, even through an erasure or a new style" {
+  var recording = played([(0s, "busy\rbusy"), (50ms, "\rbusy")])
+  recording.erase(95ms, :line)
+  recording.set_style(95ms, Style { bold: true })
+  recording.write(95ms, "\rbusy")
+  recording.write(100ms, "\rbusy\rdone")
+  expect lost(recording).is_empty()
+}
+
+test "text that scrolls away, spaces, and a letter that gains an accent aren't lost" {
+  expect lost(played([(0s, "one\ntwo\nsix\n"), (1ms, "\n\n\n")])).is_empty()
+  expect lost(played([(0s, "    "), (1ms, "\rtext")])).is_empty()
+  expect lost(played([(0s, "e"), (1ms, "\u{301}")])).is_empty()
+}
+
+test "text is lost if it's overwritten on its way to the scrollback" {
+  expect lost(played([(0s, "one"), (1ms, "\rtwo\rsix\n\n\n")]))
+    == [("one", 0s, 1ms), ("two", 1ms, 1ms)]
+}
+
+test "a wide character is lost when either half is overwritten" {
+  expect lost(played([(0s, "日"), (1ms, "\u{8}x")])) == [("日", 0s, 1ms)]
+}

@@ -1,0 +1,89 @@
+// Watches each cell from frame to frame as a person would, to find text that was gone too soon.
+
+import ./line { Glyph, Line, Place }
+import ./screen { Screen, Write }
+
+// A write of which some part was overwritten or erased too soon to be read. `place` is that of the
+// first such character, and the times are equal if it never lasted to the end of a frame.
+pub data Vanished { write: Write, place: Place, appeared: Duration, vanished: Duration }
+
+// A visible character, and since when its cell has shown it, whichever writes drew it there.
+data Sighting { glyph: Glyph, since: Duration }
+
+pub type Watcher {
+  limit: Duration,
+  // What the last frame showed, by line and column, from `first_line` down. The lines above that
+  // are in the scrollback, where nothing changes.
+  seen: Deque<List<Sighting?>> = Deque(),
+  first_line: Size = 0,
+  // The visible characters that have been written since the last frame.
+  drawn: List<(Place, Glyph)> = [],
+  // The first loss of each write, by its number.
+  losses: Map<Size, Vanished> = Map(),
+}
+
+pub fn Watcher.new(limit: Duration) -> Watcher { Watcher { limit } }
+
+// Notes what the screen's latest write drew, since it may be gone by the end of the frame.
+pub fn Watcher.see_write(edit self, screen: Screen, first_line: Size) {
+  for line in first_line..=screen.cursor_line() {
+    for column in 0..screen.lines[line].cells.size {
+      glyph = screen.lines[line].visible_glyph(column) else continue
+      if glyph.write == screen.writes.size - 1 { @drawn.push((Place { line, column }, glyph)) }
+    }
+  }
+}
+
+pub fn Watcher.see_frame(edit self, time: Duration, screen: Screen) {
+  while @first_line + @seen.size < screen.lines.size { @seen.push_back([]) }
+
+  // A character that was only drawn again has the age of the one before it, which is judged below.
+  for (place, glyph) in replace(edit @drawn, []) {
+    was_there = @seen[place.line - @first_line].get(place.column) is some(some(before))
+      and before.glyph.reads_as(glyph)
+
+    if not was_there and not shows(screen.lines[place.line], place.column, glyph) {
+      @lose(screen, place, Sighting { glyph, since: time }, time)
+    }
+  }
+
+  for line in @first_line..screen.lines.size { @see_line(time, screen, line) }
+  while @first_line < screen.scrollback_size() {
+    _ = @seen.pop_front()
+    @first_line += 1
+  }
+}
+
+fn Watcher.see_line(edit self, time: Duration, screen: Screen, line: Size) {
+  row = screen.lines[line]
+  var seen = replace(edit @seen[line - @first_line], [])
+  seen.grow_to(row.cells.size, none)
+  for column, edit sighting in seen {
+    if sighting is some(before) and not shows(row, column, before.glyph) {
+      @lose(screen, Place { line, column }, before, time)
+      sighting = none
+    }
+
+    if row.visible_glyph(column) is some(glyph) {
+      sighting = Sighting { glyph, since: sighting?.since else time }
+    }
+  }
+
+  @seen[line - @first_line] = seen
+}
+
+fn shows(row: Line, column: Size, glyph: Glyph) -> Bool {
+  row.visible_glyph(column) is some(current) and current.reads_as(glyph)
+}
+
+fn Watcher.lose(edit self, screen: Screen, place: Place, sighting: Sighting, time: Duration) {
+  number = sighting.glyph.write
+  if time - sighting.since < @limit and not @losses.has(number) {
+    write = screen.writes[number]
+    @losses[number] = Vanished { write, place, appeared: sighting.since, vanished: time }
+  }
+}
+
+pub fn Watcher.vanished(self) -> List<Vanished> {
+  @losses.values().sorted_by(loss => loss.write.number)
+}
