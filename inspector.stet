@@ -17,6 +17,7 @@ pub type Color = style.Color
 pub type Erasure = screen.Erasure
 pub type Expectation = screen.Expectation
 pub type Extent = screen.Extent
+pub type Flicker = watcher.Flicker
 pub type Leftover = screen.Leftover
 pub type Mismatch = screen.Mismatch
 pub type Move = screen.Move
@@ -131,6 +132,12 @@ pub fn Recording.stale_tails(self, at_least: Duration = 0s) -> List<StaleTail> {
 // the order that they were written. Text that's drawn again or scrolls away isn't lost.
 pub fn Recording.vanished(self, sooner_than: Duration) -> List<Vanished> {
   @watch(sooner_than).vanished()
+}
+
+// Returns the text that went blank for less than `shorter_than` and then came back in the same
+// place, in the order that it came back. Erasing and redrawing within one frame doesn't flicker.
+pub fn Recording.flickers(self, shorter_than: Duration) -> List<Flicker> {
+  @watch(shorter_than).flickers
 }
 
 fn Recording.watch(self, limit: Duration) -> Watcher {

@@ -1,4 +1,5 @@
-// Watches each cell from frame to frame as a person would, to find text that was gone too soon.
+// Watches each cell from frame to frame as a person would, to find text that was gone too soon,
+// and text that flickered.
 
 import ./line { Glyph, Line, Place }
 import ./screen { Screen, Write }
@@ -7,19 +8,27 @@ import ./screen { Screen, Write }
 // first such character, and the times are equal if it never lasted to the end of a frame.
 pub data Vanished { write: Write, place: Place, appeared: Duration, vanished: Duration }
 
+// A stretch of one row whose first and last characters went blank at `from`, and came back at
+// `until`.
+pub data Flicker { text: Text, place: Place, from: Duration, until: Duration }
+
 // A visible character, and since when its cell has shown it, whichever writes drew it there.
 data Sighting { glyph: Glyph, since: Duration }
+
+// What a person remembers of a cell. If it has gone blank, that's what it had and when that went.
+type Memory = nothing | showing(Sighting) | blanked(Glyph, Duration)
 
 pub type Watcher {
   limit: Duration,
   // What the last frame showed, by line and column, from `first_line` down. The lines above that
   // are in the scrollback, where nothing changes.
-  seen: Deque<List<Sighting?>> = Deque(),
+  seen: Deque<List<Memory>> = Deque(),
   first_line: Size = 0,
   // The visible characters that have been written since the last frame.
   drawn: List<(Place, Glyph)> = [],
   // The first loss of each write, by its number.
   losses: Map<Size, Vanished> = Map(),
+  pub readonly flickers: List<Flicker> = [],
 }
 
 pub fn Watcher.new(limit: Duration) -> Watcher { Watcher { limit } }
@@ -39,7 +48,7 @@ pub fn Watcher.see_frame(edit self, time: Duration, screen: Screen) {
 
   // A character that was only drawn again has the age of the one before it, which is judged below.
   for (place, glyph) in replace(edit @drawn, []) {
-    was_there = @seen[place.line - @first_line].get(place.column) is some(some(before))
+    was_there = @seen[place.line - @first_line].get(place.column) is some(:showing(before))
       and before.glyph.reads_as(glyph)
 
     if not was_there and not shows(screen.lines[place.line], place.column, glyph) {
@@ -57,19 +66,30 @@ pub fn Watcher.see_frame(edit self, time: Duration, screen: Screen) {
 fn Watcher.see_line(edit self, time: Duration, screen: Screen, line: Size) {
   row = screen.lines[line]
   var seen = replace(edit @seen[line - @first_line], [])
-  seen.grow_to(row.cells.size, none)
-  for column, edit sighting in seen {
-    if sighting is some(before) and not shows(row, column, before.glyph) {
+  seen.grow_to(row.cells.size, :nothing)
+
+  // The first and last columns that have just come back, by when they went blank.
+  var returns = Map<Duration, (Size, Size)>()
+  for column, edit memory in seen {
+    if memory is :showing(before) and not shows(row, column, before.glyph) {
       @lose(screen, Place { line, column }, before, time)
-      sighting = none
+      memory = :blanked(before.glyph, time)
     }
 
-    if row.visible_glyph(column) is some(glyph) {
-      sighting = Sighting { glyph, since: sighting?.since else time }
+    glyph = row.visible_glyph(column) else continue
+    if memory is :blanked(before, went) and time - went < @limit and glyph.reads_as(before) {
+      returns.get_or_insert(went, (column, column)).1 = column
     }
+
+    since = if memory is :showing(before) { before.since } else { time }
+    memory = :showing(Sighting { glyph, since })
   }
 
   @seen[line - @first_line] = seen
+  for from, (first, last) in returns {
+    place = Place { line, column: first }
+    @flickers.push(Flicker { text: row.text(first, last + 1), place, from, until: time })
+  }
 }
 
 fn shows(row: Line, column: Size, glyph: Glyph) -> Bool {
