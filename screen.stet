@@ -93,6 +93,8 @@ pub fn Screen.character(self, row: Int, column: Int) -> Character? {
 
 // Plays one write, given the width of each of its characters.
 internal fn Screen.write(edit self, time: Duration, text: Str, widths: [Width]) {
+  require widths.size == text.char_list().size
+
   number = @writes.size
   @writes.push(Write { number, time, text })
   for index, char in text.char_list() {

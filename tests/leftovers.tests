@@ -90,3 +90,33 @@ test "the highlighted spaces of a longer menu entry are a leftover" {
   recording.write(0s, "\rfig")
   expect tails(recording) == "  "
 }
+
+// Any text, with the characters that could go back over it left out.
+fn printable(text: Str) -> Text {
+  text.char_list().filter(char => not char.is_unsafe_to_print()).map(char => "{char}").join("")
+}
+
+type Narrow = Int where 2 <= it <= 12
+
+test "a program that only appends is never accused of anything" (
+  columns: Narrow,
+  pieces: List<(Text, Bool)>,
+) {
+  var recording = Recording.new(columns, 2, standard_width)
+  for index, (text, ends_line) in pieces {
+    recording.write(index * 1ms, printable(text) + if ends_line { "\n" } else { "" })
+  }
+
+  expect recording.stale_tails().is_empty()
+  expect recording.vanished(1h).is_empty() and recording.flickers(1h).is_empty()
+}
+
+test "a program that clears its line before each redraw leaves no tail" (texts: List<Text>) {
+  var recording = Recording.new(65_535, 1, standard_width)
+  for index, text in texts {
+    recording.erase(index * 1ms, :line)
+    recording.write(index * 1ms, "\r" + printable(text))
+  }
+
+  expect recording.stale_tails().is_empty()
+}
