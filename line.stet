@@ -83,6 +83,19 @@ pub fn Line.first_visible(self, end: Size) -> Size? {
   none
 }
 
+// Returns the `row_start` of a character that a write is about to put in a column.
+pub fn Line.start_for(self, column: Size, write: Size) -> Size {
+  // The write's previous character has already searched the row, which may be a long run of spaces.
+  if column > 0
+      and @glyph(@first_column(column - 1)) is some(previous)
+      and previous.write == write {
+    return if @visible_glyph(previous.row_start) is none { column } else { previous.row_start }
+  }
+
+  // A wide character that this one cuts in half is about to go, so it can't be the row's beginning.
+  @first_visible(@first_column(column)) else column
+}
+
 // Blanks the columns from start up to end, and all of any wide character that they cut through.
 pub fn Line.erase(edit self, start: Size, end: Size) {
   if start >= min(end, @cells.size) { return }

@@ -109,9 +109,7 @@ fn Screen.print(edit self, char: Char, width: Int, write: Size) {
 
   line = @cursor_line()
 
-  // A wide character that this one cuts in half is about to go, so it can't be the row's beginning.
-  row_start =
-    @lines[line].first_visible(@lines[line].first_column(@cursor.column)) else @cursor.column
+  row_start = @lines[line].start_for(@cursor.column, write)
   glyph = Glyph { char, style: @style, write, row_start, wrapped_from: @wrapped_from }
   @lines[line].put(@cursor.column, glyph, width == 2)
   @is_wrap_pending = @cursor.column + width == @columns

@@ -120,3 +120,10 @@ test "a program that clears its line before each redraw leaves no tail" (texts: 
 
   expect recording.stale_tails().is_empty()
 }
+
+test "the widest screen can be filled with spaces, and still knows where its line began" {
+  var recording = recording_of(" ".repeat(131_069) + "ab", columns: 65_535)
+  recording.move(0s, :to(Position { row: 1, column: 65_534 }))
+  recording.write(0s, "x")
+  expect tails(recording) == "b"
+}
