@@ -2,7 +2,7 @@
 
 part leftovers, regions
 
-import ./line { Glyph, Line, Place }
+import ./line { Cell, Glyph, Line, Place }
 import ./style { Style }
 
 const tab_stop = 8
@@ -64,6 +64,37 @@ pub type Screen {
   style: Style = Style {},
 }
   claim @lines.size >= @rows and @cursor.row < @rows and @cursor.column < @columns
+  // A Line never holds half of a wide character, and this keeps the right edge from cutting one.
+  claim every line in @lines { line.cells.size <= @columns }
+  // Every character traces to the one write that has its number, and that write contained it.
+  claim every number, write in @writes { write.number == number }
+  claim every line in @lines {
+    every cell in line.cells { is_traced(cell, @writes) }
+  }
+
+spec fn is_traced(cell: Cell, writes: [Write]) -> Bool {
+  if cell is :narrow(glyph) | :wide(glyph) {
+    glyph.write < writes.size and writes[glyph.write].text.char_list().has(glyph.char)
+  } else {
+    true
+  }
+}
+
+// Whether every character from the first `write_count` writes was already in its cell, with the
+// same write. So an old write is never given a new character, and a character never changes its
+// write.
+spec fn keeps_origins(before: [Line], after: [Line], write_count: Int) -> Bool {
+  every number, line in after {
+    every column in 0..line.cells.size {
+      if line.glyph(column) is some(glyph) and glyph.write < write_count {
+        number < before.size
+          and before[number].glyph(column) is some(earlier)
+          and earlier.write == glyph.write
+          and earlier.char == glyph.char
+      }
+    }
+  }
+}
 
 internal fn Screen.new(columns: Extent, rows: Extent) -> Screen {
   Screen { columns, rows, lines: List.filled(rows, Line.new()) }
@@ -94,16 +125,21 @@ pub fn Screen.character(self, row: Int, column: Int) -> Character? {
 // Plays one write, given the width of each of its characters.
 internal fn Screen.write(edit self, time: Duration, text: Str, widths: [Width]) {
   require widths.size == text.char_list().size
+  claim @writes == old @writes + [Write { number: old @writes.size, time, text }]
+  claim keeps_origins(old @lines, @lines, old @writes.size)
 
   number = @writes.size
   @writes.push(Write { number, time, text })
   for index, char in text.char_list() {
+    invariant keeps_origins(old @lines, @lines, number)
+
     if widths[index] == 0 { @add_mark(char) } else { @print(char, widths[index], number) }
   }
 }
 
 fn Screen.print(edit self, char: Char, width: Int, write: Size) {
   require 1 <= width <= min(2, @columns)
+  proved require write < @writes.size and @writes[write].text.char_list().has(char)
 
   if @is_wrap_pending or @cursor.column + width > @columns { @wrap() }
 
@@ -132,6 +168,8 @@ fn Screen.add_mark(edit self, mark: Char) {
 }
 
 internal fn Screen.move(edit self, move: Move) {
+  claim @writes == old @writes and keeps_origins(old @lines, @lines, @writes.size)
+
   Position { row, column } = @cursor
   match move {
     :to(position) => @go_to(position.row, position.column)
@@ -162,6 +200,8 @@ fn Screen.go_to_next_row(edit self, column: Size) {
 }
 
 internal fn Screen.erase(edit self, erasure: Erasure) {
+  claim @writes == old @writes and keeps_origins(old @lines, @lines, @writes.size)
+
   line = @cursor_line()
   column = @cursor.column
   (start, end) = match erasure {
