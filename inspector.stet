@@ -51,6 +51,8 @@ pub fn Recording.new(columns: Extent, rows: Extent, take width_of: fn(Char) -> I
 // Plays text. A newline, carriage return, tab or backspace in it moves the cursor, and each stretch
 // between those is a write of its own.
 pub fn Recording.write(edit self, time: Duration, text: Str) fails Refusal {
+  claim if fails { identical(self, old self) }
+
   @play(time, steps.actions_of(text, @screen.columns, @width_of))
 }
 
@@ -68,6 +70,9 @@ pub fn Recording.set_style(edit self, time: Duration, new_style: Style) fails Re
 }
 
 fn Recording.play(edit self, time: Duration, take actions: List<Action>) fails Refusal {
+  claim fails == (time < (old @steps.last()?.time else 0s))
+  claim if fails { identical(self, old self) }
+
   latest = @steps.last()?.time else 0s
   if time < latest { fail :time_went_back(latest) }
 

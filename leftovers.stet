@@ -7,12 +7,34 @@ part of screen
 pub data Leftover { text: Text, place: Place, end_column: Size, write: Write, replaced_by: Write }
 
 // Returns the leftovers in the scrollback and on the screen, in reading order.
-pub fn Screen.leftovers(self) -> List<Leftover> { @leftovers_from(0) }
+pub fn Screen.leftovers(self) -> List<Leftover> {
+  claim every leftover in result { @is_leftover(leftover) }
+  claim @are_all_found(result, 0, @lines.size)
+
+  @leftovers_from(0)
+}
 
 internal fn Screen.leftovers_from(self, first_line: Size) -> List<Leftover> {
+  claim every leftover in result { @is_leftover(leftover) }
+  claim @are_all_found(result, first_line, @lines.size)
+
   var found = List<Leftover>()
   for line in first_line..@lines.size {
-    for span in @stale_spans(line) { found.push(@leftover(line, span)) }
+    invariant every leftover in found { @is_leftover(leftover) }
+    invariant @are_all_found(found, first_line, line)
+
+    spans = @stale_spans(line)
+    for index, span in spans {
+      invariant every leftover in found { @is_leftover(leftover) }
+      invariant @are_all_found(found, first_line, line)
+      invariant every column in 0..@lines[line].cells.size {
+        if spans[..index].any(done => done.first <= column <= done.last) {
+          is_within(found, line, column)
+        }
+      }
+
+      found.push(@leftover(line, span))
+    }
   }
 
   found
@@ -24,8 +46,23 @@ data Span { first: Size, last: Size }
 // Blank cells and stale spaces don't divide a span, so that a tail of several words is one
 // leftover.
 fn Screen.stale_spans(self, line: Size) -> List<Span> {
+  require line < @lines.size
+  claim every span in result { @is_stale_span(line, span) }
+  claim every column in 0..@lines[line].cells.size {
+    if @shows_stale(line, column) { result.any(span => span.first <= column <= span.last) }
+  }
+
   var spans = List<Span>(), is_open = false
   for column in 0..@lines[line].cells.size {
+    invariant every span in spans { @is_stale_span(line, span) and span.last < column }
+    invariant if is_open {
+      spans.size > 0 and @has_only_stale(line, spans[spans.size - 1].first, column)
+    }
+
+    invariant every done in 0..column {
+      if @shows_stale(line, done) { spans.any(span => span.first <= done <= span.last) }
+    }
+
     glyph = @lines[line].glyph(column) else continue
     if @replacing_write(line, glyph) is none {
       is_open = false
@@ -44,6 +81,10 @@ fn Screen.stale_spans(self, line: Size) -> List<Span> {
 }
 
 fn Screen.leftover(self, line: Size, span: Span) -> Leftover {
+  proved require line < @lines.size and @is_stale_span(line, span)
+  claim @is_leftover(result)
+  claim result.place == Place { line, column: span.first } and result.end_column > span.last
+
   glyph = @lines[line].glyph(span.first) else panic("a span begins with a character")
   replacing = @replacing_write(line, glyph) else panic("a span begins with a stale character")
   Leftover {
@@ -65,4 +106,74 @@ fn Screen.write_after(self, write: Size, place: Place) -> Size? {
   line = @lines[place.line]
   glyph = try line.glyph(line.first_column(place.column))
   if glyph.write > write { glyph.write } else { none }
+}
+
+// The claims above are written in terms of these definitions.
+
+// All of a leftover's characters are stale, it begins with a visible one, and the write that it
+// blames came after that character's.
+spec fn Screen.is_leftover(self, leftover: Leftover) -> Bool {
+  Place { line, column } = leftover.place
+  @shows_stale(line, column)
+    and column < leftover.end_column
+    and @has_only_stale(line, column, leftover.end_column)
+    and @lines[line].glyph(column) is some(glyph)
+    and leftover.write.number == glyph.write
+    and leftover.replaced_by.number > glyph.write
+}
+
+// Each visible stale character in a range of lines is in one of the leftovers.
+spec fn Screen.are_all_found(self, found: [Leftover], first_line: Int, end_line: Int) -> Bool {
+  every line in first_line..min(end_line, @lines.size) {
+    every column in 0..@columns {
+      if @shows_stale(line, column) { is_within(found, line, column) }
+    }
+  }
+}
+
+spec fn is_within(found: [Leftover], line: Int, column: Int) -> Bool {
+  any leftover in found {
+    leftover.place.line == line and leftover.place.column <= column < leftover.end_column
+  }
+}
+
+spec fn Screen.is_stale_span(self, line: Size, span: Span) -> Bool {
+  span.first <= span.last
+    and @shows_stale(line, span.first)
+    and @shows_stale(line, span.last)
+    and @has_only_stale(line, span.first, span.last + 1)
+}
+
+spec fn Screen.has_only_stale(self, line: Int, start: Int, end: Int) -> Bool {
+  every column in start..end {
+    if @glyph_at(line, column) is some(glyph) { @is_stale(line, glyph) }
+  }
+}
+
+spec fn Screen.shows_stale(self, line: Int, column: Int) -> Bool {
+  @glyph_at(line, column) is some(glyph) and glyph.is_visible() and @is_stale(line, glyph)
+}
+
+// A character is stale if a later write covers the cell where its row or its wrapped line began.
+spec fn Screen.is_stale(self, line: Int, glyph: Glyph) -> Bool {
+  @is_covered_later(line, glyph.row_start, glyph.write)
+    or (glyph.wrapped_from is some(start)
+      and @is_covered_later(start.line, start.column, glyph.write))
+}
+
+spec fn Screen.is_covered_later(self, line: Int, column: Int, write: Int) -> Bool {
+  (@cell_at(line, column) is :narrow(glyph) | :wide(glyph) and glyph.write > write)
+    or (@cell_at(line, column - 1) is :wide(before) and before.write > write)
+}
+
+spec fn Screen.glyph_at(self, line: Int, column: Int) -> Glyph? {
+  if @cell_at(line, column) is :narrow(glyph) | :wide(glyph) { glyph } else { none }
+}
+
+spec fn Screen.cell_at(self, line: Int, column: Int) -> Cell {
+  if 0 <= line < @lines.size and 0 <= column < @lines[line].cells.size {
+    @lines[line].cells[column]
+  } else {
+    :blank
+  }
 }
