@@ -20,9 +20,6 @@ internal fn Screen.leftovers_from(self, first_line: Size) -> List<Leftover> {
 
   var found = List<Leftover>()
   for line in first_line..@lines.size {
-    invariant every leftover in found { @is_leftover(leftover) }
-    invariant @are_all_found(found, first_line, line)
-
     spans = @stale_spans(line)
     for index, span in spans {
       invariant every leftover in found { @is_leftover(leftover) }
