@@ -78,3 +78,17 @@ test "periods say when something was on show" {
   expect recording.periods(:screen, :blank) == [Period { from: 0s, until: 10ms }]
   expect recording.periods(:screen, :contains("oops")).is_empty()
 }
+
+fn complaint(expected: Expectation) -> Text {
+  shown = sample()
+  shown.check(:row(1), expected) catch mismatch { return "{mismatch}" }
+  "met"
+}
+
+test "each kind of mismatch says what was expected" {
+  expect complaint(:reads("ine")) == "met"
+  expect complaint(:reads("x")) == "expected row(1) to read\n  |x\nbut it reads\n  |ine"
+  expect complaint(:lacks("n")) == "expected row(1) to lack\n  |n\nbut it reads\n  |ine"
+  expect complaint(:blank) == "expected row(1) to be blank, but it reads\n  |ine"
+  expect complaint(:styled(Style { bold: true })).contains("bold: true")
+}
