@@ -19,3 +19,25 @@
 5. Text is said to have vanished or flickered only if it really left its place. Drawing the same
    text again, or scrolling it away, is neither.
 6. A command that is refused changes nothing.
+
+## Other rules that a user would notice
+- A line begins at its first visible character, as it stood when the text was written. So replacing
+  only its indentation makes no leftover, and nor does writing in the middle of it.
+- Erasing a line's beginning makes no leftover until a later write covers that cell.
+- A space is visible only if it's underlined, struck through, inverse or has a background color.
+- `\n` also returns to column 0. Tab stops are 8 columns apart, and the bell does nothing.
+- After the last column is written, the cursor waits on it until more text wraps. A move or an
+  erasure ends the wait, apart from a tab or saving the cursor.
+- A wide character that doesn't fit in the row wraps, and leaves the last cell as it was. Writing
+  over or erasing either half removes both, and a region that touches either half reads all of it.
+- Widths are by code point, so a joined emoji takes the sum of its parts. A character of no width
+  joins the one before the cursor and belongs to that one's write. It's dropped if there's none.
+- Moves stop at the edges, and only a newline, a line feed or a wrap scrolls. Saving the cursor keeps
+  just its position, and restoring it with nothing saved goes to the top left.
+- Erased cells have no style. The scrollback has no limit, and is never erased.
+- `:contains` and `:lacks` see across a wrap if the region has whole rows. `:styled` isn't met by a
+  region with nothing visible in it.
+- Text that's overwritten within its own frame has vanished after no time. A write is reported once,
+  at its first loss. A new style or an added accent doesn't make a character vanish.
+- A stale tail stays the same tail while later writes cover its front. Its text is what was left as
+  it reached the age that was asked for.
