@@ -23,6 +23,8 @@
 ## Other rules that a user would notice
 - A line begins at its first visible character, as it stood when the text was written. So replacing
   only its indentation makes no leftover, and nor does writing in the middle of it.
+- A line that has wrapped carries on while the cursor stays on its row and doesn't go left. Any other
+  move begins a new line, even one that the edge stops, and so does erasing the screen or its start.
 - Erasing a line's beginning makes no leftover until a later write covers that cell.
 - A space is visible only if it's underlined, struck through, inverse or has a background color.
 - `\n` also returns to column 0. Tab stops are 8 columns apart, and the bell does nothing.

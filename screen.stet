@@ -213,7 +213,12 @@ internal fn Screen.erase(edit self, erasure: Erasure) {
 
   @lines[line].erase(start, end)
   if end == @columns { @lines[line].wraps = false }
-  if erasure is :to_screen_start | :screen { @erase_lines(@scrollback_size(), line) }
+  if erasure is :to_screen_start | :screen {
+    // The rows that wrapped onto this one are going, so what's written next begins a new line.
+    @wrapped_from = none
+    @erase_lines(@scrollback_size(), line)
+  }
+
   if erasure is :to_screen_end | :screen { @erase_lines(line + 1, @lines.size) }
   @is_wrap_pending = false
 }

@@ -1,4 +1,4 @@
-import inspector { Leftover, Place, Position, Recording, Style, Write, standard_width }
+import inspector { Erasure, Leftover, Place, Position, Recording, Style, Write, standard_width }
 
 fn recording_of(text: Str, columns: Int = 20) -> Recording {
   var recording = Recording.new(columns, 3, standard_width)
@@ -80,6 +80,35 @@ test "a row that was written afresh is no longer part of the line that wrapped o
   recording.move(0s, :to(Position { row: 0, column: 0 }))
   recording.write(0s, "wxyz")
   expect tails(recording) == ""
+}
+
+// Wraps a line, erases, writes more on the second row, and then writes over the first.
+fn tails_after_erasing(erasure: Erasure) -> Text {
+  var recording = recording_of("abcdefghijkl", columns: 10)
+  recording.erase(0s, erasure)
+  recording.move(0s, :to(Position { row: 1, column: 4 }))
+  recording.write(0s, "body")
+  recording.move(0s, :to(Position { row: 0, column: 0 }))
+  recording.write(0s, "Title")
+  tails(recording)
+}
+
+test tails_after_erasing {
+  :screen          => ""
+  :to_screen_start => ""
+  // These leave the first row standing, so the line carries on.
+  :to_screen_end   => "fghij|kl  body"
+  :to_line_end     => "fghij|kl  body"
+  :line            => "fghij|body"
+}
+
+test "a line that wraps after the screen was erased has its own beginning" {
+  var recording = recording_of("abcde", columns: 4)
+  recording.erase(0s, :screen)
+  recording.write(0s, "long")
+  recording.move(0s, :to(Position { row: 1, column: 1 }))
+  recording.write(0s, "x")
+  expect tails(recording) == "on|g"
 }
 
 test "the highlighted spaces of a longer menu entry are a leftover" {

@@ -93,6 +93,7 @@ fn Model.go_to(edit self, row: Int, column: Int) {
 
 fn Model.erase(edit self, erasure: Erasure) {
   @column = min(@column, @columns - 1)
+  if erasure is :to_screen_start | :screen { @wrapped_from = [] }
   for line in @top..@top + @rows {
     for column in 0..@columns {
       is_hit = match erasure {
