@@ -25,6 +25,7 @@
   only its indentation makes no leftover, and nor does writing in the middle of it.
 - A line that has wrapped carries on while the cursor stays on its row and doesn't go left. Any other
   move begins a new line, even one that the edge stops, and so does erasing the screen or its start.
+- A leftover blames the later write at its row's beginning, or else the one at its wrapped line's.
 - Erasing a line's beginning makes no leftover until a later write covers that cell.
 - A space is visible only if it's underlined, struck through, inverse or has a background color.
 - `\n` also returns to column 0. Tab stops are 8 columns apart, and the bell does nothing.

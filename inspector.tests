@@ -52,12 +52,31 @@ test "a command that's refused changes nothing" {
 
   expect recording.write(4ms, "1") fails :time_went_back(5ms)
   expect recording.erase(4ms, :screen) fails :time_went_back(5ms)
+  expect recording.move(4ms, :down(1)) fails :time_went_back(5ms)
+  expect recording.set_style(4ms, Style { bold: true }) fails :time_went_back(5ms)
   expect recording.write(9ms, "1\n\u{1b}[2K") fails :control_character('\u{1b}')
   expect recording.write(9ms, "1\n2") fails :bad_width('2', 2)
   expect recording.write(9ms, "13") fails :bad_width('3', 3)
   expect recording.write(9ms, "1x") fails :bad_width('x', -1)
   expect recording.screen == before and recording.screen_at(1h) == before
   expect recording.write(5ms, "1") succeeds
+}
+
+fn one_column(_char: Char) -> Int { 1 }
+
+test "every control character is refused, apart from the five that can be played" {
+  var refused = List<Int>()
+  for code in 0..0x100 {
+    var recording = Recording.new(12, 2, one_column)
+    char = Char(u8(code))
+    recording.write(0s, "{char}") catch refusal {
+      expect refusal == :control_character(char)
+      refused.push(code)
+    }
+  }
+
+  expect refused.size == 60
+  expect refused.all(code => code is 0..=6 | 0xb | 0xc | 0xe..=0x1f | 0x7f..=0x9f)
 }
 
 test "a refusal says what was wrong" {

@@ -50,7 +50,21 @@ test "a wide character is read whole from either of its columns" {
   expect line_of("日本").text(1, 4) == "日本"
 }
 
-test "a space can only be seen if its style shows" {
-  expect not Glyph { char: ' ', write: 0, style: Style { bold: true } }.is_visible()
-  expect Glyph { char: ' ', write: 0, style: Style { background: :palette(2) } }.is_visible()
+fn is_space_visible(style: Style) -> Bool { Glyph { char: ' ', write: 0, style }.is_visible() }
+
+test is_space_visible {
+  Style {}                            => false
+  Style { bold: true }                => false
+  Style { dim: true, italic: true }   => false
+  Style { foreground: :palette(2) }   => false
+  Style { background: :palette(2) }   => true
+  Style { background: :rgb(0, 0, 0) } => true
+  Style { underline: true }           => true
+  Style { strikethrough: true }       => true
+  Style { inverse: true }             => true
+}
+
+test "any kind of space is invisible, unless it has an accent" {
+  expect not Glyph { char: each(' ', '\u{a0}', '\u{3000}'), write: 0 }.is_visible()
+  expect Glyph { char: ' ', marks: "\u{301}", write: 0 }.is_visible()
 }

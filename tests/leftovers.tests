@@ -1,4 +1,6 @@
-import inspector { Erasure, Leftover, Place, Position, Recording, Style, Write, standard_width }
+import inspector {
+  Erasure, Leftover, Move, Place, Position, Recording, Style, Write, standard_width,
+}
 
 fn recording_of(text: Str, columns: Int = 20) -> Recording {
   var recording = Recording.new(columns, 3, standard_width)
@@ -80,6 +82,40 @@ test "a row that was written afresh is no longer part of the line that wrapped o
   recording.move(0s, :to(Position { row: 0, column: 0 }))
   recording.write(0s, "wxyz")
   expect tails(recording) == ""
+}
+
+// Wraps a line, moves, writes an "x", and then writes over the line's beginning.
+fn tails_after_moving(move: Move) -> Text {
+  var recording = recording_of("abcdefghijkl", columns: 10)
+  recording.move(0s, move)
+  recording.write(0s, "x")
+  recording.move(0s, :to(Position { row: 0, column: 0 }))
+  recording.write(0s, "0123456789")
+  tails(recording)
+}
+
+test tails_after_moving {
+  :right(2)                           => "kl  x"
+  :right(99)                          => "kl       x"
+  :tab                                => "kl      x"
+  :to_column(2)                       => "klx"
+  :to(Position { row: 1, column: 3 }) => "kl x"
+  :save                               => "klx"
+  :left(1)                            => "k"
+  :down(1)                            => "kl"
+  :line_feed                          => "kl"
+  :new_line                           => "kl"
+}
+
+test "the write that replaced a row's beginning is blamed before the one that replaced its line's" {
+  var recording = recording_of("abcdefg", columns: 4)
+  for row in each([0, 1], [1, 0]) {
+    recording.move(0s, :to(Position { row, column: 0 }))
+    recording.write(0s, "{row}")
+  }
+
+  expect recording.screen.leftovers().map(leftover => (leftover.text, leftover.replaced_by.text))
+    == [("bcd", "0"), ("fg", "1")]
 }
 
 // Wraps a line, erases, writes more on the second row, and then writes over the first.

@@ -1,4 +1,6 @@
 import inspector { Box, Expectation, Period, Recording, Region, Screen, Style, standard_width }
+import sim
+import tasks
 
 // The scrollback has "gone", and the rows are "a long l", "ine", "日本 > " and an empty one.
 fn sample() -> Screen {
@@ -25,6 +27,22 @@ test text_of {
   :row(3)         => ""
   box(0, 2, 2, 3) => "lon\ne"
   box(2, 1, 1, 2) => "日本"
+}
+
+test "a region that reaches past an edge panics, so it can't pass for blank" {
+  expect sample().meets(box(3, 7, 1, 1), :blank)
+
+  sim.allow_panics(1)
+  region = each(:row(4), box(3, 7, 1, 2), box(3, 7, 2, 1), box(0, 8, 1, 1))
+  expect tasks.isolated(() => sample().meets(region, :blank)) fails tasks.StopReport { .. }
+}
+
+test "asking for a cell outside the screen and its scrollback panics" {
+  expect sample().character(-1, 0) is not none and sample().character(3, 7) is none
+
+  sim.allow_panics(1)
+  (row, column) = each((-2, 0), (4, 0), (0, -1), (0, 8))
+  expect tasks.isolated(() => sample().character(row, column)) fails tasks.StopReport { .. }
 }
 
 fn meets(region: Region, expected: Expectation) -> Bool { sample().meets(region, expected) }

@@ -46,6 +46,11 @@ test "text that scrolls away, spaces, and a letter that gains an accent aren't l
   expect lost(played([(0s, "e"), (1ms, "\u{301}")])).is_empty()
 }
 
+test "a letter is lost if its accent goes or changes" {
+  expect lost(played([(0s, "e\u{301}"), (1ms, each("\re", "\re\u{300}"))]))
+    == [("e\u{301}", 0s, 1ms)]
+}
+
 test "text is lost if it's overwritten on its way to the scrollback" {
   expect lost(played([(0s, "one"), (1ms, "\rtwo\rsix\n\n\n")]))
     == [("one", 0s, 1ms), ("two", 1ms, 1ms)]
