@@ -8,6 +8,9 @@
   wrapped onto that row count, since a person sees a stale tail when either beginning is replaced.
 - **Is a spinner's label a leftover?** A spinner that redraws only the first character of its line
   meets the spec's definition, and nothing shows that it was meant, so the label is reported.
+- **Does a highlighted space vanish when a plain one replaces it?** No, since it's the same text in a
+  new style, and otherwise every menu entry with a space would be reported as its highlight moved on.
+  So a bar of colored spaces is only reported if it's erased, or covered by other characters.
 - **How soon is "almost immediately"?** The tester passes the limit.
 
 ## Rules that must always hold

@@ -51,7 +51,7 @@ pub fn Watcher.see_frame(edit self, time: Duration, screen: Screen) {
     was_there = @seen[place.line - @first_line].get(place.column) is some(:showing(before))
       and before.glyph.reads_as(glyph)
 
-    if not was_there and not shows(screen.lines[place.line], place.column, glyph) {
+    if not was_there and not holds(screen.lines[place.line], place.column, glyph) {
       @lose(screen, place, Sighting { glyph, since: time }, time)
     }
   }
@@ -71,9 +71,14 @@ fn Watcher.see_line(edit self, time: Duration, screen: Screen, line: Size) {
   // The first and last columns that have just come back, by when they went blank.
   var returns = Map<Duration, (Size, Size)>()
   for column, edit memory in seen {
-    if memory is :showing(before) and not shows(row, column, before.glyph) {
-      @lose(screen, Place { line, column }, before, time)
-      memory = :blanked(before.glyph, time)
+    if memory is :showing(before) {
+      if not holds(row, column, before.glyph) {
+        @lose(screen, Place { line, column }, before, time)
+        memory = :blanked(before.glyph, time)
+      } else if row.visible_glyph(column) is none {
+        // A space that has lost its highlight didn't leave, but there's no more of it to follow.
+        memory = :nothing
+      }
     }
 
     glyph = row.visible_glyph(column) else continue
@@ -92,8 +97,8 @@ fn Watcher.see_line(edit self, time: Duration, screen: Screen, line: Size) {
   }
 }
 
-fn shows(row: Line, column: Size, glyph: Glyph) -> Bool {
-  row.visible_glyph(column) is some(current) and current.reads_as(glyph)
+fn holds(row: Line, column: Size, glyph: Glyph) -> Bool {
+  row.glyph(column) is some(current) and current.reads_as(glyph)
 }
 
 fn Watcher.lose(edit self, screen: Screen, place: Place, sighting: Sighting, time: Duration) {

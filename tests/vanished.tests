@@ -40,6 +40,20 @@ test "text that's drawn again keeps its age, even through an erasure or a new st
   expect lost(recording).is_empty()
 }
 
+test "a menu entry's spaces aren't lost when its highlight goes, but are when they're erased" {
+  var recording = played([])
+  for (time, inverse) in [(0ms, true), (10ms, false), (20ms, true)] {
+    recording.set_style(time, Style { inverse })
+    recording.write(time, "\r red fig")
+  }
+
+  expect lost(recording).is_empty() and recording.flickers(100ms).is_empty()
+
+  recording.move(30ms, :to_column(0))
+  recording.erase(30ms, :cells(1))
+  expect lost(recording) == [(" red fig", 20ms, 30ms)]
+}
+
 test "text that scrolls away, spaces, and a letter that gains an accent aren't lost" {
   expect lost(played([(0s, "one\ntwo\nsix\n"), (1ms, "\n\n\n")])).is_empty()
   expect lost(played([(0s, "    "), (1ms, "\rtext")])).is_empty()
