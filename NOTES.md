@@ -45,5 +45,6 @@
   region with nothing visible in it.
 - Text that's overwritten within its own frame has vanished after no time. A write is reported once,
   at its first loss. A new style or an added accent doesn't make a character vanish.
+- A character flickers only if nothing could be seen in its first cell during the gap.
 - A stale tail stays the same tail while later writes cover its front. Its text is what was left as
   it reached the age that was asked for.

@@ -81,7 +81,12 @@ fn Watcher.see_line(edit self, time: Duration, screen: Screen, line: Size) {
       }
     }
 
-    glyph = row.visible_glyph(column) else continue
+    glyph = row.visible_glyph(column) else {
+      // The second half of a wide character isn't a gap.
+      if row.visible_glyph(row.first_column(column)) is not none { memory = :nothing }
+      continue
+    }
+
     if memory is :blanked(before, went) and time - went < @limit and glyph.reads_as(before) {
       returns.get_or_insert(went, (column, column)).1 = column
     }

@@ -35,6 +35,12 @@ test "a spinner doesn't flicker, and nor does text that's followed by something 
   expect blinks(played([(0s, "a"), (10ms, "\r "), (20ms, "\rb"), (30ms, "\ra")])).is_empty()
 }
 
+test "a cell that a wide character covers isn't blank" {
+  expect blinks(played([(0s, "ab"), (10ms, "\r日"), (20ms, "\rab")])).is_empty()
+  expect blinks(played([(0s, "ab"), (10ms, "\r  "), (20ms, "\r日"), (30ms, "\rab")])).is_empty()
+  expect blinks(played([(0s, "ab"), (10ms, "\r\u{3000}"), (20ms, "\rab")])) == [("ab", 10ms, 20ms)]
+}
+
 test "parts that went blank at different times are reported apart" {
   expect blinks(played([(0s, "ab"), (10ms, "\r "), (20ms, " "), (30ms, "\rab")]))
     == [("a", 10ms, 30ms), ("b", 20ms, 30ms)]

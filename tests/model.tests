@@ -217,7 +217,10 @@ fn compare_flickers(recording: Recording, frames: [Model], limit: Int) {
     for place in model.cells.keys() {
       ink = model.visible(place) else continue
       var from = index
-      while from > 0 and frames[from - 1].visible(place) is none { from -= 1 }
+      while from > 0 and (frames[from - 1].cells.get(place)?.letter else :space) == :space {
+        from -= 1
+      }
+
       if 0 < from < index and index - from < limit and frames[from - 1].shows(ink) {
         gaps.add((place.line, from, index))
       }
