@@ -62,6 +62,19 @@ test "a command that's refused changes nothing" {
   expect recording.write(5ms, "1") succeeds
 }
 
+test "a write that shows nothing still has its frame, and time can't go back before it" {
+  var recording = Recording.new(4, 2, standard_width)
+  recording.write(0ms, "full")
+  before = recording.screen
+  recording.write(10ms, each("", "\u{7}"))
+  expect recording.screen == before
+  expect recording.write(5ms, "a") fails :time_went_back(10ms)
+
+  var times = List<Duration>()
+  recording.each_frame((time, _) => times.push(time))
+  expect times == [0ms, 10ms]
+}
+
 fn one_column(_char: Char) -> Int { 1 }
 
 test "every control character is refused, apart from the five that can be played" {

@@ -3,7 +3,14 @@
 import ./screen { Erasure, Extent, Move, Screen, Width }
 import ./style { Style }
 
-pub type Action = write(Text, List<Width>) | move(Move) | erase(Erasure) | set_style(Style)
+pub type Action =
+  | write(Text, List<Width>)
+  | move(Move)
+  | erase(Erasure)
+  | set_style(Style)
+  // A write that's empty, or only rings the bell, still takes the recording up to its time.
+  | nothing
+
 pub data Step { time: Duration, action: Action }
 
 // Why a command was refused.
@@ -31,6 +38,7 @@ pub fn Step.apply(self, edit screen: Screen) {
     :move(move) => screen.move(move)
     :erase(erasure) => screen.erase(erasure)
     :set_style(style) => screen.set_style(style)
+    :nothing => {}
   }
 }
 
@@ -54,6 +62,7 @@ pub fn actions_of(text: Str, columns: Extent, width_of: fn(Char) -> Int) -> List
   }
 
   if not stretch.is_empty() { actions.push(:write(stretch, widths)) }
+  if actions.is_empty() { actions.push(:nothing) }
   actions
 }
 
