@@ -1,6 +1,7 @@
 // Compares the package with a plain terminal that keeps every cell of every frame.
 
-import inspector { Erasure, Place, Position, Recording, standard_width }
+import inspector { Erasure, Move, Place, Position, Recording, Style, standard_width }
+import random
 
 // Few letters and a small screen, so that commands often land on each other.
 table Letter | char: Char | width: Int {
@@ -8,6 +9,14 @@ table Letter | char: Char | width: Int {
   b          | 'b'        | 1
   space      | ' '        | 1
   sun        | '日'       | 2
+  accent     | '\u{301}'  | 0
+}
+
+table Look | style: Style                      | shows_spaces: Bool {
+  plain    | Style {}                          | false
+  bold     | Style { bold: true }              | false
+  lined    | Style { underline: true }         | true
+  colored  | Style { background: :palette(4) } | true
 }
 
 type Few = Int where 0 <= it <= 5
@@ -17,14 +26,29 @@ type Rows = Int where 1 <= it <= 3
 type Command =
   | write(List<Letter>)
   | go_to(Few, Few)
+  | move(Move)
   | carriage_return
   | new_line
+  | tab
+  | backspace
   | erase(Erasure)
+  | set_look(Look)
   | wait
 
 // Both cells of a wide character hold the same Ink. `beginnings` are the places where its row and
 // its wrapped line began.
-data Ink { letter: Letter, write: Int, place: Place, beginnings: List<Place> }
+data Ink {
+  letter: Letter,
+  accents: Int,
+  look: Look,
+  write: Int,
+  place: Place,
+  beginnings: List<Place>,
+}
+
+fn Ink.text(self) -> Text { "{@letter.char}" + "\u{301}".repeat(@accents) }
+
+fn Ink.is_visible(self) -> Bool { @letter != :space or @accents > 0 or @look.shows_spaces }
 
 type Model {
   columns: Int,
@@ -34,9 +58,14 @@ type Model {
   line: Int = 0,
   // This equals `columns` after a row is filled.
   column: Int = 0,
-  wrapped_from: List<Place> = [],
-  // Every character that was written, with its time.
-  history: List<(Duration, Ink)> = [],
+  saved: (Int, Int) = (0, 0),
+  look: Look = :plain,
+  // The lines that text ran off the end of, and whose ends haven't been erased since.
+  overflowed: Set<Int> = Set(),
+  // The line that the cursor last jumped to.
+  jumped_to: Int = 0,
+  // The visible characters that were written in this frame.
+  drawn: List<Ink> = [],
   writes: Int = 0,
 }
 
@@ -45,55 +74,108 @@ fn Model.remove(edit self, line: Int, column: Int) {
   @cells.retain((_, other) => other.place != ink.place)
 }
 
-fn Model.new_line(edit self) {
+fn Model.next_line(edit self, column: Int) {
   @line += 1
-  @column = 0
+  @column = column
   @top = max(@top, @line - @rows + 1)
-  @wrapped_from = []
 }
 
-fn Model.row_beginning(self, before: Int) -> Place? {
-  @cells.values()
-    .filter(ink => ink.letter != :space)
-    .map(ink => ink.place)
-    .filter(place => place.line == @line and place.column < before)
-    .min()
+// Returns the visible characters in reading order.
+fn Model.visible_inks(self) -> List<Ink> {
+  var inks = @cells.values().filter(ink => ink.is_visible()).sorted_by(ink => ink.place)
+  inks.dedup()
+  inks
 }
 
-fn Model.put(edit self, time: Duration, letter: Letter) {
+// The package carries a line's beginning along as it wraps. This reads it off the screen instead,
+// so it can't name text that has gone.
+fn Model.beginnings(self, place: Place) -> List<Place> {
+  var first_line = @line
+  while first_line > @jumped_to and @overflowed.has(first_line - 1) { first_line -= 1 }
+
+  before = @visible_inks().map(ink => ink.place).filter(other => other < place)
+  var found: List<Place> = [before.first_where(other => other.line == @line) else place]
+  if before.first_where(other => first_line <= other.line < @line) is some(start) {
+    found.push(start)
+  }
+
+  found
+}
+
+fn Model.put(edit self, letter: Letter) {
   if @column + letter.width > @columns {
-    var line_start = copy @wrapped_from
-    if line_start.is_empty() and @row_beginning(@columns) is some(place) { line_start = [place] }
-    @new_line()
-    @wrapped_from = line_start
+    @overflowed.add(@line)
+    @next_line(0)
   }
 
   place = Place { line: @line, column: @column }
   for offset in 0..letter.width { @remove(@line, @column + offset) }
   ink = Ink {
     letter,
+    accents: 0,
+    look: @look,
     write: @writes,
     place,
-    beginnings: @wrapped_from + [@row_beginning(@column) else place],
+    beginnings: @beginnings(place),
   }
 
   for offset in 0..letter.width {
     @cells[Place { line: @line, column: @column + offset }] = ink
   }
 
-  @history.push((time, ink))
   @column += letter.width
 }
 
+fn Model.add_accent(edit self) {
+  if @column == 0 { return }
+  place = @cells.get(Place { line: @line, column: @column - 1 })?.place else return
+  for _, edit ink in @cells {
+    if ink.place == place { ink.accents += 1 }
+  }
+}
+
+fn Model.write(edit self, letters: [Letter]) {
+  for letter in letters {
+    if letter == :accent { @add_accent() } else { @put(letter) }
+  }
+
+  @drawn.extend(@visible_inks().filter(ink => ink.write == @writes))
+  if not letters.is_empty() { @writes += 1 }
+}
+
+fn Model.cursor(self) -> (Int, Int) { (@line - @top, min(@column, @columns - 1)) }
+
 fn Model.go_to(edit self, row: Int, column: Int) {
-  if @top + row != @line or column < min(@column, @columns - 1) { @wrapped_from = [] }
-  @line = @top + min(row, @rows - 1)
-  @column = min(column, @columns - 1)
+  is_jump = row != @cursor().0 or column < @cursor().1
+  @line = @top + max(0, min(row, @rows - 1))
+  @column = max(0, min(column, @columns - 1))
+  if is_jump { @jumped_to = @line }
+}
+
+fn Model.move(edit self, move: Move) {
+  (row, column) = @cursor()
+  match move {
+    :to(position) => @go_to(position.row, position.column)
+    :to_column(target) => @go_to(row, target)
+    :up(count) => @go_to(row - count, column)
+    :down(count) => @go_to(row + count, column)
+    :left(count) => @go_to(row, column - count)
+    :right(count) => @go_to(row, column + count)
+    :tab => while @column < @columns - 1 {
+      @column += 1
+      if @column % 8 == 0 { break }
+    }
+    :new_line | :line_feed => {
+      @next_line(if move is :new_line { 0 } else { column })
+      @jumped_to = @line
+    }
+    :save => @saved = (row, column)
+    :restore => @go_to(@saved.0, @saved.1)
+  }
 }
 
 fn Model.erase(edit self, erasure: Erasure) {
   @column = min(@column, @columns - 1)
-  if erasure is :to_screen_start | :screen { @wrapped_from = [] }
   for line in @top..@top + @rows {
     for column in 0..@columns {
       is_hit = match erasure {
@@ -107,20 +189,32 @@ fn Model.erase(edit self, erasure: Erasure) {
       }
 
       if is_hit { @remove(line, column) }
+      if is_hit and column == @columns - 1 { _ = @overflowed.swap_remove(line) }
     }
   }
 }
 
-// Returns the visible character that begins at a place.
-fn Model.visible(self, place: Place) -> Ink? {
+// Returns the character that begins at a place.
+fn Model.ink(self, place: Place) -> Ink? {
   ink = try @cells.get(place)
-  if ink.place == place and ink.letter != :space { ink } else { none }
+  if ink.place == place { ink } else { none }
 }
 
-fn Model.shows(self, ink: Ink) -> Bool { @visible(ink.place)?.letter == ink.letter }
+// Whether a character is in its place, perhaps in another style or with more accents.
+fn Model.holds(self, ink: Ink) -> Bool {
+  @ink(ink.place) is some(found) and found.text().starts_with(ink.text())
+}
+
+// Returns the visible character that begins at a place.
+fn Model.visible(self, place: Place) -> Ink? {
+  ink = try @ink(place)
+  if ink.is_visible() { ink } else { none }
+}
+
+fn Model.is_blank(self, place: Place) -> Bool { @cells.get(place)?.is_visible() != true }
 
 // Frame n of the model is at n ms.
-fn play(columns: Columns, rows: Rows, commands: [Command]) -> (Recording, List<Model>) {
+fn play(columns: Int, rows: Int, commands: [Command]) -> (Recording, List<Model>) {
   var recording = Recording.new(columns, rows, standard_width)
   var model = Model { columns, rows }, frames = List<Model>()
   for command in commands {
@@ -128,26 +222,44 @@ fn play(columns: Columns, rows: Rows, commands: [Command]) -> (Recording, List<M
     match command {
       :write(letters) => {
         recording.write(time, letters.map(letter => "{letter.char}").join(""))
-        for letter in letters { model.put(time, letter) }
-        if not letters.is_empty() { model.writes += 1 }
+        model.write(letters)
       }
       :go_to(row, column) => {
         recording.move(time, :to(Position { row, column }))
         model.go_to(row, column)
       }
+      :move(move) => {
+        recording.move(time, move)
+        model.move(move)
+      }
       :carriage_return => {
         recording.write(time, "\r")
-        model.go_to(model.line - model.top, 0)
+        model.move(:to_column(0))
       }
       :new_line => {
         recording.write(time, "\n")
-        model.new_line()
+        model.move(:new_line)
+      }
+      :tab => {
+        recording.write(time, "\t")
+        model.move(:tab)
+      }
+      :backspace => {
+        recording.write(time, "\u{8}")
+        model.move(:left(1))
       }
       :erase(erasure) => {
         recording.erase(time, erasure)
         model.erase(erasure)
       }
-      :wait => frames.push(model)
+      :set_look(look) => {
+        recording.set_style(time, look.style)
+        model.look = look
+      }
+      :wait => {
+        frames.push(model)
+        model.drawn = []
+      }
     }
   }
 
@@ -158,13 +270,13 @@ fn compare_cells(recording: Recording, frames: [Model]) {
   for index, model in frames {
     shown = recording.screen_at(index * 1ms)
     expect shown.scrollback_size() == model.top
-    expect shown.cursor
-      == Position { row: model.line - model.top, column: min(model.column, model.columns - 1) }
+    expect shown.cursor == Position { row: model.cursor().0, column: model.cursor().1 }
     for line in 0..model.top + model.rows {
       for column in 0..model.columns {
-        expect shown.character(line - model.top, column).map(c => (c.text, c.write.number, c.place))
+        found = shown.character(line - model.top, column)
+        expect found.map(c => (c.text, c.write.number, c.place, c.style, c.is_wide))
           == model.cells.get(Place { line, column })
-            .map(ink => ("{ink.letter.char}", ink.write, ink.place))
+            .map(ink => (ink.text(), ink.write, ink.place, ink.look.style, ink.letter == :sun))
       }
     }
   }
@@ -175,13 +287,12 @@ fn compare_leftovers(recording: Recording, frames: [Model]) {
   for index, model in frames {
     time = index * 1ms
     leftovers = recording.screen_at(time).leftovers()
-    for place, ink in model.cells {
-      if ink.letter == :space { continue }
+    for ink in model.visible_inks() {
       is_stale = ink.beginnings.any(
         start => model.cells.get(start) is some(first) and first.write > ink.write
       )
       expect is_stale == leftovers.any(
-        found => found.place <= place < Place { ..found.place, column: found.end_column }
+        found => found.place <= ink.place < Place { ..found.place, column: found.end_column }
       )
     }
 
@@ -189,40 +300,56 @@ fn compare_leftovers(recording: Recording, frames: [Model]) {
   }
 }
 
+// Returns the first of the frames that have shown a character without a break, up to a given one.
+fn shown_since(frames: [Model], last: Int, place: Place) -> Int {
+  var first = last
+  while first > 0 and frames[first - 1].visible(place) is some(ink) and frames[first].holds(ink) {
+    first -= 1
+  }
+
+  first
+}
+
 // A write is lost in the first frame that lacks one of its characters, if that character had been
 // on show for less than the limit and no later write had taken it over.
 fn compare_vanished(recording: Recording, frames: [Model], limit: Int) {
-  var lost = Set<Int>()
-  for (time, ink) in frames[frames.size - 1].history {
-    if ink.letter == :space { continue }
-    var first = time.ms(), end = time.ms()
-    while first > 0 and frames[first - 1].shows(ink) { first -= 1 }
-    while end < frames.size and frames[end].visible(ink.place) == ink { end += 1 }
+  var losses = List<(Int, Place, Int, Int)>()
+  for index, model in frames {
+    before = if index == 0 { List<Ink>() } else { frames[index - 1].visible_inks() }
+    for ink in model.drawn {
+      is_repeat =
+        before.any(seen => seen.place == ink.place and seen.text().starts_with(ink.text()))
+      if not is_repeat and not model.holds(ink) {
+        losses.push((ink.write, ink.place, index, index))
+      }
+    }
 
-    only_repeated = end == time.ms() and first < end
-    if end < frames.size
-        and not frames[end].shows(ink)
-        and end - first < limit
-        and not only_repeated {
-      lost.add(ink.write)
+    for ink in before {
+      if not model.holds(ink) {
+        losses.push((ink.write, ink.place, shown_since(frames, index - 1, ink.place), index))
+      }
     }
   }
 
-  expect recording.vanished(limit * 1ms).map(loss => loss.write.number) == lost.keys().sorted()
+  losses.retain(loss => loss.3 - loss.2 < limit)
+  losses.sort_by(loss => loss.0)
+  losses.dedup_by(loss => loss.0)
+  expect losses == recording.vanished(limit * 1ms)
+    .map(loss => (Int(loss.write.number), loss.place, loss.appeared.ms(), loss.vanished.ms()))
 }
 
 fn compare_flickers(recording: Recording, frames: [Model], limit: Int) {
   var gaps = Set<(Int, Int, Int)>()
   for index, model in frames {
-    for place in model.cells.keys() {
-      ink = model.visible(place) else continue
+    for ink in model.visible_inks() {
       var from = index
-      while from > 0 and (frames[from - 1].cells.get(place)?.letter else :space) == :space {
-        from -= 1
-      }
-
-      if 0 < from < index and index - from < limit and frames[from - 1].shows(ink) {
-        gaps.add((place.line, from, index))
+      while from > 0 and frames[from - 1].is_blank(ink.place) { from -= 1 }
+      if 0 < from < index
+          and index - from < limit
+          and frames[from - 1].visible(ink.place) is some(before)
+          and not frames[from].holds(before)
+          and model.holds(before) {
+        gaps.add((ink.place.line, from, index))
       }
     }
   }
@@ -231,7 +358,7 @@ fn compare_flickers(recording: Recording, frames: [Model], limit: Int) {
   expect found.sorted() == gaps.keys().sorted()
 }
 
-fn compare(columns: Columns, rows: Rows, commands: [Command], limit: Int) {
+fn compare(columns: Int, rows: Int, commands: [Command], limit: Int) {
   (recording, frames) = play(columns, rows, commands)
   compare_cells(recording, frames)
   compare_leftovers(recording, frames)
@@ -261,4 +388,57 @@ test "every short run of redraws agrees with the model" {
   var commands = List<Command>()
   for _ in 0..5 { commands.extend(choices[each(0..5)]) }
   compare(3, 2, commands, 2)
+}
+
+test "whatever comes between a wrap and more text, the line begins where the model says" {
+  choices: List<Command> = [
+    :erase(:screen),
+    :erase(:to_screen_start),
+    :erase(:to_screen_end),
+    :erase(:line),
+    :move(:right(1)),
+    :move(:up(1)),
+    :move(:line_feed),
+    :backspace,
+    :write([:space, :sun, :a]),
+  ]
+
+  first = choices[each(0..9)]
+  second = choices[each(0..9)]
+  ending: List<Command> = [:write([:b]), :go_to(each(0, 1), 0), :write([:sun])]
+  compare(3, 4, [Command.write([:a, :b, :a, :b]), first, second] + ending, 2)
+}
+
+fn any_command(edit rng: random.Rng) -> Command {
+  count = rng.below(3)
+  moves: List<Move> = [:up(count), :down(count), :left(count), :right(count), :to_column(count)]
+  others: List<Command> = [:new_line, :tab, :backspace, :move(:line_feed), :move(:save)]
+  erasures: List<Erasure> = [
+    :cells(count),
+    :to_line_end,
+    :to_line_start,
+    :line,
+    :to_screen_end,
+    :to_screen_start,
+    :screen,
+  ]
+  match rng.below(16) {
+    0..=4 => :write(List.filled_by(1 + rng.below(5), _ => Letter.all[max(0, rng.below(7) - 2)]))
+    5..=6 => :go_to(count, rng.below(2))
+    7 => if count == 0 { :move(:restore) } else { :carriage_return }
+    8 => :move(moves[rng.below(moves.size)])
+    9 => others[rng.below(others.size)]
+    10..=11 => :erase(erasures[rng.below(erasures.size)])
+    12 => :set_look(Look.all[rng.below(Look.all.size)])
+    else => :wait
+  }
+}
+
+// These runs are longer than generated ones, and go back over their text more often. The widest
+// screen has two tab stops.
+test "long runs of redraws agree with the model" (seed: u64, rows: Rows, limit: Few) {
+  var rng = random.new(seed)
+  for columns in [2, 3, 5, 18] {
+    compare(columns, rows, List.filled_by(60, _ => any_command(edit rng)), limit)
+  }
 }
