@@ -47,4 +47,4 @@
   at its first loss. A new style or an added accent doesn't make a character vanish.
 - A character flickers only if nothing could be seen in its first cell during the gap.
 - A stale tail stays the same tail while later writes cover its front. Its text is what was left as
-  it reached the age that was asked for.
+  it reached the age that was asked for. If its end is covered or erased, the rest is a new tail.

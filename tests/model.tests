@@ -1,6 +1,9 @@
 // Compares the package with a plain terminal that keeps every cell of every frame.
 
-import inspector { Erasure, Move, Place, Position, Recording, Style, standard_width }
+import inspector {
+  Box, Erasure, Expectation, Flicker, Leftover, Move, Period, Place, Position, Recording, Style,
+  standard_width,
+}
 import random
 
 // Few letters and a small screen, so that commands often land on each other.
@@ -47,6 +50,8 @@ data Ink {
 }
 
 fn Ink.text(self) -> Text { "{@letter.char}" + "\u{301}".repeat(@accents) }
+
+fn Ink.end(self) -> Int { @place.column + @letter.width }
 
 fn Ink.is_visible(self) -> Bool { @letter != :space or @accents > 0 or @look.shows_spaces }
 
@@ -282,21 +287,147 @@ fn compare_cells(recording: Recording, frames: [Model]) {
   }
 }
 
+// Returns the characters that touch some columns of a line.
+fn Model.inks_in(self, line: Int, start: Int, end: Int) -> List<Ink> {
+  var inks = List<Ink>()
+  for column in start..end {
+    if @cells.get(Place { line, column }) is some(ink) { inks.push_unique(ink) }
+  }
+
+  inks
+}
+
+fn Model.text(self, line: Int, start: Int, end: Int) -> Text {
+  var text = "", next = start
+  for ink in @inks_in(line, start, end) {
+    text.add(" ".repeat(max(0, ink.place.column - next)) + ink.text())
+    next = ink.end()
+  }
+
+  text
+}
+
+// A leftover, with the numbers of its writes.
+data Tail { text: Text, place: Place, end: Int, write: Int, replaced_by: Int }
+
+fn tail_of(found: Leftover) -> Tail {
+  Tail {
+    text: found.text,
+    place: found.place,
+    end: found.end_column,
+    write: found.write.number,
+    replaced_by: found.replaced_by.number,
+  }
+}
+
+fn Model.replaced_by(self, ink: Ink) -> Int? {
+  ink.beginnings
+    .filter_map(start => @cells.get(start)?.write)
+    .first_where(write => write > ink.write)
+}
+
+fn Model.tails(self) -> List<Tail> {
+  var tails = List<Tail>()
+  for line in 0..@top + @rows {
+    for run in @inks_in(line, 0, @columns).split_where(ink => @replaced_by(ink) is none) {
+      first = run.first_where(ink => ink.is_visible()) else continue
+      last = run.last_where(ink => ink.is_visible()) else continue
+      tails.push(Tail {
+        text: @text(line, first.place.column, last.end()),
+        place: first.place,
+        end: last.end(),
+        write: first.write,
+        replaced_by: @replaced_by(first) else panic("a run has only stale characters"),
+      })
+    }
+  }
+
+  tails
+}
+
 fn compare_leftovers(recording: Recording, frames: [Model]) {
   tails = recording.stale_tails()
   for index, model in frames {
     time = index * 1ms
-    leftovers = recording.screen_at(time).leftovers()
-    for ink in model.visible_inks() {
-      is_stale = ink.beginnings.any(
-        start => model.cells.get(start) is some(first) and first.write > ink.write
-      )
-      expect is_stale == leftovers.any(
-        found => found.place <= ink.place < Place { ..found.place, column: found.end_column }
-      )
+    expect recording.screen_at(time).leftovers().map(tail_of) == model.tails()
+    expect model.tails().size == tails.count(tail => tail.from <= time < (tail.until else 1h))
+  }
+}
+
+// Follows each tail from the frame where it appears, and takes it out of the later ones.
+fn compare_stale_tails(recording: Recording, frames: [Model], at_least: Int) {
+  var unclaimed = frames.map(model => model.tails()), expected = List<(Tail, Int, Int?)>()
+  for from in 0..frames.size {
+    for first in replace(edit unclaimed[from], []) {
+      var tail = first, until = from + 1
+      while until < frames.size {
+        index = unclaimed[until].find_where(
+          next => next.place.line == tail.place.line
+            and next.end == tail.end
+            and tail.text.ends_with(next.text)
+        ) else break
+        next = unclaimed[until].remove(index)
+        if until - from < at_least { tail = next }
+        until += 1
+      }
+
+      if until == frames.size {
+        expected.push((tail, from, none))
+      } else if until - from >= at_least {
+        expected.push((tail, from, until))
+      }
+    }
+  }
+
+  expect expected == recording.stale_tails(at_least * 1ms)
+    .map(tail => (tail_of(tail.leftover), tail.from.ms(), tail.until?.ms()))
+}
+
+fn Model.box_text(self, box: Box) -> Text {
+  List
+    .filled_by(box.rows, row => @text(@top + box.top + row, box.left, box.left + box.columns))
+    .map(row => Text(row.trim_end_chars(" ")))
+    .join("\n")
+    .trim_end_chars("\n")
+}
+
+fn Model.meets(self, box: Box, expected: Expectation) -> Bool {
+  var seen = List<Ink>()
+  for line in @top + box.top..@top + box.top + box.rows {
+    seen.extend(@inks_in(line, box.left, box.left + box.columns).filter(ink => ink.is_visible()))
+  }
+
+  match expected {
+    :reads(text) => @box_text(box) == text
+    // The texts that are asked for have one character, so they can't cross a wrap.
+    :contains(text) => seen.any(ink => ink.text().starts_with(text))
+    :lacks(text) => not seen.any(ink => ink.text().starts_with(text))
+    :blank => seen.is_empty()
+    :styled(style) => not seen.is_empty() and seen.all(ink => ink.look.style == style)
+  }
+}
+
+fn compare_periods(recording: Recording, frames: [Model], box: Box) {
+  expectations: List<Expectation> = [
+    :reads(frames[frames.size / 2].box_text(box)),
+    :contains("a"),
+    :lacks("日"),
+    :blank,
+    :styled(Style {}),
+    :styled(Look.lined.style),
+  ]
+
+  for expected in expectations {
+    met = frames.map(model => model.meets(box, expected))
+    var periods = List<Period>()
+    for from in 0..met.size {
+      if met[from] and met.get(from - 1) != true {
+        until = met[from..].find(false).map(length => (from + length) * 1ms)
+        periods.push(Period { from: from * 1ms, until })
+      }
     }
 
-    expect leftovers.size == tails.count(tail => tail.from <= time < (tail.until else 1h))
+    expect recording.periods(:box(box), expected) == periods
   }
 }
 
@@ -339,8 +470,10 @@ fn compare_vanished(recording: Recording, frames: [Model], limit: Int) {
 }
 
 fn compare_flickers(recording: Recording, frames: [Model], limit: Int) {
-  var gaps = Set<(Int, Int, Int)>()
+  var expected = List<Flicker>()
   for index, model in frames {
+    // The characters that have just come back, by their line and the frame in which they went.
+    var returns = Map<(Int, Int), List<Ink>>()
     for ink in model.visible_inks() {
       var from = index
       while from > 0 and frames[from - 1].is_blank(ink.place) { from -= 1 }
@@ -349,19 +482,26 @@ fn compare_flickers(recording: Recording, frames: [Model], limit: Int) {
           and frames[from - 1].visible(ink.place) is some(before)
           and not frames[from].holds(before)
           and model.holds(before) {
-        gaps.add((ink.place.line, from, index))
+        returns.get_or_insert((ink.place.line, from), []).push(ink)
       }
+    }
+
+    for (line, from), inks in returns {
+      text = model.text(line, inks[0].place.column, inks[inks.size - 1].end())
+      expected.push(Flicker { text, place: inks[0].place, from: from * 1ms, until: index * 1ms })
     }
   }
 
-  found = recording.flickers(limit * 1ms).map(f => (Int(f.place.line), f.from.ms(), f.until.ms()))
-  expect found.sorted() == gaps.keys().sorted()
+  expect recording.flickers(limit * 1ms) == expected
 }
 
 fn compare(columns: Int, rows: Int, commands: [Command], limit: Int) {
   (recording, frames) = play(columns, rows, commands)
   compare_cells(recording, frames)
   compare_leftovers(recording, frames)
+  compare_stale_tails(recording, frames, limit)
+  compare_periods(recording, frames, Box { top: 0, left: 0, rows, columns })
+  compare_periods(recording, frames, Box { top: rows / 2, left: 1, rows: 1, columns: columns / 2 })
   compare_vanished(recording, frames, limit)
   compare_flickers(recording, frames, limit)
 }
