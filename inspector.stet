@@ -42,6 +42,10 @@ pub type Recording {
   // The screen after the last command.
   pub readonly screen: Screen,
 }
+  // A command that's refused changes nothing, and that includes any command that's added later.
+  claim every method {
+    if fails { identical(self, old self) }
+  }
 
 // `width_of` gives the columns that a character takes: 1, 2, or 0 to join the character before it.
 pub fn Recording.new(columns: Extent, rows: Extent, take width_of: fn(Char) -> Int) -> Recording {
@@ -51,27 +55,35 @@ pub fn Recording.new(columns: Extent, rows: Extent, take width_of: fn(Char) -> I
 // Plays text. A newline, carriage return, tab or backspace in it moves the cursor, and each stretch
 // between those is a write of its own.
 pub fn Recording.write(edit self, time: Duration, text: Str) fails Refusal {
-  claim if fails { identical(self, old self) }
+  claim fails
+    == (time < (old self).latest() or not steps.can_play(text, old @screen.columns, old @width_of))
 
   @play(time, steps.actions_of(text, @screen.columns, @width_of))
 }
 
 pub fn Recording.move(edit self, time: Duration, move: Move) fails Refusal {
+  claim fails == (time < (old self).latest())
+
   @play(time, [:move(move)])
 }
 
 pub fn Recording.erase(edit self, time: Duration, erasure: Erasure) fails Refusal {
+  claim fails == (time < (old self).latest())
+
   @play(time, [:erase(erasure)])
 }
 
 // Sets the whole style of the text that's written from now on.
 pub fn Recording.set_style(edit self, time: Duration, new_style: Style) fails Refusal {
+  claim fails == (time < (old self).latest())
+
   @play(time, [:set_style(new_style)])
 }
 
+spec fn Recording.latest(self) -> Duration { @steps.last()?.time else 0s }
+
 fn Recording.play(edit self, time: Duration, take actions: List<Action>) fails Refusal {
-  claim fails == (time < (old @steps.last()?.time else 0s))
-  claim if fails { identical(self, old self) }
+  claim fails == (time < (old self).latest())
 
   latest = @steps.last()?.time else 0s
   if time < latest { fail :time_went_back(latest) }

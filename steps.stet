@@ -45,6 +45,9 @@ pub fn Step.apply(self, edit screen: Screen) {
 // Splits text into writes, and the moves that its control characters stand for.
 pub fn actions_of(text: Str, columns: Extent, width_of: fn(Char) -> Int) -> List<Action>
     fails Refusal {
+  claim succeeds == can_play(text, columns, width_of)
+  claim if succeeds { not result.is_empty() }
+
   var actions = List<Action>(), stretch = "", widths = List<Width>()
   for char in text.chars {
     if is_control(char) {
@@ -64,6 +67,18 @@ pub fn actions_of(text: Str, columns: Extent, width_of: fn(Char) -> Int) -> List
   if not stretch.is_empty() { actions.push(:write(stretch, widths)) }
   if actions.is_empty() { actions.push(:nothing) }
   actions
+}
+
+// Of the control characters, only the bell, backspace, tab, newline and carriage return can be
+// played.
+pub spec fn can_play(text: Str, columns: Int, width_of: fn(Char) -> Int) -> Bool {
+  every char in text.char_list() {
+    if Int(char) < 32 or 127 <= Int(char) < 160 {
+      Int(char) is 7..=10 | 13
+    } else {
+      0 <= width_of(char) <= min(2, columns)
+    }
+  }
 }
 
 fn is_control(char: Char) -> Bool { char is '\u{0}'..='\u{1f}' | '\u{7f}'..='\u{9f}' }
