@@ -26,6 +26,11 @@ pub data Glyph {
 pub fn Glyph.text(self) -> Text { "{@char}{@marks}" }
 
 pub fn Glyph.is_visible(self) -> Bool {
+  // The claims about reports rely on this, so it's spelled out apart from `shows_spaces`.
+  spec is_marked = @style.underline or @style.strikethrough or not @marks.is_empty()
+  spec is_filled = @style.inverse or @style.background is :palette(_) | :rgb(_, _, _)
+  claim result == if @char.is_space() { is_marked or is_filled } else { true }
+
   not @char.is_space() or not @marks.is_empty() or @style.shows_spaces()
 }
 
@@ -58,6 +63,12 @@ pub fn Line.new() -> Line { Line { cells: [] } }
 
 // Returns the character that begins in a column.
 pub fn Line.glyph(self, column: Int) -> read Glyph? {
+  claim if @cells.get(column) is some(:narrow(glyph) | :wide(glyph)) {
+    result == glyph
+  } else {
+    result is none
+  }
+
   match try @cells.get(column) {
     :narrow(glyph) | :wide(glyph) => glyph
     :blank | :second_half => none
@@ -74,8 +85,26 @@ pub fn Line.first_column(self, column: Size) -> Size {
   if @cells.get(column) is some(:second_half) { column - 1 } else { column }
 }
 
+pub spec fn Line.shows_at(self, column: Int) -> Bool {
+  0 <= column < @cells.size
+    and @cells[column] is :narrow(glyph) | :wide(glyph)
+    and glyph.is_visible()
+}
+
+pub spec fn Line.is_blank_before(self, end: Int) -> Bool {
+  every column in 0..end { not @shows_at(column) }
+}
+
+// For a character in `column`, a row begins at the first visible one before it, or else at its own.
+pub spec fn Line.begins_at(self, start: Int, column: Int) -> Bool {
+  @is_blank_before(start) and (start == column or (start < column and @shows_at(start)))
+}
+
 // Returns the column of the first visible character, if there's one before `end`.
 pub fn Line.first_visible(self, end: Size) -> Size? {
+  claim @is_blank_before(result else end)
+  claim if result is some(first) { first < end and @shows_at(first) }
+
   for column in 0..min(end, @cells.size) {
     if @visible_glyph(column) is not none { return column }
   }
@@ -85,6 +114,15 @@ pub fn Line.first_visible(self, end: Size) -> Size? {
 
 // Returns the `row_start` of a character that a write is about to put in a column.
 pub fn Line.start_for(self, column: Size, write: Size) -> Size {
+  proved require if column > 0
+      and @glyph(@first_column(column - 1)) is some(previous)
+      and previous.write == write {
+    @begins_at(previous.row_start, @first_column(column - 1)) and @first_column(column) == column
+  }
+
+  claim @is_blank_before(min(result, @first_column(column)))
+  claim result == column or (result < @first_column(column) and @shows_at(result))
+
   // The write's previous character has already searched the row, which may be a long run of spaces.
   if column > 0
       and @glyph(@first_column(column - 1)) is some(previous)
@@ -111,6 +149,19 @@ pub fn Line.erase(edit self, start: Size, end: Size) {
 
 // Puts a character in a column, in place of every character that it overlaps.
 pub fn Line.put(edit self, column: Size, take glyph: Glyph, is_wide: Bool) {
+  spec first = (old self).first_column(column)
+  claim @wraps == old @wraps
+  claim column < @cells.size
+    and @cells[column] == if is_wide { :wide(old glyph) } else { :narrow(old glyph) }
+  claim every other in 0..first { @glyph(other) == (old self).glyph(other) }
+  claim every other in 0..@cells.size {
+    if other != column and @glyph(other) is not none {
+      other < (old @cells).size and @cells[other] == (old @cells)[other]
+    }
+  }
+
+  claim every other in first..column { @glyph(other) is none }
+
   end = column + if is_wide { 2 } else { 1 }
   @erase(column, end)
   @cells.grow_to(end, :blank)

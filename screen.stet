@@ -1,6 +1,6 @@
 // The virtual screen: its cells, cursor and scrollback, and the writes that produced them.
 
-part leftovers, regions
+part beginnings, leftovers, regions
 
 import ./line { Cell, Glyph, Line, Place }
 import ./style { Style }
@@ -64,12 +64,18 @@ pub type Screen {
   style: Style = Style {},
 }
   claim @lines.size >= @rows and @cursor.row < @rows and @cursor.column < @columns
+  claim if @is_wrap_pending { @cursor.column == @columns - 1 }
   // A Line never holds half of a wide character, and this keeps the right edge from cutting one.
   claim every line in @lines { line.cells.size <= @columns }
   // Every character traces to the one write that has its number, and that write contained it.
   claim every number, write in @writes { write.number == number }
   claim every line in @lines {
     every cell in line.cells { is_traced(cell, @writes) }
+  }
+
+  // The line that's being written can't be said to begin at text that has gone.
+  claim if @wrapped_from is some(start) {
+    wraps_onto(@lines, start, @lines.size - @rows + @cursor.row)
   }
 
 spec fn is_traced(cell: Cell, writes: [Write]) -> Bool {
@@ -81,8 +87,8 @@ spec fn is_traced(cell: Cell, writes: [Write]) -> Bool {
 }
 
 // Whether every character from the first `write_count` writes was already in its cell, with the
-// same write. So an old write is never given a new character, and a character never changes its
-// write.
+// same write and beginnings. So an old write is never given a new character, and a character never
+// changes its write or its line.
 spec fn keeps_origins(before: [Line], after: [Line], write_count: Int) -> Bool {
   every number, line in after {
     every column in 0..line.cells.size {
@@ -91,6 +97,8 @@ spec fn keeps_origins(before: [Line], after: [Line], write_count: Int) -> Bool {
           and before[number].glyph(column) is some(earlier)
           and earlier.write == glyph.write
           and earlier.char == glyph.char
+          and earlier.row_start == glyph.row_start
+          and earlier.wrapped_from == glyph.wrapped_from
       }
     }
   }
@@ -127,11 +135,13 @@ internal fn Screen.write(edit self, time: Duration, text: Str, widths: [Width]) 
   require widths.size == text.char_list().size
   claim @writes == old @writes + [Write { number: old @writes.size, time, text }]
   claim keeps_origins(old @lines, @lines, old @writes.size)
+  claim @has_true_beginnings(old @writes.size) and @continues(old self)
 
   number = @writes.size
   @writes.push(Write { number, time, text })
   for index, char in text.char_list() {
     invariant keeps_origins(old @lines, @lines, number)
+    invariant @has_true_beginnings(number) and @is_past(number) and @continues(old self)
 
     if widths[index] == 0 { @add_mark(char) } else { @print(char, widths[index], number) }
   }
@@ -140,8 +150,12 @@ internal fn Screen.write(edit self, time: Duration, text: Str, widths: [Width]) 
 fn Screen.print(edit self, char: Char, width: Int, write: Size) {
   require 1 <= width <= min(2, @columns)
   proved require write < @writes.size and @writes[write].text.char_list().has(char)
+  proved require @has_true_beginnings(write) and @is_past(write)
+  claim @has_true_beginnings(write) and @is_past(write) and @continues(old self)
+  claim keeps_origins(old @lines, @lines, write)
 
   if @is_wrap_pending or @cursor.column + width > @columns { @wrap() }
+  prove @has_true_beginnings(write) and @is_past(write) and @continues(old self)
 
   line = @cursor_line()
 
@@ -170,6 +184,9 @@ fn Screen.add_mark(edit self, mark: Char) {
 internal fn Screen.move(edit self, move: Move) {
   claim @writes == old @writes and keeps_origins(old @lines, @lines, @writes.size)
 
+  claim @wrapped_from
+    == if carries_on(move, old @cursor, old @saved_cursor) { old @wrapped_from } else { none }
+
   Position { row, column } = @cursor
   match move {
     :to(position) => @go_to(position.row, position.column)
@@ -195,12 +212,15 @@ fn Screen.go_to(edit self, row: Int, column: Int) {
 }
 
 fn Screen.go_to_next_row(edit self, column: Size) {
+  @wrapped_from = none
   if @cursor.row == @rows - 1 { @lines.push(Line.new()) }
   @go_to(@cursor.row + 1, column)
 }
 
 internal fn Screen.erase(edit self, erasure: Erasure) {
   claim @writes == old @writes and keeps_origins(old @lines, @lines, @writes.size)
+  claim @wrapped_from
+    == if erasure is :to_screen_start | :screen { none } else { old @wrapped_from }
 
   line = @cursor_line()
   column = @cursor.column
@@ -224,6 +244,8 @@ internal fn Screen.erase(edit self, erasure: Erasure) {
 }
 
 fn Screen.erase_lines(edit self, start: Size, end: Size) {
+  proved require @wrapped_from is none or start > @cursor_line()
+
   for line in start..end { @lines[line] = Line.new() }
 }
 
