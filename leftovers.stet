@@ -107,16 +107,28 @@ fn Screen.write_after(self, write: Size, place: Place) -> Size? {
 
 // The claims above are written in terms of these definitions.
 
-// All of a leftover's characters are stale, it begins with a visible one, and the write that it
-// blames came after that character's.
-spec fn Screen.is_leftover(self, leftover: Leftover) -> Bool {
+// All of a leftover's characters are stale, and it begins and ends with visible ones. It blames the
+// later write at the beginning of its first character's row, or else at that of its wrapped line.
+internal spec fn Screen.is_leftover(self, leftover: Leftover) -> Bool {
   Place { line, column } = leftover.place
   @shows_stale(line, column)
     and column < leftover.end_column
+    and @shows_stale(
+      line,
+      leftover.end_column
+        - if @cell_at(line, leftover.end_column - 1) is :second_half { 2 } else { 1 },
+    )
     and @has_only_stale(line, column, leftover.end_column)
-    and @lines[line].glyph(column) is some(glyph)
-    and leftover.write.number == glyph.write
+    and @glyph_at(line, column) is some(glyph)
+    and @writes.get(glyph.write) == leftover.write
+    and @writes.get(leftover.replaced_by.number) == leftover.replaced_by
     and leftover.replaced_by.number > glyph.write
+    and if @is_covered_later(line, glyph.row_start, glyph.write) {
+      @write_at(line, glyph.row_start) == leftover.replaced_by.number
+    } else {
+      glyph.wrapped_from is some(start)
+        and @write_at(start.line, start.column) == leftover.replaced_by.number
+    }
 }
 
 // Each visible stale character in a range of lines is in one of the leftovers.
@@ -159,8 +171,16 @@ spec fn Screen.is_stale(self, line: Int, glyph: Glyph) -> Bool {
 }
 
 spec fn Screen.is_covered_later(self, line: Int, column: Int, write: Int) -> Bool {
-  (@cell_at(line, column) is :narrow(glyph) | :wide(glyph) and glyph.write > write)
-    or (@cell_at(line, column - 1) is :wide(before) and before.write > write)
+  @write_at(line, column) is some(covering) and covering > write
+}
+
+// The write of the character that covers a cell.
+spec fn Screen.write_at(self, line: Int, column: Int) -> Size? {
+  if @cell_at(line, column - 1) is :wide(before) {
+    before.write
+  } else {
+    @glyph_at(line, column)?.write
+  }
 }
 
 spec fn Screen.glyph_at(self, line: Int, column: Int) -> Glyph? {

@@ -117,6 +117,13 @@ internal fn Screen.cursor_line(self) -> Size { @scrollback_size() + @cursor.row 
 // scrollback.
 pub fn Screen.character(self, row: Int, column: Int) -> Character? {
   require -@scrollback_size() <= row < @rows and 0 <= column < @columns
+  claim result?.write.number == @write_at(@scrollback_size() + row, column)
+  claim if result is some(found) {
+    @writes.get(found.write.number) == found.write
+      and @glyph_at(found.place.line, found.place.column) is some(shown)
+      and found.text == shown.text()
+      and found.write.text.char_list().has(shown.char)
+  }
 
   line = @scrollback_size() + row
   first = @lines[line].first_column(column)
