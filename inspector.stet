@@ -3,6 +3,8 @@
 
 pub module
 
+part moments
+
 import unicode
 import ./line
 import ./screen
@@ -42,6 +44,8 @@ pub type Recording {
   // The screen after the last command.
   pub readonly screen: Screen,
 }
+  claim is_in_order(@steps)
+  claim replay(@screen.columns, @screen.rows, @steps) == @screen
   // A command that's refused changes nothing, and that includes any command that's added later.
   claim every method {
     if fails { identical(self, old self) }
@@ -57,18 +61,32 @@ pub fn Recording.new(columns: Extent, rows: Extent, take width_of: fn(Char) -> I
 pub fn Recording.write(edit self, time: Duration, text: Str) fails Refusal {
   claim fails
     == (time < (old self).latest() or not steps.can_play(text, old @screen.columns, old @width_of))
+  claim if succeeds {
+    added = @steps[(old @steps).size..]
+    @steps == old @steps + added
+      and not added.is_empty()
+      and added.all(step => step.time == time)
+      and steps.spells(added.map(step => step.action), text)
+  }
 
-  @play(time, steps.actions_of(text, @screen.columns, @width_of))
+  actions = steps.actions_of(text, @screen.columns, @width_of)
+  spec planned = actions
+  @play(time, actions)
+  prove @steps[(old @steps).size..].map(step => step.action) == planned
 }
 
 pub fn Recording.move(edit self, time: Duration, move: Move) fails Refusal {
   claim fails == (time < (old self).latest())
+  claim if succeeds { @steps == old @steps + [Step { time, action: :move(move) }] }
 
   @play(time, [:move(move)])
 }
 
 pub fn Recording.erase(edit self, time: Duration, erasure: Erasure) fails Refusal {
   claim fails == (time < (old self).latest())
+  claim if succeeds {
+    @steps == old @steps + [Step { time, action: :erase(erasure) }]
+  }
 
   @play(time, [:erase(erasure)])
 }
@@ -76,19 +94,27 @@ pub fn Recording.erase(edit self, time: Duration, erasure: Erasure) fails Refusa
 // Sets the whole style of the text that's written from now on.
 pub fn Recording.set_style(edit self, time: Duration, new_style: Style) fails Refusal {
   claim fails == (time < (old self).latest())
+  claim if succeeds {
+    @steps == old @steps + [Step { time, action: :set_style(new_style) }]
+  }
 
   @play(time, [:set_style(new_style)])
 }
 
-spec fn Recording.latest(self) -> Duration { @steps.last()?.time else 0s }
-
 fn Recording.play(edit self, time: Duration, take actions: List<Action>) fails Refusal {
   claim fails == (time < (old self).latest())
+  claim if succeeds {
+    @steps == old @steps + (old actions).map(action => Step { time, action })
+  }
 
   latest = @steps.last()?.time else 0s
   if time < latest { fail :time_went_back(latest) }
 
-  for action in take actions {
+  for index, action in take actions {
+    invariant @steps == old @steps + (old actions)[..index].map(done => Step { time, action: done })
+    invariant is_in_order(@steps) and @latest() <= time
+    invariant replay(@screen.columns, @screen.rows, @steps) == @screen
+
     step = Step { time, action }
     step.apply(edit @screen)
     @steps.push(step)
@@ -97,9 +123,18 @@ fn Recording.play(edit self, time: Duration, take actions: List<Action>) fails R
 
 // Returns the screen after every command up to and including a time. It replays those commands.
 pub fn Recording.screen_at(self, time: Duration) -> Screen {
+  claim @seen_at(time) == result
+
   var replayed = @blank_screen()
-  for step in @steps {
-    if step.time > time { break }
+  for index, step in @steps {
+    invariant @screen_after(index) == replayed
+    invariant every done in @steps[..index] { done.time <= time }
+
+    if step.time > time {
+      proof moment_is_prefix(@steps, index, time)
+      break
+    }
+
     step.apply(edit replayed)
   }
 

@@ -46,10 +46,16 @@ pub fn Step.apply(self, edit screen: Screen) {
 pub fn actions_of(text: Str, columns: Extent, width_of: fn(Char) -> Int) -> List<Action>
     fails Refusal {
   claim succeeds == can_play(text, columns, width_of)
-  claim if succeeds { not result.is_empty() }
+  claim if succeeds { not result.is_empty() and spells(result, text) }
 
   var actions = List<Action>(), stretch = "", widths = List<Width>()
+  spec var done = List<Char>()
   for char in text.chars {
+    invariant done + _rest.char_list() == text.char_list()
+    invariant actions.flat_map(characters_of) + stretch.char_list()
+      == done.filter(each => each != '\u{7}')
+
+    spec done += [char]
     if is_control(char) {
       if not stretch.is_empty() {
         actions.push(:write(replace(edit stretch, ""), replace(edit widths, [])))
@@ -59,7 +65,9 @@ pub fn actions_of(text: Str, columns: Extent, width_of: fn(Char) -> Int) -> List
     } else {
       width = width_of(char)
       if not 0 <= width <= min(2, columns) { fail :bad_width(char, width) }
+      spec before = stretch
       stretch.push_char(char)
+      prove stretch.char_list() == before.char_list() + [char]
       widths.push(Width(width))
     }
   }
@@ -78,6 +86,24 @@ pub spec fn can_play(text: Str, columns: Int, width_of: fn(Char) -> Int) -> Bool
     } else {
       0 <= width_of(char) <= min(2, columns)
     }
+  }
+}
+
+// Whether some actions stand for all of a text's characters but its bells, in the same order.
+pub spec fn spells(actions: [Action], text: Str) -> Bool {
+  actions.flat_map(characters_of) == text.char_list().filter(char => char != '\u{7}')
+}
+
+spec fn characters_of(action: Action) -> [Char] {
+  match action {
+    :write(text, _) => text.char_list()
+    :move(:new_line) => ['\n']
+    :move(:to_column(0)) => ['\r']
+    :move(:tab) => ['\t']
+    :move(:left(1)) => ['\u{8}']
+    :nothing => []
+    // A text that can be played has no escape, so it's never spelled with another action.
+    else => ['\u{1b}']
   }
 }
 
