@@ -143,14 +143,35 @@ pub fn Recording.screen_at(self, time: Duration) -> Screen {
 
 // Calls `visit` with the screen at time 0, and at each later time that has a command.
 pub fn Recording.each_frame<E>(self, visit: fn(Duration, Screen) fails E) fails E {
+  claim before show_frame(moment, shown, _) { @seen_at(moment) == shown }
+  claim if succeeds {
+    every step in @steps { show_frame(time: step.time) called }
+  }
+
   var replayed = @blank_screen(), time = 0s
-  for step in @steps {
-    if step.time > time { visit(time, replayed) }
+  for index, step in @steps {
+    invariant @screen_after(index) == replayed
+    invariant time == if index == 0 { 0s } else { @steps[index - 1].time }
+    invariant every done in @steps[..index] {
+      done.time == time or show_frame(time: done.time) called
+    }
+
+    if step.time > time {
+      proof moment_is_prefix(@steps, index, time)
+      show_frame(time, replayed, visit)
+    }
+
     time = step.time
     step.apply(edit replayed)
   }
 
-  visit(time, replayed)
+  proof moment_is_prefix(@steps, @steps.size, time)
+  show_frame(time, replayed, visit)
+}
+
+// A claim can name the calls of a function, but not those of a parameter.
+fn show_frame<E>(time: Duration, shown: Screen, visit: fn(Duration, Screen) fails E) fails E {
+  visit(time, shown)
 }
 
 // A stretch of time. `until` is none if it hadn't ended when the recording did.
