@@ -196,8 +196,43 @@ pub fn Recording.periods(self, region: Region, expected: Expectation) -> List<Pe
 // Returns the leftovers that ever stood for at least a given time, in the order that they appeared.
 // A program that redraws a line in pieces leaves a tail between them, so allow for that.
 pub fn Recording.stale_tails(self, at_least: Duration = 0s) -> List<StaleTail> {
-  var log = TailLog.new(at_least)
-  @each_frame((time, shown) => log.see_frame(time, shown))
+  claim every tail in result { @was_left_over(tail, at_least) }
+  claim every tail in result {
+    if tail.until is some(until) { until - tail.from >= at_least }
+  }
+
+  // Unless it's asked to leave out brief tails, it misses none that was on the screen.
+  claim if at_least <= 0s {
+    every step in @steps { @has_all_tails(result, step.time) }
+  }
+
+  var log = TailLog.new(at_least), replayed = @blank_screen()
+  for index, step in @steps {
+    invariant @screen_after(index) == replayed
+    invariant log.at_least == at_least and log.first_line <= replayed.scrollback_size()
+    invariant every tail in log.tails { @was_left_over(tail, at_least) }
+    invariant every tail in log.tails { tail.from <= (@steps.get(index)?.time else @latest()) }
+    invariant every tail in log.tails {
+      if tail.until is some(until) { tail.from <= until }
+    }
+
+    invariant every done in @steps[..index] {
+      if @steps.get(index)?.time != done.time { @has_all_tails(log.tails, done.time) }
+    }
+
+    step.apply(edit replayed)
+    prove @screen_after(index + 1) == replayed
+    if @ends_frame(index) {
+      proof moment_is_prefix(@steps, index + 1, step.time)
+      prove @seen_at(step.time) == replayed
+      log.see_frame(step.time, replayed)
+      prove @has_all_tails(log.tails, step.time)
+      prove every done in @steps[..index] {
+        if done.time < step.time { @has_all_tails(log.tails, done.time) }
+      }
+    }
+  }
+
   log.report()
 }
 
@@ -219,10 +254,14 @@ fn Recording.watch(self, limit: Duration) -> Watcher {
     first_line = replayed.cursor_line()
     step.apply(edit replayed)
     if step.action is :write(_, _) { viewer.see_write(replayed, first_line) }
-    if @steps.get(index + 1)?.time != step.time { viewer.see_frame(step.time, replayed) }
+    if @ends_frame(index) { viewer.see_frame(step.time, replayed) }
   }
 
   viewer
+}
+
+fn Recording.ends_frame(self, index: Size) -> Bool {
+  @steps.get(index + 1)?.time != @steps[index].time
 }
 
 fn Recording.blank_screen(self) -> Screen { Screen.new(@screen.columns, @screen.rows) }

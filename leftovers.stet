@@ -159,7 +159,7 @@ spec fn Screen.has_only_stale(self, line: Int, start: Int, end: Int) -> Bool {
   }
 }
 
-spec fn Screen.shows_stale(self, line: Int, column: Int) -> Bool {
+internal spec fn Screen.shows_stale(self, line: Int, column: Int) -> Bool {
   @glyph_at(line, column) is some(glyph) and glyph.is_visible() and @is_stale(line, glyph)
 }
 

@@ -25,6 +25,24 @@ fn after_step(before: Screen, step: Step) -> Screen? {
   after
 }
 
+// Whether a tail was a leftover of the screen when it appeared, or before it reached a given age.
+spec fn Recording.was_left_over(self, tail: StaleTail, age: Duration) -> Bool {
+  any moment: Duration {
+    (moment == tail.from or (tail.from < moment and moment - tail.from < age))
+      and @seen_at(moment) is some(shown)
+      and shown.is_leftover(tail.leftover)
+  }
+}
+
+// Whether each stale character on the screen at a moment has a tail that was standing then.
+spec fn Recording.has_all_tails(self, tails: [StaleTail], moment: Duration) -> Bool {
+  @seen_at(moment) is some(shown) and every line in shown.scrollback_size()..shown.lines.size {
+    every column in 0..shown.columns {
+      if shown.shows_stale(line, column) { tail_log.reaches(tails, line, column, moment) }
+    }
+  }
+}
+
 spec fn Recording.latest(self) -> Duration { @steps.last()?.time else 0s }
 
 spec fn is_in_order(played: [Step]) -> Bool {

@@ -78,6 +78,17 @@ pub type Screen {
     wraps_onto(@lines, start, @lines.size - @rows + @cursor.row)
   }
 
+  claim every method { @keeps_scrollback(old self) }
+
+// Whether this screen has an earlier one's size and all of its scrollback. The reports rely on
+// that, and don't look at a line again once it has scrolled off.
+internal spec fn Screen.keeps_scrollback(self, earlier: Screen) -> Bool {
+  @columns == earlier.columns
+    and @rows == earlier.rows
+    and @lines.size >= earlier.lines.size
+    and every line in 0..earlier.scrollback_size() { identical(@lines[line], earlier.lines[line]) }
+}
+
 spec fn is_traced(cell: Cell, writes: [Write]) -> Bool {
   if cell is :narrow(glyph) | :wide(glyph) {
     glyph.write < writes.size and writes[glyph.write].text.char_list().has(glyph.char)
@@ -149,6 +160,7 @@ internal fn Screen.write(edit self, time: Duration, text: Str, widths: [Width]) 
   for index, char in text.char_list() {
     invariant keeps_origins(old @lines, @lines, number)
     invariant @has_true_beginnings(number) and @is_past(number) and @continues(old self)
+    invariant @keeps_scrollback(old self)
 
     if widths[index] == 0 { @add_mark(char) } else { @print(char, widths[index], number) }
   }
@@ -251,6 +263,7 @@ internal fn Screen.erase(edit self, erasure: Erasure) {
 }
 
 fn Screen.erase_lines(edit self, start: Size, end: Size) {
+  proved require start >= @scrollback_size()
   proved require @wrapped_from is none or start > @cursor_line()
 
   for line in start..end { @lines[line] = Line.new() }

@@ -33,6 +33,8 @@ Refusal is Shown {
 fn code_point(char: Char) -> Text { "U+{Int(char).hex(4).upper_ascii()}" }
 
 pub fn Step.apply(self, edit screen: Screen) {
+  claim screen.keeps_scrollback(old screen)
+
   match @action {
     :write(text, widths) => screen.write(@time, text, widths)
     :move(move) => screen.move(move)
