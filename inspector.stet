@@ -6,7 +6,7 @@ pub module
 part moments
 
 import unicode
-import ./line
+import ./line { Glyph }
 import ./screen
 import ./steps { Action, Step }
 import ./style
@@ -40,7 +40,7 @@ pub fn standard_width(char: Char) -> Int { unicode.char_width(char) }
 // go back. Commands with the same time make one frame, of which a person only sees the result.
 pub type Recording {
   width_of: fn(Char) -> Int,
-  steps: List<Step>,
+  internal readonly steps: List<Step>,
   // The screen after the last command.
   pub readonly screen: Screen,
 }
@@ -239,22 +239,42 @@ pub fn Recording.stale_tails(self, at_least: Duration = 0s) -> List<StaleTail> {
 // Returns each write that lost a character which had been on show for less than `sooner_than`, in
 // the order that they were written. Text that's drawn again or scrolls away isn't lost.
 pub fn Recording.vanished(self, sooner_than: Duration) -> List<Vanished> {
+  claim every loss in result {
+    @really_vanished(loss) and loss.vanished - loss.appeared < sooner_than
+  }
+
   @watch(sooner_than).vanished()
 }
 
 // Returns the text that went blank for less than `shorter_than` and then came back in the same
 // place, in the order that it came back. Erasing and redrawing within one frame doesn't flicker.
 pub fn Recording.flickers(self, shorter_than: Duration) -> List<Flicker> {
+  claim every flicker in result {
+    @really_flickered(flicker.place, flicker.from, flicker.until)
+      and flicker.until - flicker.from < shorter_than
+  }
+
   @watch(shorter_than).flickers
 }
 
 fn Recording.watch(self, limit: Duration) -> Watcher {
-  var viewer = Watcher.new(limit), replayed = @blank_screen()
+  claim identical(result.source, self) and result.limit == limit
+
+  var viewer = Watcher.new(limit, proof_only(self)), replayed = @blank_screen()
   for index, step in @steps {
+    invariant @screen_after(index) == replayed
+    invariant identical(viewer.source, self) and viewer.limit == limit
+    invariant viewer.end_line() <= replayed.lines.size
+    invariant if @steps.get(index) is some(next) { viewer.is_ready_for(next.time) }
+
     first_line = replayed.cursor_line()
     step.apply(edit replayed)
-    if step.action is :write(_, _) { viewer.see_write(replayed, first_line) }
-    if @ends_frame(index) { viewer.see_frame(step.time, replayed) }
+    prove @screen_after(index + 1) == replayed
+    if step.action is :write(_, _) { viewer.see_write(replayed, first_line, proof_only(index)) }
+    if @ends_frame(index) {
+      proof moment_is_prefix(@steps, index + 1, step.time)
+      viewer.see_frame(step.time, replayed)
+    }
   }
 
   viewer

@@ -183,7 +183,7 @@ spec fn Screen.write_at(self, line: Int, column: Int) -> Size? {
   }
 }
 
-spec fn Screen.glyph_at(self, line: Int, column: Int) -> Glyph? {
+internal spec fn Screen.glyph_at(self, line: Int, column: Int) -> Glyph? {
   if @cell_at(line, column) is :narrow(glyph) | :wide(glyph) { glyph } else { none }
 }
 

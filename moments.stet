@@ -4,11 +4,11 @@ part of inspector
 
 // The screen at a moment is a blank one with every step up to that time played onto it, and no
 // other.
-spec fn Recording.seen_at(self, time: Duration) -> Screen? {
+internal spec fn Recording.seen_at(self, time: Duration) -> Screen? {
   replay(@screen.columns, @screen.rows, @steps.filter(step => step.time <= time))
 }
 
-spec fn Recording.screen_after(self, count: Int) -> Screen? {
+internal spec fn Recording.screen_after(self, count: Int) -> Screen? {
   replay(@screen.columns, @screen.rows, @steps[..count.clamp(0, @steps.size)])
 }
 
@@ -41,6 +41,75 @@ spec fn Recording.has_all_tails(self, tails: [StaleTail], moment: Duration) -> B
       if shown.shows_stale(line, column) { tail_log.reaches(tails, line, column, moment) }
     }
   }
+}
+
+// Whether a visible character of the write was in its place, and then wasn't. A place doesn't move
+// when the screen scrolls, so neither that nor drawing the text again can meet this.
+internal spec fn Recording.really_vanished(self, loss: Vanished) -> Bool {
+  any glyph: Glyph {
+    glyph.write == loss.write.number
+      and @lacked(loss.place, glyph, loss.vanished)
+      and if loss.appeared == loss.vanished {
+        @drew(loss.place, glyph, loss.vanished)
+      } else {
+        any moment: Duration {
+          loss.appeared <= moment < loss.vanished and @showed(loss.place, glyph, moment)
+        }
+      }
+  }
+}
+
+// Whether a character that had been on show left its cell blank, and was later back in it.
+internal spec fn Recording.really_flickered(
+  self,
+  place: Place,
+  from: Duration,
+  until: Duration,
+) -> Bool {
+  from < until and @visible_at(place, until) is some(back) and any glyph: Glyph {
+    @went_blank(place, glyph, from) and is_same_text(back, glyph)
+  }
+}
+
+internal spec fn Recording.went_blank(self, place: Place, glyph: Glyph, time: Duration) -> Bool {
+  @lacked(place, glyph, time)
+    and @visible_at(place, time) is none
+    and any moment: Duration { moment < time and @showed(place, glyph, moment) }
+}
+
+internal spec fn Recording.showed(self, place: Place, glyph: Glyph, moment: Duration) -> Bool {
+  @visible_at(place, moment) == glyph
+}
+
+// Whether a character was visible just after one of a frame's steps, even if nobody saw it.
+internal spec fn Recording.drew(self, place: Place, glyph: Glyph, time: Duration) -> Bool {
+  any index, step in @steps {
+    step.time == time
+      and @screen_after(index + 1) is some(shown)
+      and visible_on(shown, place) == glyph
+  }
+}
+
+internal spec fn Recording.lacked(self, place: Place, glyph: Glyph, moment: Duration) -> Bool {
+  @seen_at(moment) is some(shown)
+    and not (shown.glyph_at(place.line, place.column) is some(found) and is_same_text(found, glyph))
+}
+
+spec fn Recording.visible_at(self, place: Place, moment: Duration) -> Glyph? {
+  visible_on(try @seen_at(moment), place)
+}
+
+spec fn visible_on(shown: Screen, place: Place) -> Glyph? {
+  if shown.glyph_at(place.line, place.column) is some(glyph) and glyph.is_visible() {
+    glyph
+  } else {
+    none
+  }
+}
+
+// A character is the same text in any style, from any write, and with more accents.
+spec fn is_same_text(later: Glyph, earlier: Glyph) -> Bool {
+  later.char == earlier.char and earlier.marks.bytes.is_prefix_of(later.marks.bytes)
 }
 
 spec fn Recording.latest(self) -> Duration { @steps.last()?.time else 0s }

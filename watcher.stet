@@ -1,6 +1,7 @@
 // Watches each cell from frame to frame as a person would, to find text that was gone too soon,
 // and text that flickered.
 
+import ./inspector { Recording }
 import ./line { Glyph, Line, Place }
 import ./screen { Screen, Write }
 
@@ -19,7 +20,10 @@ data Sighting { glyph: Glyph, since: Duration }
 type Memory = nothing | showing(Sighting) | blanked(Glyph, Duration)
 
 pub type Watcher {
-  limit: Duration,
+  pub readonly limit: Duration,
+  // The recording that's being watched, and the time of its last frame so far.
+  pub readonly source: ProofOnly<Recording>,
+  last_frame: ProofOnly<Duration> = proof_only(-1s),
   // What the last frame showed, by line and column, from `first_line` down. The lines above that
   // are in the scrollback, where nothing changes.
   seen: Deque<List<Memory>> = Deque(),
@@ -30,11 +34,26 @@ pub type Watcher {
   losses: Map<Size, Vanished> = Map(),
   pub readonly flickers: List<Flicker> = [],
 }
+  claim every _, loss in @losses {
+    @source.really_vanished(loss) and loss.vanished - loss.appeared < @limit
+  }
+  claim every flicker in @flickers {
+    @source.really_flickered(flicker.place, flicker.from, flicker.until)
+      and flicker.until - flicker.from < @limit
+  }
 
-pub fn Watcher.new(limit: Duration) -> Watcher { Watcher { limit } }
+  claim every method { identical(@source, old @source) and @limit == old @limit }
+
+pub fn Watcher.new(limit: Duration, source: ProofOnly<Recording>) -> Watcher {
+  Watcher { limit, source }
+}
 
 // Notes what the screen's latest write drew, since it may be gone by the end of the frame.
-pub fn Watcher.see_write(edit self, screen: Screen, first_line: Size) {
+pub fn Watcher.see_write(edit self, screen: Screen, first_line: Size, step: ProofOnly<Size>) {
+  proved require step < @source.steps.size and @source.screen_after(step + 1) == screen
+  proved require @is_ready_for(@source.steps[step].time)
+  claim @is_ready_for(@source.steps[step].time) and @end_line() == (old self).end_line()
+
   for line in first_line..=screen.cursor_line() {
     for column in 0..screen.lines[line].cells.size {
       glyph = screen.lines[line].visible_glyph(column) else continue
@@ -44,7 +63,16 @@ pub fn Watcher.see_write(edit self, screen: Screen, first_line: Size) {
 }
 
 pub fn Watcher.see_frame(edit self, time: Duration, screen: Screen) {
-  while @first_line + @seen.size < screen.lines.size { @seen.push_back([]) }
+  proved require @source.seen_at(time) == screen and @is_ready_for(time)
+  proved require @end_line() <= screen.lines.size
+  claim @end_line() <= screen.lines.size
+  claim @last_frame == time and @drawn.is_empty() and @remembers(0, @seen.size, time)
+
+  while @first_line + @seen.size < screen.lines.size {
+    invariant @remembers(0, @seen.size, @last_frame)
+
+    @seen.push_back([])
+  }
 
   // A character that was only drawn again has the age of the one before it, which is judged below.
   for (place, glyph) in replace(edit @drawn, []) {
@@ -56,21 +84,54 @@ pub fn Watcher.see_frame(edit self, time: Duration, screen: Screen) {
     }
   }
 
-  for line in @first_line..screen.lines.size { @see_line(time, screen, line) }
+  for line in @first_line..screen.lines.size {
+    invariant @remembers(0, line - @first_line, time)
+    invariant @remembers(line - @first_line, @seen.size, @last_frame)
+
+    @see_line(time, screen, line)
+  }
+
+  @last_frame = proof_only(time)
   while @first_line < screen.scrollback_size() {
+    invariant @remembers(0, @seen.size, time)
+
+    spec before = @seen
     _ = @seen.pop_front()
     @first_line += 1
+    prove every index in 0..@seen.size { identical(@seen[index], before[index + 1]) }
   }
 }
 
 fn Watcher.see_line(edit self, time: Duration, screen: Screen, line: Size) {
+  proved require @source.seen_at(time) == screen and @last_frame < time
+  proved require @first_line <= line < @end_line()
+    and @remembers(line - @first_line, line - @first_line + 1, @last_frame)
+  claim @seen.size == old @seen.size
+    and @remembers(line - @first_line, line - @first_line + 1, time)
+  claim every index in 0..@seen.size {
+    index == line - @first_line or identical(@seen[index], (old @seen)[index])
+  }
+
   row = screen.lines[line]
   var seen = replace(edit @seen[line - @first_line], [])
   seen.grow_to(row.cells.size, :nothing)
 
   // The first and last columns that have just come back, by when they went blank.
-  var returns = Map<Duration, (Size, Size)>()
+  var comebacks = Map<Duration, (Size, Size)>()
   for column, edit memory in seen {
+    invariant every other, known in seen {
+      is_true(
+        known,
+        @source,
+        Place { line, column: other },
+        if other < column { time } else { @last_frame },
+      )
+    }
+
+    invariant every went, span in comebacks {
+      time - went < @limit and @source.really_flickered(Place { line, column: span.0 }, went, time)
+    }
+
     if memory is :showing(before) {
       if not holds(row, column, before.glyph) {
         @lose(screen, Place { line, column }, before, time)
@@ -88,7 +149,7 @@ fn Watcher.see_line(edit self, time: Duration, screen: Screen, line: Size) {
     }
 
     if memory is :blanked(before, went) and time - went < @limit and glyph.reads_as(before) {
-      returns.get_or_insert(went, (column, column)).1 = column
+      comebacks.get_or_insert(went, (column, column)).1 = column
     }
 
     since = if memory is :showing(before) { before.since } else { time }
@@ -96,7 +157,7 @@ fn Watcher.see_line(edit self, time: Duration, screen: Screen, line: Size) {
   }
 
   @seen[line - @first_line] = seen
-  for from, (first, last) in returns {
+  for from, (first, last) in comebacks {
     place = Place { line, column: first }
     @flickers.push(Flicker { text: row.text(first, last + 1), place, from, until: time })
   }
@@ -107,6 +168,13 @@ fn holds(row: Line, column: Size, glyph: Glyph) -> Bool {
 }
 
 fn Watcher.lose(edit self, screen: Screen, place: Place, sighting: Sighting, time: Duration) {
+  proved require @source.lacked(place, sighting.glyph, time)
+  proved require if sighting.since == time {
+    @source.drew(place, sighting.glyph, time)
+  } else {
+    sighting.since <= @last_frame < time and @source.showed(place, sighting.glyph, @last_frame)
+  }
+
   number = sighting.glyph.write
   if time - sighting.since < @limit and not @losses.has(number) {
     write = screen.writes[number]
@@ -115,5 +183,39 @@ fn Watcher.lose(edit self, screen: Screen, place: Place, sighting: Sighting, tim
 }
 
 pub fn Watcher.vanished(self) -> List<Vanished> {
+  claim every loss in result {
+    @source.really_vanished(loss) and loss.vanished - loss.appeared < @limit
+  }
+
   @losses.values().sorted_by(loss => loss.write.number)
+}
+
+// The claims above are written in terms of these definitions.
+
+pub spec fn Watcher.end_line(self) -> Int { @first_line + @seen.size }
+
+// Whether all that it remembers is from an earlier frame, and all that was drawn is from this one.
+pub spec fn Watcher.is_ready_for(self, time: Duration) -> Bool {
+  @last_frame < time
+    and @remembers(0, @seen.size, @last_frame)
+    and every entry in @drawn { @source.drew(entry.0, entry.1, time) }
+}
+
+spec fn Watcher.remembers(self, start: Int, end: Int, time: Duration) -> Bool {
+  every index in max(start, 0)..min(end, @seen.size) {
+    Size.of(@first_line + index) is some(line) and is_true_row(@seen[index], @source, line, time)
+  }
+}
+
+spec fn is_true_row(row: [Memory], source: Recording, line: Size, time: Duration) -> Bool {
+  opaque
+  every column, memory in row { is_true(memory, source, Place { line, column }, time) }
+}
+
+spec fn is_true(memory: Memory, source: Recording, place: Place, time: Duration) -> Bool {
+  match memory {
+    :nothing => true
+    :showing(sighting) => sighting.since <= time and source.showed(place, sighting.glyph, time)
+    :blanked(glyph, went) => went <= time and source.went_blank(place, glyph, went)
+  }
 }
