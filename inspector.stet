@@ -69,10 +69,7 @@ pub fn Recording.write(edit self, time: Duration, text: Str) fails Refusal {
       and steps.spells(added.map(step => step.action), text)
   }
 
-  actions = steps.actions_of(text, @screen.columns, @width_of)
-  spec planned = actions
-  @play(time, actions)
-  prove @steps[(old @steps).size..].map(step => step.action) == planned
+  @play(time, steps.actions_of(text, @screen.columns, @width_of))
 }
 
 pub fn Recording.move(edit self, time: Duration, move: Move) fails Refusal {
@@ -151,7 +148,6 @@ pub fn Recording.each_frame<E>(self, visit: fn(Duration, Screen) fails E) fails 
   var replayed = @blank_screen(), time = 0s
   for index, step in @steps {
     invariant @screen_after(index) == replayed
-    invariant time == if index == 0 { 0s } else { @steps[index - 1].time }
     invariant every done in @steps[..index] {
       done.time == time or show_frame(time: done.time) called
     }

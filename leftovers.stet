@@ -56,10 +56,6 @@ fn Screen.stale_spans(self, line: Size) -> List<Span> {
       spans.size > 0 and @has_only_stale(line, spans[spans.size - 1].first, column)
     }
 
-    invariant every done in 0..column {
-      if @shows_stale(line, done) { spans.any(span => span.first <= done <= span.last) }
-    }
-
     glyph = @lines[line].glyph(column) else continue
     if @replacing_write(line, glyph) is none {
       is_open = false

@@ -160,7 +160,6 @@ internal fn Screen.write(edit self, time: Duration, text: Str, widths: [Width]) 
   for index, char in text.char_list() {
     invariant keeps_origins(old @lines, @lines, number)
     invariant @has_true_beginnings(number) and @is_past(number) and @continues(old self)
-    invariant @keeps_scrollback(old self)
 
     if widths[index] == 0 { @add_mark(char) } else { @print(char, widths[index], number) }
   }

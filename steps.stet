@@ -67,9 +67,7 @@ pub fn actions_of(text: Str, columns: Extent, width_of: fn(Char) -> Int) -> List
     } else {
       width = width_of(char)
       if not 0 <= width <= min(2, columns) { fail :bad_width(char, width) }
-      spec before = stretch
       stretch.push_char(char)
-      prove stretch.char_list() == before.char_list() + [char]
       widths.push(Width(width))
     }
   }

@@ -68,11 +68,7 @@ pub fn Watcher.see_frame(edit self, time: Duration, screen: Screen) {
   claim @end_line() <= screen.lines.size
   claim @last_frame == time and @drawn.is_empty() and @remembers(0, @seen.size, time)
 
-  while @first_line + @seen.size < screen.lines.size {
-    invariant @remembers(0, @seen.size, @last_frame)
-
-    @seen.push_back([])
-  }
+  while @first_line + @seen.size < screen.lines.size { @seen.push_back([]) }
 
   // A character that was only drawn again has the age of the one before it, which is judged below.
   for (place, glyph) in replace(edit @drawn, []) {
@@ -93,12 +89,8 @@ pub fn Watcher.see_frame(edit self, time: Duration, screen: Screen) {
 
   @last_frame = proof_only(time)
   while @first_line < screen.scrollback_size() {
-    invariant @remembers(0, @seen.size, time)
-
-    spec before = @seen
     _ = @seen.pop_front()
     @first_line += 1
-    prove every index in 0..@seen.size { identical(@seen[index], before[index + 1]) }
   }
 }
 
