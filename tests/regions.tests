@@ -54,6 +54,8 @@ test meets {
   :screen, :contains("l\nine")                   => true
   :screen, :contains("> ")                       => true
   :screen, :contains("ine日")                    => false
+  box(0, 1, 2, 7), :contains("lne")              => false
+  box(0, 0, 2, 8), :contains("line")             => true
   box(0, 0, 2, 3), :contains("line")             => false
   :screen, :lacks("gone")                        => true
   :everything, :lacks("gone")                    => false
@@ -73,6 +75,14 @@ test "a row whose end was erased no longer joins the next" {
   recording.erase(0s, :to_line_end)
   recording.screen.check(:screen, :reads("ab\nef"))
   expect recording.screen.meets(:screen, :lacks("abef"))
+}
+
+test "a row that keeps its end still joins the next" {
+  var recording = Recording.new(4, 2, standard_width)
+  recording.write(0s, "abcdef")
+  recording.move(0s, :up(1))
+  recording.erase(0s, each(:to_line_start, :cells(1)))
+  expect recording.screen.meets(:screen, :contains("def"))
 }
 
 test "a mismatch shows what the region had" {
