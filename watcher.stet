@@ -124,19 +124,22 @@ fn Watcher.see_line(edit self, time: Duration, screen: Screen, line: Size) {
       time - went < @limit and @source.really_flickered(Place { line, column: span.0 }, went, time)
     }
 
-    if memory is :showing(before) {
-      if not holds(row, column, before.glyph) {
-        @lose(screen, Place { line, column }, before, time)
-        memory = :blanked(before.glyph, time)
-      } else if row.visible_glyph(column) is none {
-        // A space that has lost its highlight didn't leave, but there's no more of it to follow.
-        memory = :nothing
-      }
+    if memory is :showing(before) and not holds(row, column, before.glyph) {
+      @lose(screen, Place { line, column }, before, time)
+      memory = :blanked(before.glyph, time)
     }
 
     glyph = row.visible_glyph(column) else {
-      // The second half of a wide character isn't a gap.
-      if row.visible_glyph(row.first_column(column)) is not none { memory = :nothing }
+      match memory {
+        // A space that has lost its highlight didn't leave, but there's no more of it to follow.
+        :showing(_) => memory = :nothing
+        // The second half of a wide character isn't a gap.
+        :blanked(_, _) => if row.visible_glyph(row.first_column(column)) is not none {
+          memory = :nothing
+        }
+        :nothing => {}
+      }
+
       continue
     }
 
