@@ -1,6 +1,6 @@
 // What a recording keeps of each command, and how a tester's text is turned into it.
 
-import ./screen { Erasure, Extent, Move, Screen, Width }
+import ./screen { Erasure, Extent, Move, Screen, Width, Write }
 import ./style { Style }
 
 pub type Action =
@@ -34,6 +34,12 @@ fn code_point(char: Char) -> Text { "U+{Int(char).hex(4).upper_ascii()}" }
 
 pub fn Step.apply(self, edit screen: Screen) {
   claim screen.keeps_scrollback(old screen)
+  claim screen.writes
+    == if @action is :write(text, _) {
+      old screen.writes + [Write { number: old screen.writes.size, time: @time, text }]
+    } else {
+      old screen.writes
+    }
 
   match @action {
     :write(text, widths) => screen.write(@time, text, widths)
