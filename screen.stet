@@ -115,6 +115,11 @@ spec fn keeps_origins(before: [Line], after: [Line], write_count: Int) -> Bool {
   }
 }
 
+// Whether all the text is still in its place, as it is after the screen scrolls.
+spec fn keeps_cells(before: [Line], after: [Line]) -> Bool {
+  before.size <= after.size and every number, line in before { after[number].cells == line.cells }
+}
+
 internal fn Screen.new(columns: Extent, rows: Extent) -> Screen {
   Screen { columns, rows, lines: List.filled(rows, Line.new()) }
 }
@@ -185,6 +190,8 @@ fn Screen.print(edit self, char: Char, width: Int, write: Size) {
 }
 
 fn Screen.wrap(edit self) {
+  claim keeps_cells(old @lines, @lines)
+
   line = @cursor_line()
   @lines[line].wraps = true
   line_start =
@@ -202,6 +209,7 @@ fn Screen.add_mark(edit self, mark: Char) {
 internal fn Screen.move(edit self, move: Move) {
   claim @writes == old @writes and keeps_origins(old @lines, @lines, @writes.size)
 
+  claim keeps_cells(old @lines, @lines)
   claim @wrapped_from
     == if carries_on(move, old @cursor, old @saved_cursor) { old @wrapped_from } else { none }
 
