@@ -26,11 +26,12 @@
 ## Other rules that a user would notice
 - A line begins at its first visible character, as it stood when the text was written. So replacing
   only its indentation makes no leftover, and nor does writing in the middle of it.
-- A line that has wrapped carries on while the cursor stays on its row and doesn't go left. Any other
-  move begins a new line, even one that the edge stops, and so does erasing the screen or its start.
+- A wrapped line carries on through moves along its row that don't go left. Any other move begins a
+  new line, even if the edge stops it, and so do the erasures `:screen` and `:to_screen_start`.
 - A leftover blames the later write at its row's beginning, or else the one at its wrapped line's.
 - Erasing a line's beginning makes no leftover until a later write covers that cell.
-- A space is visible only if it's underlined, struck through, inverse or has a background color.
+- A space is visible only if it's underlined, struck through or inverse, or has a background color
+  or an accent.
 - `\n` also returns to column 0. Tab stops are 8 columns apart, and the bell does nothing.
 - After the last column is written, the cursor waits on it until more text wraps. A move or an
   erasure ends the wait, apart from a tab or saving the cursor.
@@ -38,6 +39,7 @@
   over or erasing either half removes both, and a region that touches either half reads all of it.
 - Widths are by code point, so a joined emoji takes the sum of its parts. A character of no width
   joins the one before the cursor and belongs to that one's write. It's dropped if there's none.
+- A write that's empty, or only rings the bell, still takes the recording up to its time.
 - Moves stop at the edges, and only a newline, a line feed or a wrap scrolls. Saving the cursor keeps
   just its position, and restoring it with nothing saved goes to the top left.
 - Erased cells have no style. The scrollback has no limit, and is never erased.
