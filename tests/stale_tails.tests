@@ -31,3 +31,24 @@ test "a new tail that ends where the last one did is reported too" {
   recording = played([(0s, "long\rok"), (1s, "\rmore\rno")])
   expect tails(recording) == [("ng", 0s, 1s), ("re", 1s, none)]
 }
+
+test "a tail keeps its age while the text in front of it grows and shrinks" {
+  var recording = played([(0s, "Connecting to mirror")])
+  for step in 1..=200 {
+    recording.write(step * 50ms, ["\r9 MB/s", "\r10 MB/s"][step % 2])
+  }
+
+  recording.erase(10.05s, :line)
+  expect tails(recording, at_least: 200ms) == [("ing to mirror", 50ms, 10.05s)]
+}
+
+test "a tail keeps its age while its end or its middle goes" {
+  var recording = played([(0s, "Connecting to mirror\rOK")])
+  recording.move(60ms, :to_column(13))
+  recording.erase(60ms, :to_line_end)
+  recording.move(120ms, :to_column(5))
+  recording.write(120ms, "!")
+  recording.erase(180ms, :line)
+  expect tails(recording, at_least: 100ms) == [("nnecting to", 0s, 180ms)]
+  expect tails(recording, at_least: 150ms) == [("nne", 0s, 180ms), ("ting to", 0s, 180ms)]
+}
