@@ -354,6 +354,30 @@ fn compare_leftovers(recording: Recording, frames: [Model]) {
   }
 }
 
+fn Model.is_stale(self, place: Place) -> Bool {
+  @visible(place) is some(ink) and @replaced_by(ink) is not none
+}
+
+// However tails are told apart, a character that stays stale for long enough has to be in one.
+fn check_no_tail_is_missed(recording: Recording, frames: [Model], at_least: Int) {
+  tails = recording.stale_tails(at_least * 1ms)
+  for from, model in frames {
+    until = min(from + max(at_least, 1), frames.size)
+    for ink in model.visible_inks() {
+      if frames[from..until].all(
+        later => later.is_stale(ink.place) and later.visible(ink.place)?.text() == ink.text()
+      ) {
+        expect tails.any(
+          tail => tail.leftover.place.line == ink.place.line
+            and tail.leftover.place.column <= ink.place.column < tail.leftover.end_column
+            and tail.from <= from * 1ms
+            and until * 1ms <= (tail.until else 1h)
+        )
+      }
+    }
+  }
+}
+
 // Follows each tail from the frame where it appears, and takes it out of the later ones.
 fn compare_stale_tails(recording: Recording, frames: [Model], at_least: Int) {
   var unclaimed = frames.map(model => model.tails()), expected = List<(Tail, Int, Int?)>()
@@ -499,6 +523,7 @@ fn compare(columns: Int, rows: Int, commands: [Command], limit: Int) {
   (recording, frames) = play(columns, rows, commands)
   compare_cells(recording, frames)
   compare_leftovers(recording, frames)
+  check_no_tail_is_missed(recording, frames, limit)
   compare_stale_tails(recording, frames, limit)
   compare_periods(recording, frames, Box { top: 0, left: 0, rows, columns })
   compare_periods(recording, frames, Box { top: rows / 2, left: 1, rows: 1, columns: columns / 2 })
