@@ -48,5 +48,6 @@
 - Text that's overwritten within its own frame has vanished after no time. A write is reported once,
   at its first loss. A new style or an added accent doesn't make a character vanish.
 - A character flickers only if nothing could be seen in its first cell during the gap.
-- A stale tail stays the same tail while later writes cover its front. Its text is what was left as
-  it reached the age that was asked for. If its end is covered or erased, the rest is a new tail.
+- Each stale character has its own age, which drawing it again within a frame doesn't restart. A tail
+  begins when characters go stale, and lasts until the last of those has gone. Its text is what was
+  left of them at the age that was asked for, along with any older stale text that they adjoin.

@@ -207,13 +207,15 @@ pub fn Recording.stale_tails(self, at_least: Duration = 0s) -> List<StaleTail> {
     invariant @screen_after(index) == replayed
     invariant log.at_least == at_least and log.first_line <= replayed.scrollback_size()
     invariant every tail in log.tails { @was_left_over(tail, at_least) }
-    invariant every tail in log.tails { tail.from <= (@steps.get(index)?.time else @latest()) }
+    invariant if @steps.get(index) is some(next) { log.is_ready_for(next.time) }
     invariant every tail in log.tails {
-      if tail.until is some(until) { tail.from <= until }
+      if tail.until is some(until) { until - tail.from >= at_least }
     }
 
     invariant every done in @steps[..index] {
-      if @steps.get(index)?.time != done.time { @has_all_tails(log.tails, done.time) }
+      if at_least <= 0s and @steps.get(index)?.time != done.time {
+        @has_all_tails(log.tails, done.time)
+      }
     }
 
     step.apply(edit replayed)
@@ -221,10 +223,10 @@ pub fn Recording.stale_tails(self, at_least: Duration = 0s) -> List<StaleTail> {
     if @ends_frame(index) {
       proof moment_is_prefix(@steps, index + 1, step.time)
       prove @seen_at(step.time) == replayed
-      log.see_frame(step.time, replayed)
-      prove @has_all_tails(log.tails, step.time)
+      log.see_frame(step.time, @steps.get(index + 1)?.time, replayed)
+      prove if at_least <= 0s { @has_all_tails(log.tails, step.time) }
       prove every done in @steps[..index] {
-        if done.time < step.time { @has_all_tails(log.tails, done.time) }
+        if at_least <= 0s and done.time < step.time { @has_all_tails(log.tails, done.time) }
       }
     }
   }

@@ -9,21 +9,14 @@ pub data Leftover { text: Text, place: Place, end_column: Size, write: Write, re
 // Returns the leftovers in the scrollback and on the screen, in reading order.
 pub fn Screen.leftovers(self) -> List<Leftover> {
   claim every leftover in result { @is_leftover(leftover) }
-  claim @are_all_found(result, 0, @lines.size)
-
-  @leftovers_from(0)
-}
-
-internal fn Screen.leftovers_from(self, first_line: Size) -> List<Leftover> {
-  claim every leftover in result { @is_leftover(leftover) }
-  claim @are_all_found(result, first_line, @lines.size)
+  claim @are_all_found(result, @lines.size)
 
   var found = List<Leftover>()
-  for line in first_line..@lines.size {
+  for line in 0..@lines.size {
     spans = @stale_spans(line)
     for index, span in spans {
       invariant every leftover in found { @is_leftover(leftover) }
-      invariant @are_all_found(found, first_line, line)
+      invariant @are_all_found(found, line)
       invariant every column in 0..@lines[line].cells.size {
         if spans[..index].any(done => done.first <= column <= done.last) {
           is_within(found, line, column)
@@ -38,11 +31,11 @@ internal fn Screen.leftovers_from(self, first_line: Size) -> List<Leftover> {
 }
 
 // The columns of the first and last visible characters of a leftover.
-data Span { first: Size, last: Size }
+internal data Span { first: Size, last: Size }
 
 // Blank cells and stale spaces don't divide a span, so that a tail of several words is one
 // leftover.
-fn Screen.stale_spans(self, line: Size) -> List<Span> {
+internal fn Screen.stale_spans(self, line: Size) -> List<Span> {
   require line < @lines.size
   claim every span in result { @is_stale_span(line, span) }
   claim every column in 0..@lines[line].cells.size {
@@ -73,7 +66,7 @@ fn Screen.stale_spans(self, line: Size) -> List<Span> {
   spans
 }
 
-fn Screen.leftover(self, line: Size, span: Span) -> Leftover {
+internal fn Screen.leftover(self, line: Size, span: Span) -> Leftover {
   proved require line < @lines.size and @is_stale_span(line, span)
   claim @is_leftover(result)
   claim result.place == Place { line, column: span.first } and result.end_column > span.last
@@ -127,9 +120,9 @@ internal spec fn Screen.is_leftover(self, leftover: Leftover) -> Bool {
     }
 }
 
-// Each visible stale character in a range of lines is in one of the leftovers.
-spec fn Screen.are_all_found(self, found: [Leftover], first_line: Int, end_line: Int) -> Bool {
-  every line in first_line..min(end_line, @lines.size) {
+// Each visible stale character above a line is in one of the leftovers.
+spec fn Screen.are_all_found(self, found: [Leftover], end_line: Int) -> Bool {
+  every line in 0..min(end_line, @lines.size) {
     every column in 0..@columns {
       if @shows_stale(line, column) { is_within(found, line, column) }
     }
@@ -142,7 +135,7 @@ spec fn is_within(found: [Leftover], line: Int, column: Int) -> Bool {
   }
 }
 
-spec fn Screen.is_stale_span(self, line: Size, span: Span) -> Bool {
+internal spec fn Screen.is_stale_span(self, line: Size, span: Span) -> Bool {
   span.first <= span.last
     and @shows_stale(line, span.first)
     and @shows_stale(line, span.last)

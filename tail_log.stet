@@ -1,43 +1,291 @@
 // Follows leftovers from frame to frame, since most are covered up again before a program ends.
+// Each character has its own age, so a tail doesn't start again when other parts of it come and go.
 
 import ./line { Place }
-import ./screen { Leftover, Screen }
+import ./screen { Leftover, Screen, Span }
 
-// A leftover, and when it stood. `until` is none if it was still there when the recording ended.
+// A leftover, from when it became one until the last of the characters that went stale at that time
+// had gone. `until` is none if one was still there when the recording ended.
 pub data StaleTail { leftover: Leftover, from: Duration, until: Duration? }
+
+// A visible stale character, and since when its cell has shown it as one, whichever writes drew it.
+// `tail` is the index of its tail, once it's old enough to have one.
+data Stale { place: Place, char: Char, since: Duration, tail: Size? }
 
 pub type TailLog {
   pub readonly at_least: Duration,
   pub readonly tails: List<StaleTail> = [],
-  // The index of each tail that's on the screen, by where it ends. Later writes often cover more of
-  // a tail's front, which doesn't make it a new one.
-  standing: Map<Place, Size> = Map(),
+  // The stale characters that were on the screen in the last frame, in reading order.
+  standing: List<Stale> = [],
   // The lines before this one were in the scrollback at the last frame, so they can't have changed.
   pub readonly first_line: Size = 0,
 }
-  claim are_standing(@standing, @tails)
 
-spec fn are_standing(indexes: Map<Place, Size>, tails: [StaleTail]) -> Bool {
-  every end, index in indexes {
-    index < tails.size and tails[index].until is none and ends_at(tails[index].leftover, end)
+pub fn TailLog.new(at_least: Duration) -> TailLog { TailLog { at_least } }
+
+// Takes in a screen that's shown from `time` until `next`, or for good if that's none.
+pub fn TailLog.see_frame(edit self, time: Duration, next: Duration?, screen: Screen) {
+  proved require @is_ready_for(time) and @first_line <= screen.scrollback_size()
+  proved require if next is some(end) { time < end }
+  claim @at_least == old @at_least and @first_line == screen.scrollback_size()
+  claim if next is some(end) { @is_ready_for(end) }
+  claim follows(old @tails, @tails, time, screen, @at_least)
+  claim if @at_least <= 0s {
+    every line in screen.scrollback_size()..screen.lines.size {
+      every column in 0..screen.columns {
+        if screen.shows_stale(line, column) {
+          any tail in @tails { is_open_over(tail, line, column) and tail.from <= time }
+        }
+      }
+    }
+  }
+
+  var standing = List<Stale>()
+  for line in @first_line..screen.lines.size {
+    invariant @is_ready_for(time) and adds_leftovers(old @tails, @tails, time, screen, @at_least)
+    invariant every stale in standing {
+      @tracks(stale, time)
+        and (if stale.place.line >= screen.scrollback_size() { @is_settled(stale, next) })
+    }
+
+    invariant every done in old @first_line..line {
+      every column in 0..screen.columns {
+        if screen.shows_stale(done, column) { has_place(standing, done, column) }
+      }
+    }
+
+    // What has scrolled off stays as it is for good.
+    until = if line < screen.scrollback_size() { none } else { next }
+    standing.append(@see_line(time, until, screen, line))
+  }
+
+  @end_tails(time, standing)
+  @first_line = screen.scrollback_size()
+  standing.retain(stale => stale.place.line >= @first_line)
+  @standing = standing
+}
+
+// Returns a line's stale characters, and lists the tails of those that are old enough by `next`.
+fn TailLog.see_line(
+  edit self,
+  time: Duration,
+  next: Duration?,
+  screen: Screen,
+  line: Size,
+) -> List<Stale> {
+  proved require @is_ready_for(time) and line < screen.lines.size
+  proved require if next is some(end) { time < end }
+  claim adds_leftovers(old @tails, @tails, time, screen, @at_least)
+  claim every stale in result {
+    stale.place.line == line and @tracks(stale, time) and @is_settled(stale, next)
+  }
+
+  claim every column in 0..screen.columns {
+    if screen.shows_stale(line, column) { has_place(result, line, column) }
+  }
+
+  var row = List<Stale>()
+  spans = screen.stale_spans(line)
+  for index, span in spans {
+    invariant @is_ready_for(time) and adds_leftovers(old @tails, @tails, time, screen, @at_least)
+    invariant every stale in row {
+      stale.place.line == line and @tracks(stale, time) and @is_settled(stale, next)
+    }
+
+    invariant every column in 0..screen.columns {
+      if screen.shows_stale(line, column)
+          and spans[..index].any(done => done.first <= column <= done.last) {
+        has_place(row, line, column)
+      }
+    }
+
+    var stretch = @with_ages(time, screen, line, span)
+    @list_tails(edit stretch, proof_only(time), next, screen, line)
+    row.append(stretch)
+  }
+
+  row
+}
+
+// Returns the visible characters of a leftover, with what's known of them from the last frame.
+fn TailLog.with_ages(self, time: Duration, screen: Screen, line: Size, span: Span) -> List<Stale> {
+  proved require @is_ready_for(time) and screen.is_stale_span(line, span)
+  claim is_stretch(result, screen, line)
+  claim every stale in result { @tracks(stale, time) and @is_current(stale, time) }
+  claim every column in span.first..span.last + 1 {
+    if screen.shows_stale(line, column) { has_place(result, line, column) }
+  }
+
+  var stretch = List<Stale>()
+  var at = @standing.partition_point(stale => stale.place < Place { line, column: span.first })
+  for column in span.first..span.last + 1 {
+    invariant is_stretch(stretch, screen, line)
+    invariant every stale in stretch {
+      span.first <= stale.place.column < column
+        and @tracks(stale, time)
+        and @is_current(stale, time)
+    }
+
+    invariant every done in span.first..column {
+      if screen.shows_stale(line, done) { has_place(stretch, line, done) }
+    }
+
+    place = Place { line, column }
+    char = screen.lines[line].visible_glyph(column)?.char else continue
+    while @standing.get(at) is some(passed) and passed.place < place { at += 1 }
+
+    if @standing.get(at) is some(known) and known.place == place and known.char == char {
+      stretch.push(Stale { place, char, since: known.since, tail: known.tail })
+    } else {
+      stretch.push(Stale { place, char, since: time, tail: none })
+    }
+  }
+
+  stretch
+}
+
+// Gives a tail to each character of a leftover that will be old enough by `next`. A tail takes in
+// its neighbors that are at least as old.
+fn TailLog.list_tails(
+  edit self,
+  edit stretch: List<Stale>,
+  time: ProofOnly<Duration>,
+  next: Duration?,
+  screen: Screen,
+  line: Size,
+) {
+  proved require is_stretch(stretch, screen, line)
+  proved require if next is some(end) { time < end }
+  proved require every stale in stretch { @tracks(stale, time) and @is_current(stale, time) }
+  claim adds_leftovers(old @tails, @tails, time, screen, @at_least)
+  claim has_same_ages(old stretch, stretch)
+  claim every stale in stretch { @tracks(stale, time) and @is_settled(stale, next) }
+
+  for index in 0..stretch.size {
+    invariant adds_leftovers(old @tails, @tails, time, screen, @at_least)
+    invariant has_same_ages(old stretch, stretch)
+    invariant every other, stale in stretch {
+      @tracks(stale, time)
+        and (@is_settled(stale, next)
+          or (other >= index and stale.tail is none and @is_current(stale, time)))
+    }
+
+    from = stretch[index].since
+    if stretch[index].tail is not none or (next is some(end) and end - from < @at_least) {
+      continue
+    }
+
+    var first = index, last = index
+    while first > 0 and stretch[first - 1].since <= from { first -= 1 }
+    while last + 1 < stretch.size and stretch[last + 1].since <= from { last += 1 }
+
+    span = Span { first: stretch[first].place.column, last: stretch[last].place.column }
+    @tails.push(StaleTail { leftover: screen.leftover(line, span), from, until: none })
+    for other in index..last + 1 {
+      if stretch[other].since == from { stretch[other].tail = @tails.size - 1 }
+    }
   }
 }
 
-spec fn ends_at(leftover: Leftover, end: Place) -> Bool {
-  leftover.place.line == end.line and leftover.end_column == end.column
+// Ends each tail that has none of its own characters among those that are standing now.
+fn TailLog.end_tails(edit self, time: Duration, standing: [Stale]) {
+  proved require @is_ready_for(time)
+  claim @tails.size == old @tails.size
+  claim every index, tail in @tails { is_same_or_ended((old @tails)[index], tail, time, @at_least) }
+  claim every stale in standing {
+    if stale.tail is some(index) and index < @tails.size { @tails[index] == (old @tails)[index] }
+  }
+
+  var kept = Set<Size>()
+  for count, stale in standing {
+    invariant every done in standing[..count] {
+      if done.tail is some(index) { kept.has(index) }
+    }
+
+    if stale.tail is some(index) { kept.add(index) }
+  }
+
+  for stale in @standing {
+    invariant @tails.size == old @tails.size
+    invariant every index, tail in @tails {
+      is_same_or_ended((old @tails)[index], tail, time, @at_least)
+        and (if kept.has(index) { tail == (old @tails)[index] })
+    }
+
+    if stale.tail is some(index) and not kept.has(index) { @tails[index].until = time }
+  }
 }
 
-// Whether a tail that stood at a moment is on a cell's line, and goes on as far as that cell.
+pub fn TailLog.report(self) -> List<StaleTail> {
+  @tails.sorted_by(tail => (tail.from, tail.leftover.place))
+}
+
+// The claims above are written in terms of these definitions.
+
+// Whether a cell is in a tail that stood at a moment.
 pub spec fn reaches(tails: [StaleTail], line: Int, column: Int, moment: Duration) -> Bool {
   any tail in tails {
     tail.leftover.place.line == line
-      and column < tail.leftover.end_column
+      and tail.leftover.place.column <= column < tail.leftover.end_column
       and tail.from <= moment
       and (if tail.until is some(until) { moment < until })
   }
 }
 
-// A frame can only add leftovers of its screen, put one in place of a young tail, or end a tail.
+spec fn is_open_over(tail: StaleTail, line: Int, column: Int) -> Bool {
+  tail.until is none
+    and tail.leftover.place.line == line
+    and tail.leftover.place.column <= column < tail.leftover.end_column
+}
+
+spec fn has_place(characters: [Stale], line: Int, column: Int) -> Bool {
+  any stale in characters { stale.place.line == line and stale.place.column == column }
+}
+
+// Whether some characters are in order within one leftover.
+spec fn is_stretch(stretch: [Stale], screen: Screen, line: Size) -> Bool {
+  every last, stale in stretch {
+    stale.place.line == line and every first in 0..last + 1 {
+      screen.is_stale_span(line, Span {
+        first: stretch[first].place.column,
+        last: stale.place.column,
+      })
+    }
+  }
+}
+
+spec fn has_same_ages(before: [Stale], after: [Stale]) -> Bool {
+  before.size == after.size and every index, stale in after {
+    stale.place == before[index].place and stale.since == before[index].since
+  }
+}
+
+// Whether a character had gone stale by a time, and is in the tail that it names.
+spec fn TailLog.tracks(self, stale: Stale, time: Duration) -> Bool {
+  0s <= stale.since <= time
+    and if stale.tail is some(index) {
+      index < @tails.size
+        and @tails[index].from == stale.since
+        and is_open_over(@tails[index], stale.place.line, stale.place.column)
+    } else {
+      true
+    }
+}
+
+// Whether a character has a tail just if it's old enough at a time. None is the end of time.
+spec fn TailLog.is_settled(self, stale: Stale, time: Duration?) -> Bool {
+  (stale.tail is none) == (time is some(end) and end - stale.since < @at_least)
+}
+
+spec fn TailLog.is_current(self, stale: Stale, time: Duration) -> Bool {
+  @is_settled(stale, time) or (stale.since == time and stale.tail is none)
+}
+
+pub spec fn TailLog.is_ready_for(self, time: Duration) -> Bool {
+  time >= 0s and every stale in @standing { @tracks(stale, time) and @is_settled(stale, time) }
+}
+
+// A frame can only end tails that are old enough, and add leftovers of its screen.
 spec fn follows(
   before: [StaleTail],
   after: [StaleTail],
@@ -47,89 +295,43 @@ spec fn follows(
 ) -> Bool {
   before.size <= after.size and every index, tail in after {
     if before.get(index) is some(earlier) {
-      tail.from == earlier.from
-        and tail.leftover.place.line == earlier.leftover.place.line
-        and tail.leftover.end_column == earlier.leftover.end_column
-        and (tail.until == earlier.until or (earlier.until is none and tail.until == time))
-        and (tail.leftover == earlier.leftover
-          or (time - tail.from < at_least and screen.is_leftover(tail.leftover)))
+      is_same_or_ended(earlier, tail, time, at_least)
     } else {
-      tail.from == time and tail.until is none and screen.is_leftover(tail.leftover)
+      is_new(tail, time, screen, at_least)
     }
   }
 }
 
-pub fn TailLog.new(at_least: Duration) -> TailLog { TailLog { at_least } }
-
-pub fn TailLog.see_frame(edit self, time: Duration, screen: Screen) {
-  claim @at_least == old @at_least and @first_line == screen.scrollback_size()
-  claim follows(old @tails, @tails, time, screen, @at_least)
-  claim every line in old @first_line..screen.lines.size {
-    every column in 0..screen.columns {
-      if screen.shows_stale(line, column) {
-        any tail in @tails {
-          tail.leftover.place.line == line
-            and column < tail.leftover.end_column
-            and tail.until is none
-        }
-      }
-    }
-  }
-
-  var ended = replace(edit @standing, Map())
-  leftovers = screen.leftovers_from(@first_line)
-
-  // The index of each leftover's tail.
-  spec var kept = List<Int>()
-  for count, leftover in leftovers {
-    invariant follows(old @tails, @tails, time, screen, @at_least)
-    invariant are_standing(@standing, @tails) and are_standing(ended, @tails)
-    invariant every _, index in ended { index < (old @tails).size and not kept.has(index) }
-    invariant every _, index in @standing { kept.has(index) }
-    invariant kept.size == count
-    invariant every done, index in kept {
-      0 <= index < @tails.size
-        and @tails[index].until is none
-        and @tails[index].leftover.place.line == leftovers[done].place.line
-        and @tails[index].leftover.end_column == leftovers[done].end_column
-    }
-
-    end = Place { line: leftover.place.line, column: leftover.end_column }
-    var index = @tails.size
-    if ended.get(end) is some(known) and @tails[known].leftover.text.ends_with(leftover.text) {
-      index = known
-      _ = ended.swap_remove(end)
-
-      // What was covered this soon is only a redraw in progress.
-      if time - @tails[index].from < @at_least { @tails[index].leftover = leftover }
+spec fn adds_leftovers(
+  before: [StaleTail],
+  after: [StaleTail],
+  time: Duration,
+  screen: Screen,
+  at_least: Duration,
+) -> Bool {
+  before.size <= after.size and every index, tail in after {
+    if before.get(index) is some(earlier) {
+      tail == earlier
     } else {
-      @tails.push(StaleTail { leftover, from: time, until: none })
+      is_new(tail, time, screen, at_least)
     }
-
-    spec kept += [index]
-    if end.line >= screen.scrollback_size() { @standing[end] = index }
   }
-
-  for _, index in ended {
-    invariant follows(old @tails, @tails, time, screen, @at_least)
-    invariant are_standing(@standing, @tails)
-    invariant every done, other in kept {
-      0 <= other < @tails.size
-        and @tails[other].until is none
-        and @tails[other].leftover.place.line == leftovers[done].place.line
-        and @tails[other].leftover.end_column == leftovers[done].end_column
-    }
-
-    @tails[index].until = time
-  }
-
-  @first_line = screen.scrollback_size()
 }
 
-pub fn TailLog.report(self) -> List<StaleTail> {
-  @tails.filter(tail => if tail.until is some(until) {
-    until - tail.from >= @at_least
-  } else {
-    true
-  })
+spec fn is_same_or_ended(
+  earlier: StaleTail,
+  tail: StaleTail,
+  time: Duration,
+  at_least: Duration,
+) -> Bool {
+  tail.leftover == earlier.leftover
+    and tail.from == earlier.from
+    and (tail.until == earlier.until
+      or (earlier.until is none and tail.until == time and time - tail.from >= at_least))
+}
+
+spec fn is_new(tail: StaleTail, time: Duration, screen: Screen, at_least: Duration) -> Bool {
+  tail.until is none
+    and screen.is_leftover(tail.leftover)
+    and (tail.from == time or (tail.from < time and time - tail.from < at_least))
 }

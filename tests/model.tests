@@ -326,31 +326,37 @@ fn Model.replaced_by(self, ink: Ink) -> Int? {
     .first_where(write => write > ink.write)
 }
 
-fn Model.tails(self) -> List<Tail> {
-  var tails = List<Tail>()
+// Returns the runs of stale characters that a test lets in, from one visible character to another.
+fn Model.stale_runs(self, is_let_in: fn(Ink) -> Bool) -> List<List<Ink>> {
+  var runs = List<List<Ink>>()
   for line in 0..@top + @rows {
-    for run in @inks_in(line, 0, @columns).split_where(ink => @replaced_by(ink) is none) {
-      first = run.first_where(ink => ink.is_visible()) else continue
-      last = run.last_where(ink => ink.is_visible()) else continue
-      tails.push(Tail {
-        text: @text(line, first.place.column, last.end()),
-        place: first.place,
-        end: last.end(),
-        write: first.write,
-        replaced_by: @replaced_by(first) else panic("a run has only stale characters"),
-      })
+    inks = @inks_in(line, 0, @columns)
+    for run in inks.split_where(
+      ink => @replaced_by(ink) is none or (ink.is_visible() and not is_let_in(ink))
+    ) {
+      runs.push(run.filter(ink => ink.is_visible()))
     }
   }
 
-  tails
+  runs.filter(run => not run.is_empty())
+}
+
+fn Model.tail(self, run: [Ink]) -> Tail {
+  first = run[0]
+  end = run[run.size - 1].end()
+  Tail {
+    text: @text(first.place.line, first.place.column, end),
+    place: first.place,
+    end,
+    write: first.write,
+    replaced_by: @replaced_by(first) else panic("a run has only stale characters"),
+  }
 }
 
 fn compare_leftovers(recording: Recording, frames: [Model]) {
-  tails = recording.stale_tails()
   for index, model in frames {
-    time = index * 1ms
-    expect recording.screen_at(time).leftovers().map(tail_of) == model.tails()
-    expect model.tails().size == tails.count(tail => tail.from <= time < (tail.until else 1h))
+    expect recording.screen_at(index * 1ms).leftovers().map(tail_of)
+      == model.stale_runs(_ => true).map(run => model.tail(run))
   }
 }
 
@@ -378,27 +384,38 @@ fn check_no_tail_is_missed(recording: Recording, frames: [Model], at_least: Int)
   }
 }
 
-// Follows each tail from the frame where it appears, and takes it out of the later ones.
+// Returns the first of the frames in which a character has been stale without a break, up to a
+// given one.
+fn stale_since(frames: [Model], last: Int, place: Place) -> Int? {
+  if not frames[last].is_stale(place) { return none }
+
+  var first = last
+  while first > 0
+      and frames[first - 1].is_stale(place)
+      and frames[first - 1].ink(place)?.letter == frames[last].ink(place)?.letter {
+    first -= 1
+  }
+
+  first
+}
+
+// Looks ahead from each frame, for what has become of the characters that went stale in it.
 fn compare_stale_tails(recording: Recording, frames: [Model], at_least: Int) {
-  var unclaimed = frames.map(model => model.tails()), expected = List<(Tail, Int, Int?)>()
+  var expected = List<(Tail, Int, Int?)>()
   for from in 0..frames.size {
-    for first in replace(edit unclaimed[from], []) {
-      var tail = first, until = from + 1
-      while until < frames.size {
-        index = unclaimed[until].find_where(
-          next => next.place.line == tail.place.line
-            and next.end == tail.end
-            and tail.text.ends_with(next.text)
-        ) else break
-        next = unclaimed[until].remove(index)
-        if until - from < at_least { tail = next }
+    aged = min(from + max(at_least, 1), frames.size) - 1
+    for run in frames[aged].stale_runs(
+      ink => stale_since(frames, aged, ink.place) is some(since) and since <= from
+    ) {
+      var until = aged
+      while until < frames.size and run.any(ink => stale_since(frames, until, ink.place) == from) {
         until += 1
       }
 
-      if until == frames.size {
-        expected.push((tail, from, none))
-      } else if until - from >= at_least {
-        expected.push((tail, from, until))
+      if until > aged {
+        expected.push(
+          (frames[aged].tail(run), from, if until < frames.size { until } else { none })
+        )
       }
     }
   }
