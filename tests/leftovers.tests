@@ -192,3 +192,27 @@ test "the widest screen can be filled with spaces, and still knows where its lin
   recording.write(0s, "x")
   expect tails(recording) == "b"
 }
+
+test "a tail is still a leftover once the text that replaced its beginning is erased" {
+  var recording = recording_of("Downloading 100%")
+  recording.write(1s, "\rDone")
+  recording.erase(2s, :to_line_start)
+  expect recording.screen.leftovers().map(leftover => (leftover.text, leftover.replaced_by.text))
+    == [("oading 100%", "Done")]
+  expect recording.stale_tails().map(tail => (tail.from, tail.until)) == [(1s, none)]
+}
+
+test "the rows that a line wrapped onto stay leftovers when its first row is erased" {
+  var recording = recording_of("abcdefgh", columns: 4)
+  recording.move(0s, :to(Position { row: 0, column: 0 }))
+  recording.write(0s, "ok\n")
+  recording.erase(0s, :to_screen_start)
+  expect tails(recording) == "fgh"
+}
+
+test "writing over the second half of a wide character replaces a beginning" {
+  var recording = recording_of("🌑 Downloading")
+  recording.move(0s, :to_column(1))
+  recording.write(0s, "Done")
+  expect tails(recording) == "wnloading"
+}
