@@ -152,6 +152,17 @@ internal spec fn Screen.shows_stale(self, line: Int, column: Int) -> Bool {
   @glyph_at(line, column) is some(glyph) and glyph.is_visible() and @is_stale(line, glyph)
 }
 
+// Whether each character that's standing is stale just if it was on an earlier screen.
+spec fn Screen.has_same_stale_text(self, earlier: Screen) -> Bool {
+  every line in 0..@lines.size {
+    every column in 0..@columns {
+      if @glyph_at(line, column) is some(glyph) {
+        @is_stale(line, glyph) == earlier.is_stale(line, glyph)
+      }
+    }
+  }
+}
+
 // A character is stale if a later write covers the cell where its row or its wrapped line began.
 spec fn Screen.is_stale(self, line: Int, glyph: Glyph) -> Bool {
   @is_covered_later(line, glyph.row_start, glyph.write)

@@ -247,6 +247,7 @@ internal fn Screen.erase(edit self, erasure: Erasure) {
   claim @writes == old @writes and keeps_origins(old @lines, @lines, @writes.size)
   claim @wrapped_from
     == if erasure is :to_screen_start | :screen { none } else { old @wrapped_from }
+  claim @has_same_stale_text(old self)
 
   line = @cursor_line()
   column = @cursor.column

@@ -38,15 +38,17 @@ type Command =
   | set_look(Look)
   | wait
 
-// Both cells of a wide character hold the same Ink. `beginnings` are the places where its row and
-// its wrapped line began.
+// Where a character's row or its wrapped line began, and the write that last replaced that.
+data Beginning { place: Place, replaced_by: Int? = none }
+
+// Both cells of a wide character hold the same Ink.
 data Ink {
   letter: Letter,
   accents: Int,
   look: Look,
   write: Int,
   place: Place,
-  beginnings: List<Place>,
+  beginnings: List<Beginning>,
 }
 
 fn Ink.text(self) -> Text { "{@letter.char}" + "\u{301}".repeat(@accents) }
@@ -107,6 +109,18 @@ fn Model.beginnings(self, place: Place) -> List<Place> {
   found
 }
 
+// Clears a cell for a new character, and tells the older ones whose lines began with what was
+// there.
+fn Model.write_over(edit self, cell: Place) {
+  replaced = [cell, @cells.get(cell)?.place else cell]
+  @remove(cell.line, cell.column)
+  for _, edit ink in @cells {
+    for edit start in ink.beginnings {
+      if replaced.has(start.place) { start.replaced_by = @writes }
+    }
+  }
+}
+
 fn Model.put(edit self, letter: Letter) {
   if @column + letter.width > @columns {
     @overflowed.add(@line)
@@ -114,14 +128,14 @@ fn Model.put(edit self, letter: Letter) {
   }
 
   place = Place { line: @line, column: @column }
-  for offset in 0..letter.width { @remove(@line, @column + offset) }
+  for offset in 0..letter.width { @write_over(Place { line: @line, column: @column + offset }) }
   ink = Ink {
     letter,
     accents: 0,
     look: @look,
     write: @writes,
     place,
-    beginnings: @beginnings(place),
+    beginnings: @beginnings(place).map(start => Beginning { place: start }),
   }
 
   for offset in 0..letter.width {
@@ -320,11 +334,7 @@ fn tail_of(found: Leftover) -> Tail {
   }
 }
 
-fn Model.replaced_by(self, ink: Ink) -> Int? {
-  ink.beginnings
-    .filter_map(start => @cells.get(start)?.write)
-    .first_where(write => write > ink.write)
-}
+fn Ink.replaced_by(self) -> Int? { @beginnings.filter_map(start => start.replaced_by).first() }
 
 // Returns the runs of stale characters that a test lets in, from one visible character to another.
 fn Model.stale_runs(self, is_let_in: fn(Ink) -> Bool) -> List<List<Ink>> {
@@ -332,7 +342,7 @@ fn Model.stale_runs(self, is_let_in: fn(Ink) -> Bool) -> List<List<Ink>> {
   for line in 0..@top + @rows {
     inks = @inks_in(line, 0, @columns)
     for run in inks.split_where(
-      ink => @replaced_by(ink) is none or (ink.is_visible() and not is_let_in(ink))
+      ink => ink.replaced_by() is none or (ink.is_visible() and not is_let_in(ink))
     ) {
       runs.push(run.filter(ink => ink.is_visible()))
     }
@@ -349,7 +359,7 @@ fn Model.tail(self, run: [Ink]) -> Tail {
     place: first.place,
     end,
     write: first.write,
-    replaced_by: @replaced_by(first) else panic("a run has only stale characters"),
+    replaced_by: first.replaced_by() else panic("a run has only stale characters"),
   }
 }
 
@@ -361,7 +371,7 @@ fn compare_leftovers(recording: Recording, frames: [Model]) {
 }
 
 fn Model.is_stale(self, place: Place) -> Bool {
-  @visible(place) is some(ink) and @replaced_by(ink) is not none
+  @visible(place) is some(ink) and ink.replaced_by() is not none
 }
 
 // However tails are told apart, a character that stays stale for long enough has to be in one.
