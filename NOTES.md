@@ -28,8 +28,10 @@
   only its indentation makes no leftover, and nor does writing in the middle of it.
 - A wrapped line carries on through moves along its row that don't go left. Any other move begins a
   new line, even if the edge stops it, and so do the erasures `:screen` and `:to_screen_start`.
-- A leftover blames the later write at its row's beginning, or else the one at its wrapped line's.
-- Erasing a line's beginning makes no leftover until a later write covers that cell.
+- A leftover blames the last write over its row's beginning, or else the last over its wrapped line's.
+  A write over either half of a wide character counts.
+- Erasing a line's beginning makes no leftover until a later write covers that cell. Erasing that
+  write doesn't end the leftover.
 - A space is visible only if it's underlined, struck through or inverse, or has a background color
   or an accent.
 - `\n` also returns to column 0. Tab stops are 8 columns apart, and the bell does nothing.

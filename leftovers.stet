@@ -3,7 +3,7 @@
 part of screen
 
 // A stretch of one row that outlived the beginning of its line. `write` produced its first
-// character, and `replaced_by` is the later write that now stands where that line began.
+// character, and `replaced_by` is the later write that last went over where that line began.
 pub data Leftover { text: Text, place: Place, end_column: Size, write: Write, replaced_by: Write }
 
 // Returns the leftovers in the scrollback and on the screen, in reading order.
@@ -82,16 +82,15 @@ internal fn Screen.leftover(self, line: Size, span: Span) -> Leftover {
   }
 }
 
-// Returns the later write, if there is one, that stands where a character's line began.
+// Returns the later write, if there is one, that last went over where a character's line began.
 fn Screen.replacing_write(self, line: Size, glyph: Glyph) -> Size? {
   @write_after(glyph.write, Place { line, column: glyph.row_start })
     else @write_after(glyph.write, try glyph.wrapped_from)
 }
 
 fn Screen.write_after(self, write: Size, place: Place) -> Size? {
-  line = @lines[place.line]
-  glyph = try line.glyph(line.first_column(place.column))
-  if glyph.write > write { glyph.write } else { none }
+  last = try @lines[place.line].last_write(place.column)
+  if last > write { last } else { none }
 }
 
 // The claims above are written in terms of these definitions.
@@ -113,10 +112,10 @@ internal spec fn Screen.is_leftover(self, leftover: Leftover) -> Bool {
     and @writes.get(leftover.replaced_by.number) == leftover.replaced_by
     and leftover.replaced_by.number > glyph.write
     and if @is_covered_later(line, glyph.row_start, glyph.write) {
-      @write_at(line, glyph.row_start) == leftover.replaced_by.number
+      last_write_in(@lines, line, glyph.row_start) == leftover.replaced_by.number
     } else {
       glyph.wrapped_from is some(start)
-        and @write_at(start.line, start.column) == leftover.replaced_by.number
+        and last_write_in(@lines, start.line, start.column) == leftover.replaced_by.number
     }
 }
 
@@ -163,7 +162,7 @@ spec fn Screen.has_same_stale_text(self, earlier: Screen) -> Bool {
   }
 }
 
-// A character is stale if a later write covers the cell where its row or its wrapped line began.
+// A character is stale if a later write went over the cell where its row or its wrapped line began.
 spec fn Screen.is_stale(self, line: Int, glyph: Glyph) -> Bool {
   @is_covered_later(line, glyph.row_start, glyph.write)
     or (glyph.wrapped_from is some(start)
@@ -171,7 +170,7 @@ spec fn Screen.is_stale(self, line: Int, glyph: Glyph) -> Bool {
 }
 
 spec fn Screen.is_covered_later(self, line: Int, column: Int, write: Int) -> Bool {
-  @write_at(line, column) is some(covering) and covering > write
+  last_write_in(@lines, line, column) is some(covering) and covering > write
 }
 
 // The write of the character that covers a cell.

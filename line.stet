@@ -46,10 +46,24 @@ pub type Cell = blank | narrow(Glyph) | wide(Glyph) | second_half
 pub type Line {
   // The list stops after the last cell that was written, and the rest of the row is blank.
   pub readonly cells: List<Cell>,
+  // The last write that went over each column. An erasure leaves this, since text that was left
+  // over by that write is still left over.
+  last_writes: List<Size?> = [],
   // Whether text ran off the end of this row and on to the next.
   pub wraps: Bool = false,
 }
   claim has_no_halves(@cells)
+  claim are_last_written(@cells, @last_writes)
+
+// Whether each character is from the last write that went over its columns.
+spec fn are_last_written(cells: [Cell], last_writes: [Size?]) -> Bool {
+  cells.size <= last_writes.size and every column, cell in cells {
+    (if cell is :narrow(glyph) | :wide(glyph) { last_writes[column] == glyph.write })
+      and (if cell is :second_half and column > 0 {
+        last_writes[column] == last_writes[column - 1]
+      })
+  }
+}
 
 pub spec fn has_no_halves(cells: [Cell]) -> Bool {
   every column, cell in cells {
@@ -79,6 +93,8 @@ pub fn Line.visible_glyph(self, column: Int) -> read Glyph? {
   glyph = try @glyph(column)
   if glyph.is_visible() { glyph } else { none }
 }
+
+pub fn Line.last_write(self, column: Int) -> Size? { try @last_writes.get(column) }
 
 // Returns the column in which the character that covers a column begins.
 pub fn Line.first_column(self, column: Size) -> Size {
@@ -147,10 +163,17 @@ pub fn Line.erase(edit self, start: Size, end: Size) {
   }
 }
 
-// Puts a character in a column, in place of every character that it overlaps.
+pub fn Line.clear(edit self) {
+  @cells.clear()
+  @wraps = false
+}
+
+// Puts a character in a column, in place of every character that it overlaps. If it lands on the
+// second half of a wide one, it has gone over the first half too.
 pub fn Line.put(edit self, column: Size, take glyph: Glyph, is_wide: Bool) {
   spec first = (old self).first_column(column)
   claim @wraps == old @wraps
+  claim @cells.size <= max(old @cells.size, column + if is_wide { 2 } else { 1 })
   claim column < @cells.size
     and @cells[column] == if is_wide { :wide(old glyph) } else { :narrow(old glyph) }
   claim every other in 0..first { @glyph(other) == (old self).glyph(other) }
@@ -161,9 +184,20 @@ pub fn Line.put(edit self, column: Size, take glyph: Glyph, is_wide: Bool) {
   }
 
   claim every other in first..column { @glyph(other) is none }
+  claim every other: Int {
+    @last_write(other)
+      == if first <= other < column + (if is_wide { 2 } else { 1 }) {
+        old glyph.write
+      } else {
+        (old self).last_write(other)
+      }
+  }
 
+  start = @first_column(column)
   end = column + if is_wide { 2 } else { 1 }
   @erase(column, end)
+  @last_writes.grow_to(end, none)
+  for covered in start..end { @last_writes[covered] = glyph.write }
   @cells.grow_to(end, :blank)
   if is_wide {
     @cells[column] = :wide(glyph)

@@ -120,6 +120,40 @@ spec fn keeps_cells(before: [Line], after: [Line]) -> Bool {
   before.size <= after.size and every number, line in before { after[number].cells == line.cells }
 }
 
+spec fn last_write_in(lines: [Line], line: Int, column: Int) -> Size? {
+  if 0 <= line < lines.size { lines[line].last_write(column) } else { none }
+}
+
+spec fn keeps_last_writes(before: [Line], after: [Line]) -> Bool {
+  every number, line in after {
+    every column: Int {
+      line.last_write(column) == last_write_in(before, number, column)
+    }
+  }
+}
+
+// Whether a write is only said to have gone over the cells of its own characters, and the cell just
+// before one, where it can cut a wide character in half.
+spec fn marks_only_its_cells(before: [Line], after: [Line], write: Int) -> Bool {
+  every number, line in after {
+    every column: Int {
+      line.last_write(column) == last_write_in(before, number, column)
+        or (line.last_write(column) == write
+          and (line.glyph(column)?.write == write
+            or line.glyph(column - 1)?.write == write
+            or line.glyph(column + 1)?.write == write))
+    }
+  }
+}
+
+spec fn keeps_characters_of(before: [Line], after: [Line], write: Int) -> Bool {
+  before.size <= after.size and every number, line in before {
+    every column: Int {
+      if line.glyph(column)?.write == write { after[number].glyph(column)?.write == write }
+    }
+  }
+}
+
 internal fn Screen.new(columns: Extent, rows: Extent) -> Screen {
   Screen { columns, rows, lines: List.filled(rows, Line.new()) }
 }
@@ -159,12 +193,14 @@ internal fn Screen.write(edit self, time: Duration, text: Str, widths: [Width]) 
   claim @writes == old @writes + [Write { number: old @writes.size, time, text }]
   claim keeps_origins(old @lines, @lines, old @writes.size)
   claim @has_true_beginnings(old @writes.size) and @continues(old self)
+  claim marks_only_its_cells(old @lines, @lines, old @writes.size)
 
   number = @writes.size
   @writes.push(Write { number, time, text })
   for index, char in text.char_list() {
     invariant keeps_origins(old @lines, @lines, number)
     invariant @has_true_beginnings(number) and @is_past(number) and @continues(old self)
+    invariant marks_only_its_cells(old @lines, @lines, number)
 
     if widths[index] == 0 { @add_mark(char) } else { @print(char, widths[index], number) }
   }
@@ -176,6 +212,8 @@ fn Screen.print(edit self, char: Char, width: Int, write: Size) {
   proved require @has_true_beginnings(write) and @is_past(write)
   claim @has_true_beginnings(write) and @is_past(write) and @continues(old self)
   claim keeps_origins(old @lines, @lines, write)
+  claim marks_only_its_cells(old @lines, @lines, write)
+    and keeps_characters_of(old @lines, @lines, write)
 
   if @is_wrap_pending or @cursor.column + width > @columns { @wrap() }
   prove @has_true_beginnings(write) and @is_past(write) and @continues(old self)
@@ -208,7 +246,7 @@ fn Screen.add_mark(edit self, mark: Char) {
 
 internal fn Screen.move(edit self, move: Move) {
   claim @writes == old @writes and keeps_origins(old @lines, @lines, @writes.size)
-
+  claim keeps_last_writes(old @lines, @lines)
   claim keeps_cells(old @lines, @lines)
   claim @wrapped_from
     == if carries_on(move, old @cursor, old @saved_cursor) { old @wrapped_from } else { none }
@@ -247,7 +285,7 @@ internal fn Screen.erase(edit self, erasure: Erasure) {
   claim @writes == old @writes and keeps_origins(old @lines, @lines, @writes.size)
   claim @wrapped_from
     == if erasure is :to_screen_start | :screen { none } else { old @wrapped_from }
-  claim @has_same_stale_text(old self)
+  claim keeps_last_writes(old @lines, @lines) and @has_same_stale_text(old self)
 
   line = @cursor_line()
   column = @cursor.column
@@ -274,7 +312,7 @@ fn Screen.erase_lines(edit self, start: Size, end: Size) {
   proved require start >= @scrollback_size()
   proved require @wrapped_from is none or start > @cursor_line()
 
-  for line in start..end { @lines[line] = Line.new() }
+  for line in start..end { @lines[line].clear() }
 }
 
 internal fn Screen.set_style(edit self, style: Style) { @style = style }
