@@ -73,3 +73,12 @@ test "text is lost if it's overwritten on its way to the scrollback" {
 test "a wide character is lost when either half is overwritten" {
   expect lost(played([(0s, "日"), (1ms, "\u{8}x")])) == [("日", 0s, 1ms)]
 }
+
+test "a character that can't be seen isn't an accent" {
+  // Translated messages have these marks around each value.
+  counter = played([(0s, "Copied \u{2068}1\u{2069}"), (1ms, "\rCopied \u{2068}12\u{2069}")])
+  expect lost(counter).is_empty()
+
+  expect played([(0s, " \u{200e}")]).screen.meets(:screen, :blank)
+  expect played([(0s, "ok \u{200b}\rno")]).stale_tails().is_empty()
+}
