@@ -232,15 +232,22 @@ fn Model.visible(self, place: Place) -> Ink? {
 
 fn Model.is_blank(self, place: Place) -> Bool { @cells.get(place)?.is_visible() != true }
 
-// Frame n of the model is at n ms.
-fn play(columns: Int, rows: Int, commands: [Command]) -> (Recording, List<Model>) {
+// Frame n of the model is at n ms. Every other write has `hidden` after each of its letters, and
+// the model isn't told.
+fn play(
+  columns: Int,
+  rows: Int,
+  commands: [Command],
+  hidden: Str = "",
+) -> (Recording, List<Model>) {
   var recording = Recording.new(columns, rows, standard_width)
   var model = Model { columns, rows }, frames = List<Model>()
   for command in commands {
     time = frames.size * 1ms
     match command {
       :write(letters) => {
-        recording.write(time, letters.map(letter => "{letter.char}").join(""))
+        after = if model.writes % 2 == 0 { hidden } else { "" }
+        recording.write(time, letters.map(letter => "{letter.char}{after}").join(""))
         model.write(letters)
       }
       :go_to(row, column) => {
@@ -632,5 +639,23 @@ test "long runs of redraws agree with the model" (seed: u64, rows: Rows, limit: 
   var rng = random.new(seed)
   for columns in [2, 3, 5, 18] {
     compare(columns, rows, List.filled_by(60, _ => any_command(edit rng)), limit)
+  }
+}
+
+// Where and when a recording has something to see, or to report.
+fn findings(recording: Recording) -> List<Text> {
+  recording.periods(:screen, :blank).map(period => "blank {period}")
+    + recording.stale_tails()
+      .map(tail => "{tail.leftover.place} {tail.leftover.end_column} {tail.from}")
+    + recording.vanished(3ms).map(loss => "{loss.place} {loss.appeared} {loss.vanished}")
+    + recording.flickers(3ms).map(flicker => "{flicker.place} {flicker.from} {flicker.until}")
+}
+
+test "characters that can't be seen make no difference to the reports" (seed: u64, rows: Rows) {
+  var rng = random.new(seed)
+  commands = List.filled_by(60, _ => any_command(edit rng))
+  expected = findings(play(5, rows, commands).0)
+  for hidden in ["\u{200b}", "\u{200d}", "\u{200f}", "\u{2069}", "\u{fe0f}", "\u{feff}"] {
+    expect findings(play(5, rows, commands, hidden).0) == expected
   }
 }
