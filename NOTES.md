@@ -33,7 +33,7 @@
 - Erasing a line's beginning makes no leftover until a later write covers that cell. Erasing that
   write doesn't end the leftover.
 - A space is visible only if it's underlined, struck through or inverse, or has a background color
-  or an accent.
+  or an accent. A zero-width space, a joiner or anything else that Unicode calls ignorable isn't one.
 - `\n` also returns to column 0. Tab stops are 8 columns apart, and the bell does nothing.
 - After the last column is written, the cursor waits on it until more text wraps. A move or an
   erasure ends the wait, apart from a tab or saving the cursor.

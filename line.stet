@@ -1,5 +1,6 @@
 // One row of cells. Only this module changes cells, so it alone keeps wide characters whole.
 
+import unicode
 import ./style { Style }
 
 // A cell that keeps its name when the screen scrolls. Line 0 is the row that was at the top to
@@ -25,19 +26,26 @@ pub data Glyph {
 
 pub fn Glyph.text(self) -> Text { "{@char}{@marks}" }
 
+// Returns the marks that can be seen, which leaves out joiners, marks of direction and the like.
+fn Glyph.accents(self) -> List<Char> {
+  @marks.char_list().filter(mark => not unicode.is_default_ignorable(mark))
+}
+
 pub fn Glyph.is_visible(self) -> Bool {
   // The claims about reports rely on this, so it's spelled out apart from `shows_spaces`.
-  spec is_marked = @style.underline or @style.strikethrough or not @marks.is_empty()
+  spec is_marked = @style.underline
+    or @style.strikethrough
+    or @marks.char_list().any(mark => not unicode.is_default_ignorable(mark))
   spec is_filled = @style.inverse or @style.background is :palette(_) | :rgb(_, _, _)
   claim result == if @char.is_space() { is_marked or is_filled } else { true }
 
-  not @char.is_space() or not @marks.is_empty() or @style.shows_spaces()
+  not @char.is_space() or not @accents().is_empty() or @style.shows_spaces()
 }
 
 // Whether a person who had seen `earlier` would still see it in this glyph. A new style or an added
 // accent doesn't take a character away.
 pub fn Glyph.reads_as(self, earlier: Glyph) -> Bool {
-  @char == earlier.char and @marks.starts_with(earlier.marks)
+  @char == earlier.char and (earlier.marks.is_empty() or @accents().starts_with(earlier.accents()))
 }
 
 // A wide character is a `wide` cell and the `second_half` after it.

@@ -109,7 +109,11 @@ spec fn visible_on(shown: Screen, place: Place) -> Glyph? {
 
 // A character is the same text in any style, from any write, and with more accents.
 spec fn is_same_text(later: Glyph, earlier: Glyph) -> Bool {
-  later.char == earlier.char and earlier.marks.bytes.is_prefix_of(later.marks.bytes)
+  later.char == earlier.char and accents_of(later).starts_with(accents_of(earlier))
+}
+
+spec fn accents_of(glyph: Glyph) -> [Char] {
+  glyph.marks.char_list().filter(mark => not unicode.is_default_ignorable(mark))
 }
 
 spec fn Recording.latest(self) -> Duration { @steps.last()?.time else 0s }
