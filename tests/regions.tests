@@ -120,3 +120,16 @@ test "each kind of mismatch says what was expected" {
   expect complaint(:blank) == "expected row(1) to be blank, but it reads\n  |ine"
   expect complaint(:styled(Style { bold: true })).contains("bold: true")
 }
+
+test "a search sees across a wrap that skipped a space from an earlier write" {
+  var recording = Recording.new(5, 2, standard_width)
+  recording.write(0s, "     \rab日本語")
+  recording.screen.check(:screen, :contains("日本語"))
+}
+
+test "blank cells before a wrap keep words apart" {
+  var recording = Recording.new(8, 2, standard_width)
+  recording.write(0s, "a\t日")
+  recording.screen.check(:screen, :lacks("a日"))
+  recording.screen.check(:screen, :contains("a      日"))
+}
