@@ -133,3 +133,36 @@ test "blank cells before a wrap keep words apart" {
   recording.screen.check(:screen, :lacks("a日"))
   recording.screen.check(:screen, :contains("a      日"))
 }
+
+type Columns = Int where 2 <= it <= 6
+type Piece = narrow | wide | space | skip
+
+test "a line is found as it was written, wherever it wraps and however its rows were cleared" (
+  columns: Columns,
+  pieces: List<Piece>,
+  is_cleared_by_spaces: Bool,
+) {
+  var recording = Recording.new(columns, 4, standard_width), line = "<"
+  if is_cleared_by_spaces { recording.write(0s, " ".repeat(columns * 4)) }
+  recording.move(0s, :up(3))
+  recording.write(0s, "\r<")
+  for piece in pieces {
+    text = match piece {
+      :narrow => "a"
+      :wide => "日"
+      :space | :skip => " "
+    }
+
+    // A move stops at the edge, so it can't stand for a space there.
+    if piece == :skip and recording.screen.cursor.column < columns - 1 {
+      recording.move(0s, :right(1))
+    } else {
+      recording.write(0s, text)
+    }
+
+    line.add(text)
+  }
+
+  recording.write(0s, ">")
+  recording.screen.check(:everything, :contains(line + ">"))
+}
