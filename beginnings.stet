@@ -9,7 +9,7 @@ spec fn wraps_onto(lines: [Line], start: Place, line: Int) -> Bool {
   start.line < line < lines.size
     and lines[start.line].shows_at(start.column)
     and lines[start.line].is_blank_before(start.column)
-    and every above in start.line..line { lines[above].wraps }
+    and every above in start.line..line { lines[above].wrap_column is not none }
 }
 
 // Whether a move keeps the cursor in the line that's being written.

@@ -57,8 +57,9 @@ pub type Line {
   // The last write that went over each column. An erasure leaves this, since text that was left
   // over by that write is still left over.
   last_writes: List<Size?> = [],
-  // Whether text ran off the end of this row and on to the next.
-  pub wraps: Bool = false,
+  // If text ran on from this row to the next, the column that it had reached. That's short of the
+  // edge if a wide character didn't fit.
+  pub wrap_column: Size? = none,
 }
   claim has_no_halves(@cells)
   claim are_last_written(@cells, @last_writes)
@@ -173,14 +174,14 @@ pub fn Line.erase(edit self, start: Size, end: Size) {
 
 pub fn Line.clear(edit self) {
   @cells.clear()
-  @wraps = false
+  @wrap_column = none
 }
 
 // Puts a character in a column, in place of every character that it overlaps. If it lands on the
 // second half of a wide one, it has gone over the first half too.
 pub fn Line.put(edit self, column: Size, take glyph: Glyph, is_wide: Bool) {
   spec first = (old self).first_column(column)
-  claim @wraps == old @wraps
+  claim @wrap_column == old @wrap_column
   claim @cells.size <= max(old @cells.size, column + if is_wide { 2 } else { 1 })
   claim column < @cells.size
     and @cells[column] == if is_wide { :wide(old glyph) } else { :narrow(old glyph) }
@@ -238,4 +239,12 @@ pub fn Line.text(self, start: Size, end: Size) -> Text {
   }
 
   text
+}
+
+// Returns a row up to where it wrapped, blank cells included. A cell that the wrap skipped only
+// counts if something can be seen in it.
+pub fn Line.text_before_wrap(self, column: Size) -> Text {
+  end = if @visible_glyph(@first_column(column)) is none { column } else { @cells.size }
+  last = @cells.first_items(end).find_last_where(cell => cell is not :blank) else -1
+  @text(0, end) + " ".repeat(end - last - 1)
 }

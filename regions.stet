@@ -103,8 +103,14 @@ fn Screen.unwrapped_text(self, region: Region) -> Text {
   has_whole_rows = first_column == 0 and end_column == @columns
   var text = ""
   for number in first_line..end_line {
-    if number > first_line and not (has_whole_rows and @lines[number - 1].wraps) { text.push('\n') }
-    text.add(@lines[number].text(first_column, end_column))
+    line = @lines[number]
+    is_last = number == end_line - 1
+    if has_whole_rows and not is_last and line.wrap_column is some(column) {
+      text.add(line.text_before_wrap(column))
+    } else {
+      text.add(line.text(first_column, end_column))
+      if not is_last { text.push('\n') }
+    }
   }
 
   text

@@ -231,7 +231,7 @@ fn Screen.wrap(edit self) {
   claim keeps_cells(old @lines, @lines)
 
   line = @cursor_line()
-  @lines[line].wraps = true
+  @lines[line].wrap_column = if @is_wrap_pending { @columns } else { @cursor.column }
   line_start =
     @wrapped_from else @lines[line].first_visible(@columns).map(column => Place { line, column })
   @go_to_next_row(0)
@@ -297,7 +297,7 @@ internal fn Screen.erase(edit self, erasure: Erasure) {
   }
 
   @lines[line].erase(start, end)
-  if end == @columns { @lines[line].wraps = false }
+  if end == @columns { @lines[line].wrap_column = none }
   if erasure is :to_screen_start | :screen {
     // The rows that wrapped onto this one are going, so what's written next begins a new line.
     @wrapped_from = none
