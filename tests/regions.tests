@@ -166,3 +166,15 @@ test "a line is found as it was written, wherever it wraps and however its rows 
   recording.write(0s, ">")
   recording.screen.check(:everything, :contains(line + ">"))
 }
+
+test "periods doesn't read a long scrollback again in every frame" {
+  var recording = Recording.new(20, 2, standard_width)
+  for number in 1..=20_000 { recording.write(number * 1ms, "line {number}\n") }
+
+  expect recording.periods(:everything, :contains("line 19999"))
+    == [Period { from: 19_999ms, until: none }]
+  expect recording.periods(:scrollback, :lacks("error")) == [Period { from: 0s, until: none }]
+  expect recording.periods(:everything, :reads("line 1")) == [Period { from: 1ms, until: 2ms }]
+  expect recording.periods(:scrollback, :blank) == [Period { from: 0s, until: 2ms }]
+  expect recording.periods(:everything, :styled(Style {})) == [Period { from: 1ms, until: none }]
+}
