@@ -178,3 +178,46 @@ test "periods doesn't read a long scrollback again in every frame" {
   expect recording.periods(:scrollback, :blank) == [Period { from: 0s, until: 2ms }]
   expect recording.periods(:everything, :styled(Style {})) == [Period { from: 1ms, until: none }]
 }
+
+table Scrap  | text: Str {
+  a          | "a"
+  wide       | "日"
+  space      | " "
+  line_break | "\n"
+  back       | "\r"
+}
+
+test "periods agree with reading the whole region in every frame" (
+  writes: List<(List<Scrap>, Bool)>,
+  start: u8,
+  length: Columns,
+) {
+  var recording = Recording.new(3, 2, standard_width)
+  for index, (scraps, inverse) in writes {
+    recording.set_style(index * 1ms, Style { inverse })
+    recording.write(index * 1ms, scraps.map(scrap => Text(scrap.text)).join(""))
+  }
+
+  // Text that's taken from the end result is often there to be found.
+  all = recording.screen.text(:everything).char_list()
+  wanted = all[start % (all.size + 1)..].first_items(length).map(char => "{char}").join("")
+  expectations: List<Expectation> = [
+    :contains(wanted),
+    :lacks(wanted.replace("\n", "")),
+    :reads(recording.screen_at(length * 1ms).text(:scrollback)),
+    :reads(recording.screen_at(length * 1ms).text(:everything)),
+    :blank,
+    :styled(Style {}),
+    :styled(Style { inverse: true }),
+  ]
+
+  for region in [Region.everything, :scrollback] {
+    for expected in expectations {
+      periods = recording.periods(region, expected)
+      recording.each_frame((time, shown) => {
+        expect shown.meets(region, expected)
+          == periods.any(period => period.from <= time < (period.until else 1h))
+      })
+    }
+  }
+}
