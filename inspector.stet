@@ -7,7 +7,7 @@ part moments
 
 import unicode
 import ./line { Glyph }
-import ./screen
+import ./screen { Lookout }
 import ./steps { Action, Step }
 import ./style
 import ./tail_log { TailLog }
@@ -177,8 +177,9 @@ pub data Period { from: Duration, until: Duration? }
 // did.
 pub fn Recording.periods(self, region: Region, expected: Expectation) -> List<Period> {
   var periods = List<Period>(), start: Duration? = none
+  var lookout = Lookout.new(region, expected)
   @each_frame((time, shown) => {
-    if shown.meets(region, expected) {
+    if lookout.is_met(shown) {
       start = start else time
     } else if start.take() is some(from) {
       periods.push(Period { from, until: time })

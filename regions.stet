@@ -66,8 +66,10 @@ fn Screen.bounds(self, region: Region) -> Bounds {
 
 // Returns a region's rows with newlines between them, leaving out the spaces at the end of each row
 // and the empty rows at the bottom.
-pub fn Screen.text(self, region: Region = :screen) -> Text {
-  Bounds { first_line, end_line, first_column, end_column } = @bounds(region)
+pub fn Screen.text(self, region: Region = :screen) -> Text { @text_within(@bounds(region)) }
+
+fn Screen.text_within(self, bounds: Bounds) -> Text {
+  Bounds { first_line, end_line, first_column, end_column } = bounds
   var rows = List<Text>()
   for line in @lines[first_line..end_line] {
     rows.push(line.text(first_column, end_column).trim_end_chars(" "))
@@ -78,12 +80,16 @@ pub fn Screen.text(self, region: Region = :screen) -> Text {
 }
 
 pub fn Screen.meets(self, region: Region, expected: Expectation) -> Bool {
+  @meets_within(@bounds(region), expected)
+}
+
+fn Screen.meets_within(self, bounds: Bounds, expected: Expectation) -> Bool {
   match expected {
-    :reads(text) => @text(region) == text
-    :contains(text) => @contains(region, text)
-    :lacks(text) => not @contains(region, text)
-    :blank => @visible_styles(region).is_empty()
-    :styled(style) => @visible_styles(region) == [style]
+    :reads(text) => @text_within(bounds) == text
+    :contains(text) => @contains(bounds, text)
+    :lacks(text) => not @contains(bounds, text)
+    :blank => @visible_styles(bounds).is_empty()
+    :styled(style) => @visible_styles(bounds) == [style]
   }
 }
 
@@ -92,24 +98,23 @@ pub fn Screen.check(self, region: Region, expected: Expectation) fails Mismatch 
   if not @meets(region, expected) { fail Mismatch { region, expected, found: @text(region) } }
 }
 
-fn Screen.contains(self, region: Region, text: Str) -> Bool {
-  @unwrapped_text(region).contains(text) or @text(region).contains(text)
+fn Screen.contains(self, bounds: Bounds, text: Str) -> Bool {
+  @unwrapped_text(bounds).contains(text) or @text_within(bounds).contains(text)
 }
 
 // Returns a region as it was written, with the spaces that end its rows and no break where it
 // wrapped.
-fn Screen.unwrapped_text(self, region: Region) -> Text {
-  Bounds { first_line, end_line, first_column, end_column } = @bounds(region)
+fn Screen.unwrapped_text(self, bounds: Bounds) -> Text {
+  Bounds { first_line, end_line, first_column, end_column } = bounds
   has_whole_rows = first_column == 0 and end_column == @columns
   var text = ""
   for number in first_line..end_line {
     line = @lines[number]
-    is_last = number == end_line - 1
-    if has_whole_rows and not is_last and line.wrap_column is some(column) {
+    if has_whole_rows and line.wrap_column is some(column) {
       text.add(line.text_before_wrap(column))
     } else {
       text.add(line.text(first_column, end_column))
-      if not is_last { text.push('\n') }
+      if number + 1 < end_line { text.push('\n') }
     }
   }
 
@@ -117,8 +122,8 @@ fn Screen.unwrapped_text(self, region: Region) -> Text {
 }
 
 // Returns each style that can be seen in a region, once.
-fn Screen.visible_styles(self, region: Region) -> List<Style> {
-  Bounds { first_line, end_line, first_column, end_column } = @bounds(region)
+fn Screen.visible_styles(self, bounds: Bounds) -> List<Style> {
+  Bounds { first_line, end_line, first_column, end_column } = bounds
   var styles = Set<Style>()
   for line in @lines[first_line..end_line] {
     for column in line.first_column(first_column)..min(end_column, line.cells.size) {

@@ -1,6 +1,6 @@
 // The virtual screen: its cells, cursor and scrollback, and the writes that produced them.
 
-part beginnings, leftovers, regions
+part beginnings, leftovers, lookout, regions
 
 import ./line { Cell, Glyph, Line, Place }
 import ./style { Style }
