@@ -10,7 +10,20 @@
   meets the spec's definition, and nothing shows that it was meant, so the label is reported.
 - **Does a highlighted space vanish when a plain one replaces it?** No, since it's the same text in a
   new style, and otherwise every menu entry with a space would be reported as its highlight moved on.
-  So a bar of colored spaces is only reported if it's erased, or covered by other characters.
+  So a bar of colored spaces is only reported if it's erased, or covered by other characters, and
+  one that's wiped with plain spaces and drawn again doesn't flicker.
+- **Does a status line stay in its place when a log scrolls above it?** A place is a line of the
+  whole output, and not a row of the screen. So a bar that's erased, and drawn again below each new
+  log line, vanishes each time and never flickers, though a person sees it on the bottom row
+  throughout. Going by rows too would report the blink and not the loss.
+- **Is an accent a visible character of its own?** No, it's part of its letter. So one that's written
+  later traces to the letter's write, which didn't contain it.
+- **Should a search match text that only looks the same?** It compares code points. So `:lacks` is met
+  if the screen has the text with a direction mark or a zero-width space inside it, or with its
+  accents encoded another way. And the blank Braille pattern counts as visible, not as a space.
+- **Which terminal decides what happens after the last column?** xterm, where the cursor waits on
+  that column, so erasing to the end of a full row takes its last character. In tmux it survives, and
+  moves and the text after an erasure also land differently.
 - **How soon is "almost immediately"?** The tester passes the limit.
 
 ## Rules that must always hold
@@ -45,8 +58,9 @@
 - Moves stop at the edges, and only a newline, a line feed or a wrap scrolls. Saving the cursor keeps
   just its position, and restoring it with nothing saved goes to the top left.
 - Erased cells have no style. The scrollback has no limit, and is never erased.
-- `:contains` and `:lacks` see across a wrap if the region has whole rows. `:styled` isn't met by a
-  region with nothing visible in it.
+- `:contains` and `:lacks` see across a wrap if the region has whole rows. The rows stay joined until
+  the first one's end is erased, even if they're written over.
+- `:styled` isn't met by a region with nothing visible in it.
 - Text that's overwritten within its own frame has vanished after no time. A write is reported once,
   at its first loss. A new style or an added accent doesn't make a character vanish.
 - A character flickers only if nothing could be seen in its first cell during the gap.
