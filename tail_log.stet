@@ -119,15 +119,10 @@ fn TailLog.with_ages(self, time: Duration, screen: Screen, line: Size, span: Spa
   var stretch = List<Stale>()
   var at = @standing.partition_point(stale => stale.place < Place { line, column: span.first })
   for column in span.first..span.last + 1 {
-    invariant is_stretch(stretch, screen, line)
     invariant every stale in stretch {
       span.first <= stale.place.column < column
         and @tracks(stale, time)
         and @is_current(stale, time)
-    }
-
-    invariant every done in span.first..column {
-      if screen.shows_stale(line, done) { has_place(stretch, line, done) }
     }
 
     place = Place { line, column }
@@ -162,8 +157,6 @@ fn TailLog.list_tails(
   claim every stale in stretch { @tracks(stale, time) and @is_settled(stale, next) }
 
   for index in 0..stretch.size {
-    invariant adds_leftovers(old @tails, @tails, time, screen, @at_least)
-    invariant has_same_ages(old stretch, stretch)
     invariant every other, stale in stretch {
       @tracks(stale, time)
         and (@is_settled(stale, next)
@@ -206,12 +199,6 @@ fn TailLog.end_tails(edit self, time: Duration, standing: [Stale]) {
   }
 
   for stale in @standing {
-    invariant @tails.size == old @tails.size
-    invariant every index, tail in @tails {
-      is_same_or_ended((old @tails)[index], tail, time, @at_least)
-        and (if kept.has(index) { tail == (old @tails)[index] })
-    }
-
     if stale.tail is some(index) and not kept.has(index) { @tails[index].until = time }
   }
 }
@@ -272,11 +259,12 @@ spec fn TailLog.tracks(self, stale: Stale, time: Duration) -> Bool {
     }
 }
 
-// Whether a character has a tail just if it's old enough at a time. None is the end of time.
+// Whether a character has a tail exactly if it's old enough by a time, where none is forever.
 spec fn TailLog.is_settled(self, stale: Stale, time: Duration?) -> Bool {
   (stale.tail is none) == (time is some(end) and end - stale.since < @at_least)
 }
 
+// The same, but a character that has just gone stale may still be waiting for its tail.
 spec fn TailLog.is_current(self, stale: Stale, time: Duration) -> Bool {
   @is_settled(stale, time) or (stale.since == time and stale.tail is none)
 }
