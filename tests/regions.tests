@@ -164,7 +164,7 @@ test "a line is found as it was written, wherever it wraps and however its rows 
   }
 
   recording.write(0s, ">")
-  recording.screen.check(:everything, :contains(line + ">"))
+  expect recording.screen.meets(:everything, :contains(line + ">"))
 }
 
 test "periods doesn't read a long scrollback again in every frame" {
