@@ -18,9 +18,7 @@
   throughout. Going by rows too would report the blink and not the loss.
 - **Is an accent a visible character of its own?** No, it's part of its letter. So one that's written
   later traces to the letter's write, which didn't contain it.
-- **Should a search match text that only looks the same?** It compares code points. So `:lacks` is met
-  if the screen has the text with a direction mark or a zero-width space inside it, or with its
-  accents encoded another way. And the blank Braille pattern counts as visible, not as a space.
+- **Is the blank Braille pattern a space?** No, it counts as visible.
 - **Which terminal decides what happens after the last column?** xterm, where the cursor waits on
   that column, so erasing to the end of a full row takes its last character. In tmux it survives, and
   moves and the text after an erasure also land differently.
@@ -35,6 +33,7 @@
 5. Text is said to have vanished or flickered only if it really left its place. Drawing the same
    text again, or scrolling it away, is neither.
 6. A command that is refused changes nothing.
+7. An ignorable character of no width never changes whether text without any is found.
 
 ## Other rules that a user would notice
 - A line begins at its first visible character, as it stood when the text was written. So replacing

@@ -223,15 +223,21 @@ pub fn Line.add_mark(edit self, column: Size, mark: Char) {
   if edit @cells.get(first) is some(:narrow(glyph) | :wide(glyph)) { glyph.marks.push_char(mark) }
 }
 
+// Which characters of no width to read: all of them, or just those that can be seen.
+pub type Marks = every_mark | accents_only
+
 // Returns the characters that cover the columns from start up to end, with a space for each
 // blank cell before the last of them.
-pub fn Line.text(self, start: Size, end: Size) -> Text {
+pub fn Line.text(self, start: Size, end: Size, marks: Marks = :every_mark) -> Text {
   var text = "", gap = 0
   for column in @first_column(start)..min(end, @cells.size) {
     if @glyph(column) is some(glyph) {
       text.add(" ".repeat(gap))
       text.push_char(glyph.char)
-      text.add(glyph.marks)
+      for mark in glyph.marks.chars {
+        if marks is :every_mark or not unicode.is_default_ignorable(mark) { text.push_char(mark) }
+      }
+
       gap = 0
     } else if @cells[column] is :blank {
       gap += 1
@@ -243,8 +249,8 @@ pub fn Line.text(self, start: Size, end: Size) -> Text {
 
 // Returns a row up to where it wrapped, blank cells included. A cell that the wrap skipped only
 // counts if something can be seen in it.
-pub fn Line.text_before_wrap(self, column: Size) -> Text {
+pub fn Line.text_before_wrap(self, column: Size, marks: Marks) -> Text {
   end = if @visible_glyph(@first_column(column)) is none { column } else { @cells.size }
   last = @cells.first_items(end).find_last_where(cell => cell is not :blank) else -1
-  @text(0, end) + " ".repeat(end - last - 1)
+  @text(0, end, marks) + " ".repeat(end - last - 1)
 }

@@ -8,8 +8,10 @@ pub data Box { top: Size, left: Size, rows: Extent, columns: Extent }
 // that a mistyped one can't pass for blank. It takes in all of any wide character that it touches.
 pub type Region = screen | scrollback | everything | row(Size) | box(Box)
 
+// Text is compared as if the screen had no ignorable characters of no width, such as direction
+// marks, unless the expected text has an ignorable character itself.
 pub type Expectation =
-  // The region's `text` is exactly this.
+  // The region's `text` is this.
   | reads(Text)
   // The text is somewhere in the region, even if it wrapped from one row to the next.
   | contains(Text)
@@ -66,13 +68,15 @@ fn Screen.bounds(self, region: Region) -> Bounds {
 
 // Returns a region's rows with newlines between them, leaving out the spaces at the end of each row
 // and the empty rows at the bottom.
-pub fn Screen.text(self, region: Region = :screen) -> Text { @text_within(@bounds(region)) }
+pub fn Screen.text(self, region: Region = :screen) -> Text {
+  @text_within(@bounds(region), :every_mark)
+}
 
-fn Screen.text_within(self, bounds: Bounds) -> Text {
+fn Screen.text_within(self, bounds: Bounds, marks: Marks) -> Text {
   Bounds { first_line, end_line, first_column, end_column } = bounds
   var rows = List<Text>()
   for line in @lines[first_line..end_line] {
-    rows.push(line.text(first_column, end_column).trim_end_chars(" "))
+    rows.push(line.text(first_column, end_column, marks).trim_end_chars(" "))
   }
 
   while rows.last() == "" { _ = rows.pop() }
@@ -85,7 +89,7 @@ pub fn Screen.meets(self, region: Region, expected: Expectation) -> Bool {
 
 fn Screen.meets_within(self, bounds: Bounds, expected: Expectation) -> Bool {
   match expected {
-    :reads(text) => @text_within(bounds) == text
+    :reads(text) => @text_within(bounds, marks_to_compare(text)) == text
     :contains(text) => @contains(bounds, text)
     :lacks(text) => not @contains(bounds, text)
     :blank => @visible_styles(bounds).is_empty()
@@ -99,21 +103,26 @@ pub fn Screen.check(self, region: Region, expected: Expectation) fails Mismatch 
 }
 
 fn Screen.contains(self, bounds: Bounds, text: Str) -> Bool {
-  @unwrapped_text(bounds).contains(text) or @text_within(bounds).contains(text)
+  marks = marks_to_compare(text)
+  @unwrapped_text(bounds, marks).contains(text) or @text_within(bounds, marks).contains(text)
+}
+
+fn marks_to_compare(expected: Str) -> Marks {
+  if expected.chars.any(unicode.is_default_ignorable) { :every_mark } else { :accents_only }
 }
 
 // Returns a region as it was written, with the spaces that end its rows and no break where it
 // wrapped.
-fn Screen.unwrapped_text(self, bounds: Bounds) -> Text {
+fn Screen.unwrapped_text(self, bounds: Bounds, marks: Marks) -> Text {
   Bounds { first_line, end_line, first_column, end_column } = bounds
   has_whole_rows = first_column == 0 and end_column == @columns
   var text = ""
   for number in first_line..end_line {
     line = @lines[number]
     if has_whole_rows and line.wrap_column is some(column) {
-      text.add(line.text_before_wrap(column))
+      text.add(line.text_before_wrap(column, marks))
     } else {
-      text.add(line.text(first_column, end_column))
+      text.add(line.text(first_column, end_column, marks))
       if number + 1 < end_line { text.push('\n') }
     }
   }

@@ -2,7 +2,8 @@
 
 part beginnings, leftovers, lookout, regions
 
-import ./line { Cell, Glyph, Line, Place }
+import unicode
+import ./line { Cell, Glyph, Line, Marks, Place }
 import ./style { Style }
 
 const tab_stop = 8
