@@ -1,4 +1,4 @@
-import inspector { Flicker, Place, Recording }
+import inspector { Flicker, Place, Recording, Style, standard_width }
 import ./timed { played }
 
 fn blinks(recording: Recording) -> List<(Text, Duration, Duration)> {
@@ -44,4 +44,43 @@ test "a cell that a wide character covers isn't blank" {
 test "parts that went blank at different times are reported apart" {
   expect blinks(played([(0s, "ab"), (10ms, "\r "), (20ms, " "), (30ms, "\rab")]))
     == [("a", 10ms, 30ms), ("b", 20ms, 30ms)]
+}
+
+const red = Style { background: :palette(1) }
+
+// Plays each text at its time and in its style, on a screen of 20 columns.
+fn styled(script: [(Duration, Style, Str)], rows: Int = 2) -> Recording {
+  var recording = Recording.new(20, rows, standard_width)
+  for (time, style, text) in script {
+    recording.set_style(time, style)
+    recording.write(time, text)
+  }
+
+  recording
+}
+
+test "a bar of colored spaces flickers when it's wiped with plain ones" {
+  bar = styled(
+    [(0s, red, "     "), (500ms, Style {}, "\r     "), (510ms, red, "\r      ")],
+    each(2, 5),
+  )
+  expect bar.flickers(100ms)
+    == [Flicker { text: "     ", place: Place { line: 0, column: 0 }, from: 500ms, until: 510ms }]
+  expect bar.vanished(100ms).is_empty()
+}
+
+test "a bar doesn't vanish when it's wiped, and the wipe may have other text" {
+  bar = styled([(0s, red, "  \u{200e} "), (10ms, Style {}, "\r    50%"), (20ms, red, "\r   ")])
+  expect blinks(bar) == [("   ", 10ms, 20ms)]
+  expect bar.vanished(100ms).is_empty()
+}
+
+test "a menu's moving highlight doesn't flicker" {
+  inverse = Style { inverse: true }
+  menu = styled(
+    [(0s, inverse, "Open file"), (20ms, Style {}, "\rOpen file"), (40ms, inverse, "\rOpen file")],
+    each(2, 5),
+  )
+
+  expect menu.flickers(100ms).is_empty() and menu.vanished(100ms).is_empty()
 }
