@@ -47,6 +47,8 @@ data Ink {
   accents: Int,
   look: Look,
   write: Int,
+  // Whether its write had nothing but spaces.
+  is_of_bar: Bool,
   place: Place,
   beginnings: List<Beginning>,
 }
@@ -121,7 +123,7 @@ fn Model.write_over(edit self, cell: Place) {
   }
 }
 
-fn Model.put(edit self, letter: Letter) {
+fn Model.put(edit self, letter: Letter, is_of_bar: Bool) {
   if @column + letter.width > @columns {
     @overflowed.add(@line)
     @next_line(0)
@@ -134,6 +136,7 @@ fn Model.put(edit self, letter: Letter) {
     accents: 0,
     look: @look,
     write: @writes,
+    is_of_bar,
     place,
     beginnings: @beginnings(place).map(start => Beginning { place: start }),
   }
@@ -154,8 +157,9 @@ fn Model.add_accent(edit self) {
 }
 
 fn Model.write(edit self, letters: [Letter]) {
+  is_bar = letters.all(letter => letter == :space)
   for letter in letters {
-    if letter == :accent { @add_accent() } else { @put(letter) }
+    if letter == :accent { @add_accent() } else { @put(letter, is_bar) }
   }
 
   @drawn.extend(@visible_inks().filter(ink => ink.write == @writes))
@@ -538,7 +542,7 @@ fn compare_flickers(recording: Recording, frames: [Model], limit: Int) {
       if 0 < from < index
           and index - from < limit
           and frames[from - 1].visible(ink.place) is some(before)
-          and not frames[from].holds(before)
+          and (before.is_of_bar or not frames[from].holds(before))
           and model.holds(before) {
         returns.get_or_insert((ink.place.line, from), []).push(ink)
       }
@@ -586,6 +590,17 @@ test "every short run of redraws agrees with the model" {
 
   var commands = List<Command>()
   for _ in 0..5 { commands.extend(choices[each(0..5)]) }
+  compare(3, 2, commands, 2)
+}
+
+test "whatever spaces are drawn, wiped and drawn again, they flicker as the model says" {
+  texts: List<List<Letter>> = [[:space, :space], [:space, :a], [:space, :space, :accent]]
+  var commands = List<Command>()
+  for _ in 0..3 {
+    commands.extend([:set_look(each(Look.plain, :colored)), :write(texts[each(0..3)])])
+    commands.extend([:carriage_return, :wait])
+  }
+
   compare(3, 2, commands, 2)
 }
 
