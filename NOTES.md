@@ -10,8 +10,6 @@
   meets the spec's definition, and nothing shows that it was meant, so the label is reported.
 - **Does a highlighted space vanish when a plain one replaces it?** No, since it's the same text in a
   new style, and otherwise every menu entry with a space would be reported as its highlight moved on.
-  So a bar of colored spaces is only reported if it's erased, or covered by other characters, and
-  one that's wiped with plain spaces and drawn again doesn't flicker.
 - **Does a status line stay in its place when a log scrolls above it?** A place is a line of the
   whole output, and not a row of the screen. So a bar that's erased, and drawn again below each new
   log line, vanishes each time and never flickers, though a person sees it on the bottom row
@@ -31,7 +29,7 @@
    the rest standing.
 4. The screen at a moment shows all that was played up to that moment, and nothing played later.
 5. Text is said to have vanished or flickered only if it really left its place. Drawing the same
-   text again, or scrolling it away, is neither.
+   text again, or scrolling it away, is neither. A bar that's wiped has left, for flickers alone.
 6. A command that is refused changes nothing.
 7. An ignorable character of no width never changes whether text without any is found.
 
@@ -63,6 +61,8 @@
 - Text that's overwritten within its own frame has vanished after no time. A write is reported once,
   at its first loss. A new style or an added accent doesn't make a character vanish.
 - A character flickers only if nothing could be seen in its first cell during the gap.
+- A bar is a write with nothing but spaces, leaving aside ignorable characters of no width. The write
+  that wipes it may have other text.
 - Each stale character has its own age, which drawing it again within a frame doesn't restart. A tail
   begins when characters go stale, and lasts until the last of those has gone. Its text is what was
   left of them at the age that was asked for, along with any older stale text that they adjoin.

@@ -17,6 +17,9 @@ pub data Glyph {
   style: Style = Style {},
   // The number of the write that produced it.
   write: Size,
+  // Whether that write had nothing but spaces, as a bar that's drawn with a colored background
+  // does.
+  is_of_bar: Bool = false,
   // The column where its row began when it was written: that of the first visible character before
   // it, or else its own.
   row_start: Size = 0,

@@ -72,7 +72,7 @@ internal spec fn Recording.really_flickered(
 }
 
 internal spec fn Recording.went_blank(self, place: Place, glyph: Glyph, time: Duration) -> Bool {
-  @lacked(place, glyph, time)
+  (glyph.is_of_bar or @lacked(place, glyph, time))
     and @visible_at(place, time) is none
     and any moment: Duration { moment < time and @showed(place, glyph, moment) }
 }

@@ -197,17 +197,30 @@ internal fn Screen.write(edit self, time: Duration, text: Str, widths: [Width]) 
   claim marks_only_its_cells(old @lines, @lines, old @writes.size)
 
   number = @writes.size
+  is_bar = has_only_spaces(text, widths)
   @writes.push(Write { number, time, text })
   for index, char in text.char_list() {
     invariant keeps_origins(old @lines, @lines, number)
     invariant @has_true_beginnings(number) and @is_past(number) and @continues(old self)
     invariant marks_only_its_cells(old @lines, @lines, number)
 
-    if widths[index] == 0 { @add_mark(char) } else { @print(char, widths[index], number) }
+    if widths[index] == 0 { @add_mark(char) } else { @print(char, widths[index], number, is_bar) }
   }
 }
 
-fn Screen.print(edit self, char: Char, width: Int, write: Size) {
+// An ignorable character of no width can't be seen, so it doesn't count as other text.
+fn has_only_spaces(text: Str, widths: [Width]) -> Bool {
+  var index = 0
+  for char in text.chars {
+    is_hidden = widths[index] == 0 and unicode.is_default_ignorable(char)
+    if not char.is_space() and not is_hidden { return false }
+    index += 1
+  }
+
+  true
+}
+
+fn Screen.print(edit self, char: Char, width: Int, write: Size, is_of_bar: Bool) {
   require 1 <= width <= min(2, @columns)
   proved require write < @writes.size and @writes[write].text.char_list().has(char)
   proved require @has_true_beginnings(write) and @is_past(write)
@@ -222,7 +235,7 @@ fn Screen.print(edit self, char: Char, width: Int, write: Size) {
   line = @cursor_line()
 
   row_start = @lines[line].start_for(@cursor.column, write)
-  glyph = Glyph { char, style: @style, write, row_start, wrapped_from: @wrapped_from }
+  glyph = Glyph { char, style: @style, write, is_of_bar, row_start, wrapped_from: @wrapped_from }
   @lines[line].put(@cursor.column, glyph, width == 2)
   @is_wrap_pending = @cursor.column + width == @columns
   @cursor.column = min(@cursor.column + width, @columns - 1)

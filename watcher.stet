@@ -124,8 +124,11 @@ fn Watcher.see_line(edit self, time: Duration, screen: Screen, line: Size) {
       time - went < @limit and @source.really_flickered(Place { line, column: span.0 }, went, time)
     }
 
-    if memory is :showing(before) and not holds(row, column, before.glyph) {
-      @lose(screen, Place { line, column }, before, time)
+    if memory is :showing(before) and not keeps(row, column, before.glyph) {
+      if not holds(row, column, before.glyph) {
+        @lose(screen, Place { line, column }, before, time)
+      }
+
       memory = :blanked(before.glyph, time)
     }
 
@@ -160,6 +163,12 @@ fn Watcher.see_line(edit self, time: Duration, screen: Screen, line: Size) {
 
 fn holds(row: Line, column: Size, glyph: Glyph) -> Bool {
   row.glyph(column) is some(current) and current.reads_as(glyph)
+}
+
+// Like `holds`, but for flickers. A bar has no other text, so it goes blank when it loses its
+// color.
+fn keeps(row: Line, column: Size, glyph: Glyph) -> Bool {
+  holds(row, column, glyph) and not (glyph.is_of_bar and row.visible_glyph(column) is none)
 }
 
 fn Watcher.lose(edit self, screen: Screen, place: Place, sighting: Sighting, time: Duration) {
