@@ -1,0 +1,97 @@
+// A status line that's erased, and drawn again under each new line of a log.
+
+import inspector { Place, Recording, standard_width }
+
+// Each test is run on a screen that's full, and on one that isn't.
+fn started(text: Str) -> Recording {
+  var recording = Recording.new(20, each(2, 5), standard_width)
+  recording.write(0ms, text)
+  recording
+}
+
+fn redraw(edit recording: Recording, time: Duration, text: Str) {
+  recording.write(time, "\r")
+  recording.erase(time, :line)
+  recording.write(time, text)
+}
+
+fn lost(recording: Recording) -> List<(Text, Place, Duration, Duration)> {
+  recording.vanished(100ms).map(loss => (loss.write.text, loss.place, loss.appeared, loss.vanished))
+}
+
+fn is_quiet(recording: Recording) -> Bool {
+  recording.vanished(100ms).is_empty() and recording.flickers(100ms).is_empty()
+}
+
+test "a status line that's drawn again under each log line isn't lost" {
+  var recording = started("start\nWorking")
+  redraw(edit recording, 50ms, "one\nWorking")
+  redraw(edit recording, 100ms, "two\nWorking")
+  expect is_quiet(recording)
+
+  for number in 3..=40 {
+    redraw(edit recording, number * 50ms, "{number}\nWorking, please wait")
+  }
+
+  expect is_quiet(recording)
+}
+
+test "a status line keeps its age, even where the log line has the same letters" {
+  var recording = started("start\nWorking")
+  redraw(edit recording, 500ms, each("one\nWorking", "Warning\nWorking"))
+  recording.erase(520ms, :line)
+  expect is_quiet(recording)
+}
+
+test "a status of two rows can be drawn again twice in one frame" {
+  var recording = started("AAA\nBBB")
+  for text in ["one\nAAA\nBBB", "two\nAAA\nBBB"] {
+    recording.erase(50ms, :line)
+    recording.move(50ms, :up(1))
+    redraw(edit recording, 50ms, text)
+  }
+
+  recording.screen.check(:everything, :reads("one\ntwo\nAAA\nBBB"))
+  expect is_quiet(recording)
+}
+
+test "a status that's drawn again and then replaced in the same frame is judged by its age" {
+  var recording = started("start\nWorking")
+  time = each(50ms, 500ms)
+  redraw(edit recording, time, "one\nWorking")
+  redraw(edit recording, time, "two\nDone")
+  expect lost(recording)
+    == if time < 100ms { [("Working", Place { line: 1, column: 0 }, 0ms, 50ms)] } else { [] }
+}
+
+test "a status that's replaced too soon by another is lost" {
+  var recording = started("start\nError")
+  redraw(edit recording, 20ms, "one\nWorking")
+  expect lost(recording) == [("Error", Place { line: 1, column: 0 }, 0ms, 20ms)]
+  expect recording.flickers(100ms).is_empty()
+}
+
+test "text that moves in any other way is lost" {
+  var recording = started("start\nWorking")
+  redraw(edit recording, 20ms, each("one\n Working", "one\nWorking\nmore"))
+  expect lost(recording) == [("Working", Place { line: 1, column: 0 }, 0ms, 20ms)]
+}
+
+test "text that's left standing and printed again below has its own age" {
+  var recording = started("Saved\n")
+  recording.write(500ms, "Saved\n")
+  time = each(510ms, 500ms)
+  recording.move(time, :up(1))
+  recording.erase(time, :line)
+  expect lost(recording) == [("Saved", Place { line: 1, column: 0 }, 500ms, time)]
+  expect recording.flickers(100ms).is_empty()
+}
+
+test "text isn't drawn again by a copy that was already standing below it" {
+  var recording = Recording.new(20, 5, standard_width)
+  recording.write(0ms, "Saved\nSaved")
+  time = each(20ms, 0ms)
+  recording.move(time, :up(1))
+  redraw(edit recording, time, "\n\n")
+  expect lost(recording) == [("Saved", Place { line: 0, column: 0 }, 0ms, time)]
+}
