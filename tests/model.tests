@@ -59,6 +59,9 @@ fn Ink.end(self) -> Int { @place.column + @letter.width }
 
 fn Ink.is_visible(self) -> Bool { @letter != :space or @accents > 0 or @look.shows_spaces }
 
+// Where the output ended when a character was taken away, and how many writes had been finished.
+data Removal { end: Int, writes: Int }
+
 type Model {
   columns: Int,
   rows: Int,
@@ -73,20 +76,26 @@ type Model {
   overflowed: Set<Int> = Set(),
   // The line that the cursor last jumped to.
   jumped_to: Int = 0,
-  // The visible characters that were written in this frame.
-  drawn: List<Ink> = [],
+  // The lowest line that the cursor has reached.
+  end: Int = 0,
+  // The visible characters that were written in this frame, and where the output ended then.
+  drawn: List<(Ink, Int)> = [],
+  // What was erased or written over in this frame, by its place and its write.
+  removals: Map<(Place, Int), Removal> = Map(),
   writes: Int = 0,
 }
 
 fn Model.remove(edit self, line: Int, column: Int) {
   ink = @cells.get(Place { line, column }) else return
   @cells.retain((_, other) => other.place != ink.place)
+  @removals[(ink.place, ink.write)] = Removal { end: @end, writes: @writes }
 }
 
 fn Model.next_line(edit self, column: Int) {
   @line += 1
   @column = column
   @top = max(@top, @line - @rows + 1)
+  @end = max(@end, @line)
 }
 
 // Returns the visible characters in reading order.
@@ -162,7 +171,7 @@ fn Model.write(edit self, letters: [Letter]) {
     if letter == :accent { @add_accent() } else { @put(letter, is_bar) }
   }
 
-  @drawn.extend(@visible_inks().filter(ink => ink.write == @writes))
+  @drawn.extend(@visible_inks().filter(ink => ink.write == @writes).map(ink => (ink, @end)))
   if not letters.is_empty() { @writes += 1 }
 }
 
@@ -172,6 +181,7 @@ fn Model.go_to(edit self, row: Int, column: Int) {
   is_jump = row != @cursor().0 or column < @cursor().1
   @line = @top + max(0, min(row, @rows - 1))
   @column = max(0, min(column, @columns - 1))
+  @end = max(@end, @line)
   if is_jump { @jumped_to = @line }
 }
 
@@ -289,6 +299,7 @@ fn play(
       :wait => {
         frames.push(model)
         model.drawn = []
+        model.removals = Map()
       }
     }
   }
@@ -493,14 +504,55 @@ fn compare_periods(recording: Recording, frames: [Model], box: Box) {
   }
 }
 
+fn Model.removal(self, ink: Ink) -> Removal? { @removals.get((ink.place, ink.write)) }
+
+// Returns the place that's as far above the end as another was, when the output had an earlier end.
+fn Model.follow(self, place: Place, earlier_end: Int) -> Place {
+  Place { line: @end - (earlier_end - place.line), column: place.column }
+}
+
+// Whether a character has been drawn in a place, since some number of writes had been finished.
+fn Model.has_redrawn(self, ink: Ink, place: Place, writes: Int) -> Bool {
+  @holds(Ink { ..ink, place }) and @cells[place].write >= writes
+}
+
+// Returns the other lines' places in which a frame drew again what the frame before it showed.
+fn Model.new_places(self, previous: Model, ink: Ink) -> List<Place> {
+  removal = @removal(ink) else return []
+  [@follow(ink.place, previous.end), @follow(ink.place, removal.end)].filter(
+    place => place != ink.place and @has_redrawn(ink, place, previous.writes)
+  )
+}
+
 // Returns the first of the frames that have shown a character without a break, up to a given one.
 fn shown_since(frames: [Model], last: Int, place: Place) -> Int {
-  var first = last
-  while first > 0 and frames[first - 1].visible(place) is some(ink) and frames[first].holds(ink) {
-    first -= 1
-  }
+  if last == 0 { return 0 }
 
-  first
+  sources = frames[last - 1].visible_inks().filter(
+    ink => (ink.place == place and frames[last].holds(ink))
+      or frames[last].new_places(frames[last - 1], ink).has(place)
+  )
+
+  sources.map(ink => shown_since(frames, last - 1, ink.place)).min() else last
+}
+
+// Whether a frame drew a character that was new, and didn't have it any more when it ended.
+fn Model.has_dropped(self, previous: Model, ink: Ink, first_end: Int) -> Bool {
+  removal = @removal(ink) else return false
+  var places = List<Place>()
+  for end in first_end..=removal.end { places.push(@follow(ink.place, end)) }
+
+  is_back = @holds(ink) or places.any(place => @has_redrawn(ink, place, removal.writes))
+  is_repeat = previous.visible_inks().any(seen => {
+    has_made_way = @removal(seen) is some(earlier)
+      and (earlier.writes <= ink.write or not @new_places(previous, seen).is_empty())
+
+    seen.text().starts_with(ink.text())
+      and (seen.place == ink.place
+        or (has_made_way and places.has(@follow(seen.place, previous.end))))
+  })
+
+  not is_back and not is_repeat
 }
 
 // A write is lost in the first frame that lacks one of its characters, if that character had been
@@ -508,17 +560,13 @@ fn shown_since(frames: [Model], last: Int, place: Place) -> Int {
 fn compare_vanished(recording: Recording, frames: [Model], limit: Int) {
   var losses = List<(Int, Place, Int, Int)>()
   for index, model in frames {
-    before = if index == 0 { List<Ink>() } else { frames[index - 1].visible_inks() }
-    for ink in model.drawn {
-      is_repeat =
-        before.any(seen => seen.place == ink.place and seen.text().starts_with(ink.text()))
-      if not is_repeat and not model.holds(ink) {
-        losses.push((ink.write, ink.place, index, index))
-      }
+    previous = frames.get(index - 1) else Model { columns: model.columns, rows: model.rows }
+    for (ink, end) in model.drawn {
+      if model.has_dropped(previous, ink, end) { losses.push((ink.write, ink.place, index, index)) }
     }
 
-    for ink in before {
-      if not model.holds(ink) {
+    for ink in previous.visible_inks() {
+      if not model.holds(ink) and model.new_places(previous, ink).is_empty() {
         losses.push((ink.write, ink.place, shown_since(frames, index - 1, ink.place), index))
       }
     }
@@ -529,6 +577,19 @@ fn compare_vanished(recording: Recording, frames: [Model], limit: Int) {
   losses.dedup_by(loss => loss.0)
   expect losses == recording.vanished(limit * 1ms)
     .map(loss => (Int(loss.write.number), loss.place, loss.appeared.ms(), loss.vanished.ms()))
+}
+
+// Whether a person would still see a character in a place. A bar is only seen by its color.
+fn Model.keeps(self, ink: Ink, place: Place) -> Bool {
+  @holds(Ink { ..ink, place }) and not (ink.is_of_bar and @is_blank(place))
+}
+
+fn Model.has_moved(self, previous: Model, ink: Ink) -> Bool {
+  @new_places(previous, ink).any(place => @keeps(ink, place))
+}
+
+fn Model.has_moved_to(self, previous: Model, place: Place) -> Bool {
+  previous.visible_inks().any(ink => @new_places(previous, ink).has(place))
 }
 
 fn compare_flickers(recording: Recording, frames: [Model], limit: Int) {
@@ -542,7 +603,9 @@ fn compare_flickers(recording: Recording, frames: [Model], limit: Int) {
       if 0 < from < index
           and index - from < limit
           and frames[from - 1].visible(ink.place) is some(before)
-          and (before.is_of_bar or not frames[from].holds(before))
+          and not frames[from].keeps(before, before.place)
+          and not frames[from].has_moved(frames[from - 1], before)
+          and not model.has_moved_to(frames[index - 1], ink.place)
           and model.holds(before) {
         returns.get_or_insert((ink.place.line, from), []).push(ink)
       }
@@ -654,6 +717,32 @@ test "long runs of redraws agree with the model" (seed: u64, rows: Rows, limit: 
   var rng = random.new(seed)
   for columns in [2, 3, 5, 18] {
     compare(columns, rows, List.filled_by(60, _ => any_command(edit rng)), limit)
+  }
+}
+
+// Returns a piece of what a program does to keep a status under a log.
+fn any_status_commands(edit rng: random.Rng) -> List<Command> {
+  texts: List<List<Letter>> = [[:a], [:a, :b], [:b, :b], [:space, :space], [:sun, :a, :space, :b]]
+  text = Command.write(texts[rng.below(texts.size)])
+  match rng.below(12) {
+    0..=2 => [:carriage_return, :erase(:line), text, :new_line]
+    3..=4 => [:carriage_return, text]
+    5 => [:move(:up(1)), :carriage_return, :erase(:to_screen_end)]
+    6 => [:new_line, :move(:up(rng.below(3)))]
+    7 => [:erase(:line)]
+    8 => [any_command(edit rng)]
+    else => [:wait]
+  }
+}
+
+test "long runs of status lines under a log agree with the model" (seed: u64, limit: Few) {
+  var rng = random.new(seed)
+  for rows in [1, 2, 3, 30] {
+    first_look = Command.set_look(Look.all[rng.below(Look.all.size)])
+    commands = List.filled_by(40, _ => any_status_commands(edit rng)).flat_map(piece => piece)
+    (recording, frames) = play(4, rows, [first_look] + commands)
+    compare_vanished(recording, frames, limit)
+    compare_flickers(recording, frames, limit)
   }
 }
 

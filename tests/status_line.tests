@@ -95,3 +95,60 @@ test "text isn't drawn again by a copy that was already standing below it" {
   redraw(edit recording, time, "\n\n")
   expect lost(recording) == [("Saved", Place { line: 0, column: 0 }, 0ms, time)]
 }
+
+// The log and the status have the same few letters, so they often land on each other.
+table Word | text: Str {
+  empty    | ""
+  short    | "a"
+  long     | "abab"
+  spaced   | "a b"
+  wide     | "日b"
+}
+
+// How a program gets its status out of the way of the log.
+type Method = erase_below | erase_each_row | write_over | make_room_first
+
+type Update = log(List<Word>, Method) | wait
+
+fn print_rows(edit recording: Recording, time: Duration, rows: [Text], method: Method) {
+  for index, row in rows {
+    if index > 0 { recording.write(time, "\n") }
+    if method == :erase_each_row { recording.erase(time, :line) }
+    recording.write(time, row)
+    recording.erase(time, :to_line_end)
+  }
+}
+
+test "however a status is kept under a log, it's only lost when it's taken away" (
+  first_row: Word,
+  other_rows: List<Word>,
+  ends_with_newline: Bool,
+  updates: List<Update>,
+  is_tall: Bool,
+) {
+  rows = ([first_row] + other_rows.first_items(2)).map(word => "#{word.text}")
+  status = if ends_with_newline { rows + [""] } else { rows }
+  var recording = Recording.new(8, if is_tall { 40 } else { 6 }, standard_width), time = 0ms
+  print_rows(edit recording, time, status, :write_over)
+  for update in updates {
+    :log(words, method) = update else {
+      time += 1ms
+      continue
+    }
+
+    logged = words.first_items(2).map(word => Text(word.text))
+    room = if method == :make_room_first { logged.size } else { 0 }
+    recording.write(time, "\n".repeat(room) + "\r")
+    recording.move(time, :up(status.size - 1 + room))
+    if method == :erase_below { recording.erase(time, :to_screen_end) }
+    print_rows(edit recording, time, logged + status, method)
+  }
+
+  expect recording.vanished(1h).is_empty() and recording.flickers(1h).is_empty()
+
+  recording.write(1m, "\r")
+  recording.move(1m, :up(status.size - 1))
+  recording.erase(1m, :to_screen_end)
+  expect recording.vanished(1h).map(loss => (loss.write.text, loss.appeared, loss.vanished))
+    == rows.map(row => (row, 0ms, 1m))
+}
