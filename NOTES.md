@@ -10,10 +10,6 @@
   meets the spec's definition, and nothing shows that it was meant, so the label is reported.
 - **Does a highlighted space vanish when a plain one replaces it?** No, since it's the same text in a
   new style, and otherwise every menu entry with a space would be reported as its highlight moved on.
-- **Does a status line stay in its place when a log scrolls above it?** A place is a line of the
-  whole output, and not a row of the screen. So a bar that's erased, and drawn again below each new
-  log line, vanishes each time and never flickers, though a person sees it on the bottom row
-  throughout. Going by rows too would report the blink and not the loss.
 - **Is an accent a visible character of its own?** No, it's part of its letter. So one that's written
   later traces to the letter's write, which didn't contain it.
 - **Is the blank Braille pattern a space?** No, it counts as visible.
@@ -32,6 +28,10 @@
    text again, or scrolling it away, is neither. A bar that's wiped has left, for flickers alone.
 6. A command that is refused changes nothing.
 7. An ignorable character of no width never changes whether text without any is found.
+8. A status line that's drawn again under the log within the frame is never said to have vanished or
+   flickered.
+9. Text that went too soon, and is in neither its own line nor its place above the end, is always
+   reported.
 
 ## Other rules that a user would notice
 - A line begins at its first visible character, as it stood when the text was written. So replacing
@@ -60,6 +60,11 @@
 - `:styled` isn't met by a region with nothing visible in it.
 - Text that's overwritten within its own frame has vanished after no time. A write is reported once,
   at its first loss. A new style or an added accent doesn't make a character vanish.
+- If the output grows in a frame before a character is removed, the character is back if it's as far
+  above the end as it was either in the last frame or when it was removed. One that no frame showed
+  has to be drawn again after it's removed, at any distance that it had.
+- A character that's drawn again both on its own line and above the end keeps its age in both. One
+  that carries on from two others has the age of the older.
 - A character flickers only if nothing could be seen in its first cell during the gap.
 - A bar is a write with nothing but spaces, leaving aside ignorable characters of no width. The write
   that wipes it may have other text.

@@ -11,7 +11,7 @@ import ./screen { Lookout }
 import ./steps { Action, Step }
 import ./style
 import ./tail_log { TailLog }
-import ./watcher { Watcher }
+import ./watcher { Progress, Watcher }
 
 pub type Box = screen.Box
 pub type Character = screen.Character
@@ -236,7 +236,8 @@ pub fn Recording.stale_tails(self, at_least: Duration = 0s) -> List<StaleTail> {
 }
 
 // Returns each write that lost a character which had been on show for less than `sooner_than`, in
-// the order that they were written. Text that's drawn again or scrolls away isn't lost.
+// the order that they were written. Text that scrolls away isn't lost, and nor is text that's drawn
+// again, either on its own line or as far above the end of the output as it was.
 pub fn Recording.vanished(self, sooner_than: Duration) -> List<Vanished> {
   claim every loss in result {
     @really_vanished(loss) and loss.vanished - loss.appeared < sooner_than
@@ -267,9 +268,17 @@ fn Recording.watch(self, limit: Duration) -> Watcher {
     invariant if @steps.get(index) is some(next) { viewer.is_ready_for(next.time) }
 
     first_line = replayed.cursor_line()
+    before = Progress.of(replayed)
     step.apply(edit replayed)
     prove @screen_after(index + 1) == replayed
-    if step.action is :write(_, _) { viewer.see_write(replayed, first_line, proof_only(index)) }
+    if step.action is :write(_, _) {
+      viewer.see_removals(replayed, first_line, replayed.cursor_line() + 1, before)
+      viewer.see_write(replayed, first_line, proof_only(index))
+    } else if step.action is :erase(erasure) {
+      (start, end) = replayed.lines_erased_by(erasure)
+      viewer.see_removals(replayed, start, end, before)
+    }
+
     if @ends_frame(index) {
       proof moment_is_prefix(@steps, index + 1, step.time)
       viewer.see_frame(step.time, replayed)

@@ -56,6 +56,8 @@ pub type Screen {
   internal readonly lines: List<Line>,
   pub readonly writes: List<Write> = [],
   pub readonly cursor: Position = Position { row: 0, column: 0 },
+  // The end of the output, which is the lowest line that the cursor has reached.
+  internal readonly output_end: Size = 0,
   // After the last column is written, the cursor waits on it. Only more text takes it to the next
   // row.
   is_wrap_pending: Bool = false,
@@ -286,6 +288,7 @@ fn Screen.go_to(edit self, row: Int, column: Int) {
   // Moving along the row carries on the same line, and any other move starts a new one.
   if row != @cursor.row or column < @cursor.column { @wrapped_from = none }
   @cursor = Position { row: row.clamp(0, @rows - 1), column: column.clamp(0, @columns - 1) }
+  @output_end = max(@output_end, @cursor_line())
   @is_wrap_pending = false
 }
 
@@ -320,6 +323,14 @@ internal fn Screen.erase(edit self, erasure: Erasure) {
 
   if erasure is :to_screen_end | :screen { @erase_lines(line + 1, @lines.size) }
   @is_wrap_pending = false
+}
+
+// Returns the first line that an erasure touches, and the one after its last.
+internal fn Screen.lines_erased_by(self, erasure: Erasure) -> (Size, Size) {
+  (
+    if erasure is :to_screen_start | :screen { @scrollback_size() } else { @cursor_line() },
+    if erasure is :to_screen_end | :screen { @lines.size } else { @cursor_line() + 1 },
+  )
 }
 
 fn Screen.erase_lines(edit self, start: Size, end: Size) {

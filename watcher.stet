@@ -1,5 +1,6 @@
 // Watches each cell from frame to frame as a person would, to find text that was gone too soon,
-// and text that flickered.
+// and text that flickered. A character is in the same place if it's drawn again on its own line, or
+// as far above the end of the output as it was, as a status line under a log is.
 
 import ./inspector { Recording }
 import ./line { Glyph, Line, Place }
@@ -13,8 +14,19 @@ pub data Vanished { write: Write, place: Place, appeared: Duration, vanished: Du
 // `until`.
 pub data Flicker { text: Text, place: Place, from: Duration, until: Duration }
 
-// A visible character, and since when its cell has shown it, whichever writes drew it there.
-data Sighting { glyph: Glyph, since: Duration }
+// How far the output had got at some point, which may be in the middle of a frame.
+pub data Progress { output_end: Size = 0, next_write: Size = 0 }
+
+pub fn Progress.of(screen: Screen) -> Progress {
+  Progress { output_end: screen.output_end, next_write: screen.writes.size }
+}
+
+// A visible character, and since when its place has shown it, whichever writes drew it there.
+// `removed` says when the frame that's being played erased it or wrote over it.
+data Sighting { glyph: Glyph, since: Duration, removed: Progress? = none }
+
+// A visible character that no frame has shown yet, and where the output ended after its write.
+data Drawing { place: Place, glyph: Glyph, output_end: Size, removed: Progress? = none }
 
 // What a person remembers of a cell. If it has gone blank, that's what it had and when that went.
 type Memory = nothing | showing(Sighting) | blanked(Glyph, Duration)
@@ -24,12 +36,18 @@ pub type Watcher {
   // The recording that's being watched, and the time of its last frame so far.
   pub readonly source: ProofOnly<Recording>,
   last_frame: ProofOnly<Duration> = proof_only(-1s),
+  // How far the output had got in that frame.
+  progress: Progress = Progress {},
   // What the last frame showed, by line and column, from `first_line` down. The lines above that
   // are in the scrollback, where nothing changes.
   seen: Deque<List<Memory>> = Deque(),
   first_line: Size = 0,
   // The visible characters that have been written since the last frame.
-  drawn: List<(Place, Glyph)> = [],
+  drawn: List<Drawing> = [],
+  // The indexes of those that haven't been removed, by their line.
+  standing: Map<Size, List<Size>> = Map(),
+  // The places to which this frame has moved characters, and since when those have been on show.
+  arrivals: Map<Place, Duration> = Map(),
   // The first loss of each write, by its number.
   losses: Map<Size, Vanished> = Map(),
   pub readonly flickers: List<Flicker> = [],
@@ -48,6 +66,28 @@ pub fn Watcher.new(limit: Duration, source: ProofOnly<Recording>) -> Watcher {
   Watcher { limit, source }
 }
 
+// Notes what the latest step took away from some lines, given how far the output had got before it.
+pub fn Watcher.see_removals(edit self, screen: Screen, start: Size, end: Size, before: Progress) {
+  for line in start..end {
+    row = screen.lines[line]
+    if edit @seen.get(line - @first_line) is some(seen) {
+      for column, edit memory in seen {
+        if edit memory is :showing(sighting) and not stands(row, column, sighting.glyph) {
+          sighting.removed = sighting.removed else before
+        }
+      }
+    }
+
+    edit standing = @standing.get(line) else continue
+    for index in standing {
+      edit drawing = @drawn[index]
+      if not stands(row, drawing.place.column, drawing.glyph) { drawing.removed = before }
+    }
+
+    standing.retain(index => @drawn[index].removed is none)
+  }
+}
+
 // Notes what the screen's latest write drew, since it may be gone by the end of the frame.
 pub fn Watcher.see_write(edit self, screen: Screen, first_line: Size, step: ProofOnly<Size>) {
   proved require step < @source.steps.size and @source.screen_after(step + 1) == screen
@@ -55,9 +95,13 @@ pub fn Watcher.see_write(edit self, screen: Screen, first_line: Size, step: Proo
   claim @is_ready_for(@source.steps[step].time) and @end_line() == (old self).end_line()
 
   for line in first_line..=screen.cursor_line() {
+    edit standing = @standing.get_or_insert(line, [])
     for column in 0..screen.lines[line].cells.size {
       glyph = screen.lines[line].visible_glyph(column) else continue
-      if glyph.write == screen.writes.size - 1 { @drawn.push((Place { line, column }, glyph)) }
+      if glyph.write == screen.writes.size - 1 {
+        standing.push(@drawn.size)
+        @drawn.push(Drawing { place: Place { line, column }, glyph, output_end: screen.output_end })
+      }
     }
   }
 }
@@ -70,13 +114,10 @@ pub fn Watcher.see_frame(edit self, time: Duration, screen: Screen) {
 
   while @first_line + @seen.size < screen.lines.size { @seen.push_back([]) }
 
-  // A character that was only drawn again has the age of the one before it, which is judged below.
-  for (place, glyph) in replace(edit @drawn, []) {
-    was_there = @seen[place.line - @first_line].get(place.column) is some(:showing(before))
-      and before.glyph.reads_as(glyph)
-
-    if not was_there and not holds(screen.lines[place.line], place.column, glyph) {
-      @lose(screen, place, Sighting { glyph, since: time }, time)
+  @standing.clear()
+  for drawing in replace(edit @drawn, []) {
+    if @has_dropped(screen, drawing) {
+      @lose(screen, drawing.place, Sighting { glyph: drawing.glyph, since: time }, time)
     }
   }
 
@@ -87,13 +128,92 @@ pub fn Watcher.see_frame(edit self, time: Duration, screen: Screen) {
     @see_line(time, screen, line)
   }
 
+  @arrivals.clear()
   @last_frame = proof_only(time)
+  @progress = Progress.of(screen)
   while @first_line < screen.scrollback_size() {
     _ = @seen.pop_front()
     @first_line += 1
   }
 }
 
+// Whether a frame drew a new character, and ended without it. One that was only drawn again has the
+// age of the one before it, which `see_line` judges.
+fn Watcher.has_dropped(self, screen: Screen, drawing: Drawing) -> Bool {
+  Drawing { place, glyph, .. } = drawing
+  removed = drawing.removed else return false
+  if holds(screen.lines[place.line], place.column, glyph) { return false }
+  if @sighting_of(glyph, place) is not none { return false }
+
+  // A write is only reported once, so this spares the rest of its characters the search below.
+  if @limit <= 0s or @losses.has(glyph.write) { return false }
+
+  // No frame showed it, so it counts as having been at each distance from the end that it passed.
+  for end in drawing.output_end..=removed.output_end {
+    if is_redrawn(screen, glyph, shifted(place, end, screen.output_end), removed.next_write) {
+      return false
+    }
+
+    // It's new text if it was printed below a copy that was left standing.
+    if place.line + @progress.output_end >= end {
+      origin = shifted(place, end, @progress.output_end)
+      if @sighting_of(glyph, origin) is some(before)
+          and before.removed is some(made_way)
+          and (made_way.next_write <= glyph.write
+            or not @new_places(screen, origin, before).is_empty()) {
+        return false
+      }
+    }
+  }
+
+  true
+}
+
+// Returns what the last frame showed in a place, if that reads as a given character.
+fn Watcher.sighting_of(self, glyph: Glyph, place: Place) -> read Sighting? {
+  :showing(sighting) =
+    try (try @seen.get(place.line - @first_line)).get(place.column) else return none
+
+  if sighting.glyph.reads_as(glyph) { sighting } else { none }
+}
+
+// Returns the places on lower lines in which this frame has drawn a removed character again.
+// They're as far above the end as it was, either in the last frame or when it was removed.
+fn Watcher.new_places(self, screen: Screen, place: Place, sighting: Sighting) -> List<Place> {
+  var places = List<Place>()
+  for end in [@progress.output_end, sighting.removed?.output_end else @progress.output_end] {
+    target = shifted(place, end, screen.output_end)
+    if target != place and is_redrawn(screen, sighting.glyph, target, @progress.next_write) {
+      places.push_unique(target)
+    }
+  }
+
+  places
+}
+
+// Judges a character that the last frame showed and this one removed, and returns whether a person
+// can now see it on a lower line.
+fn Watcher.follow(
+  edit self,
+  time: Duration,
+  screen: Screen,
+  place: Place,
+  before: Sighting,
+) -> Bool {
+  targets = @new_places(screen, place, before)
+  if targets.is_empty() and not holds(screen.lines[place.line], place.column, before.glyph) {
+    @lose(screen, place, before, time)
+  }
+
+  for target in targets {
+    edit since = @arrivals.get_or_insert(target, before.since)
+    since = min(since, before.since)
+  }
+
+  targets.any(target => keeps(screen.lines[target.line], target.column, before.glyph))
+}
+
+// Text only moves down, so the lines above this one have to have been seen first.
 fn Watcher.see_line(edit self, time: Duration, screen: Screen, line: Size) {
   proved require @source.seen_at(time) == screen and @last_frame < time
   proved require @first_line <= line < @end_line()
@@ -124,12 +244,12 @@ fn Watcher.see_line(edit self, time: Duration, screen: Screen, line: Size) {
       time - went < @limit and @source.really_flickered(Place { line, column: span.0 }, went, time)
     }
 
-    if memory is :showing(before) and not keeps(row, column, before.glyph) {
-      if not holds(row, column, before.glyph) {
-        @lose(screen, Place { line, column }, before, time)
+    place = Place { line, column }
+    if memory is :showing(before) and not stands(row, column, before.glyph) {
+      has_moved = @follow(time, screen, place, before)
+      if not keeps(row, column, before.glyph) {
+        memory = if has_moved { :nothing } else { :blanked(before.glyph, time) }
       }
-
-      memory = :blanked(before.glyph, time)
     }
 
     glyph = row.visible_glyph(column) else {
@@ -146,11 +266,13 @@ fn Watcher.see_line(edit self, time: Duration, screen: Screen, line: Size) {
       continue
     }
 
-    if memory is :blanked(before, went) and time - went < @limit and glyph.reads_as(before) {
+    var since = if memory is :showing(before) { before.since } else { time }
+    if @arrivals.get(place) is some(earlier) {
+      since = min(since, earlier)
+    } else if memory is :blanked(before, went) and time - went < @limit and glyph.reads_as(before) {
       comebacks.get_or_insert(went, (column, column)).1 = column
     }
 
-    since = if memory is :showing(before) { before.since } else { time }
     memory = :showing(Sighting { glyph, since })
   }
 
@@ -160,6 +282,20 @@ fn Watcher.see_line(edit self, time: Duration, screen: Screen, line: Size) {
     @flickers.push(Flicker { text: row.text(first, last + 1), place, from, until: time })
   }
 }
+
+// Returns the place that's as far above a new end of the output as another was above the old one.
+fn shifted(place: Place, old_end: Size, new_end: Size) -> Place {
+  Place { line: place.line + new_end - old_end, column: place.column }
+}
+
+fn is_redrawn(screen: Screen, glyph: Glyph, place: Place, first_write: Size) -> Bool {
+  screen.lines[place.line].glyph(place.column) is some(current)
+    and current.write >= first_write
+    and current.reads_as(glyph)
+}
+
+// Whether a character has been neither erased nor written over.
+fn stands(row: Line, column: Size, glyph: Glyph) -> Bool { row.glyph(column)?.write == glyph.write }
 
 fn holds(row: Line, column: Size, glyph: Glyph) -> Bool {
   row.glyph(column) is some(current) and current.reads_as(glyph)
@@ -202,7 +338,7 @@ pub spec fn Watcher.end_line(self) -> Int { @first_line + @seen.size }
 pub spec fn Watcher.is_ready_for(self, time: Duration) -> Bool {
   @last_frame < time
     and @remembers(0, @seen.size, @last_frame)
-    and every entry in @drawn { @source.drew(entry.0, entry.1, time) }
+    and every drawing in @drawn { @source.drew(drawing.place, drawing.glyph, time) }
 }
 
 spec fn Watcher.remembers(self, start: Int, end: Int, time: Duration) -> Bool {
