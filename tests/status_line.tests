@@ -1,6 +1,6 @@
 // A status line that's erased, and drawn again under each new line of a log.
 
-import inspector { Place, Recording, standard_width }
+import inspector { Flicker, Place, Recording, Style, standard_width }
 
 // Each test is run on a screen that's full, and on one that isn't.
 fn started(text: Str) -> Recording {
@@ -94,6 +94,74 @@ test "text isn't drawn again by a copy that was already standing below it" {
   recording.move(time, :up(1))
   redraw(edit recording, time, "\n\n")
   expect lost(recording) == [("Saved", Place { line: 0, column: 0 }, 0ms, time)]
+}
+
+fn blink(text: Str, line: Size, column: Size) -> Flicker {
+  Flicker { text, place: Place { line, column }, from: 500ms, until: 510ms }
+}
+
+test "a status that comes back under the log in a later frame flickers, on its new line" {
+  var recording = started("start\nWorking")
+  redraw(edit recording, 500ms, each("one\n", "Warning\n"))
+  recording.write(510ms, "Working")
+  expect recording.flickers(100ms) == [blink("Working", 2, 0)]
+  expect recording.flickers(10ms).is_empty() and lost(recording).is_empty()
+}
+
+test "a status that blinks too soon is also lost, and its age starts again" {
+  var recording = started("start\nWorking")
+  redraw(edit recording, 50ms, "one\n")
+  recording.write(60ms, "Working")
+  recording.erase(120ms, :line)
+  expect lost(recording) == [
+    ("Working", Place { line: 1, column: 0 }, 0ms, 50ms),
+    ("Working", Place { line: 2, column: 0 }, 60ms, 120ms),
+  ]
+}
+
+test "a gap is judged in the cell that's as far above the end, in each of its frames" {
+  var recording = started("start\nWorking")
+  redraw(edit recording, 500ms, "")
+  recording.write(502ms, "a long log line\n")
+  recording.write(504ms, "two")
+  recording.write(506ms, "\n")
+  recording.write(510ms, "Working")
+  expect recording.flickers(100ms) == [blink("king", 3, 3)]
+}
+
+test "a bar under a log flickers if plain spaces stand in for it" {
+  var recording = started("start\n")
+  for (time, inverse, text) in [
+    (0ms, true, "   "),
+    (500ms, false, "a b\n   "),
+    (510ms, true, "   "),
+  ] {
+    recording.set_style(time, Style { inverse })
+    redraw(edit recording, time, text)
+  }
+
+  expect recording.flickers(100ms) == [blink("   ", 2, 0)]
+  expect recording.vanished(1s).is_empty()
+}
+
+test "text that stays on its own line doesn't flicker when it's printed again below" {
+  var recording = started("start\nWorking")
+  if each(true, false) {
+    redraw(edit recording, 500ms, "Working, done\n")
+  } else {
+    recording.write(500ms, "\n")
+  }
+
+  recording.write(510ms, "Working")
+  expect is_quiet(recording)
+}
+
+test "text that comes back on its own line flickers, though the output has grown" {
+  var recording = started("start\nWorking")
+  redraw(edit recording, 500ms, "\n")
+  recording.move(510ms, :up(1))
+  recording.write(510ms, "Working")
+  expect recording.flickers(100ms) == [blink("Working", 1, 0)]
 }
 
 // The log and the status have the same few letters, so they often land on each other.
