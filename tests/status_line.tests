@@ -220,3 +220,15 @@ test "however a status is kept under a log, it's only lost when it's taken away"
   expect recording.vanished(1h).map(loss => (loss.write.text, loss.appeared, loss.vanished))
     == rows.map(row => (row, 0ms, 1m))
 }
+
+test "whatever is logged while a status is away, all of it flickers once" (
+  status: Word,
+  logged: List<Word>,
+) {
+  var recording = started("start\n#{status.text}")
+  redraw(edit recording, 500ms, "")
+  for index, word in logged.first_items(5) { recording.write(500ms + index * 1ms, "{word.text}\n") }
+  recording.write(510ms, "#{status.text}")
+
+  expect recording.flickers(100ms) == [blink("#{status.text}", 1 + min(logged.size, 5), 0)]
+}
