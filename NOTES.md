@@ -65,7 +65,11 @@
   has to be drawn again after it's removed, at any distance that it had.
 - A character that's drawn again both on its own line and above the end keeps its age in both. One
   that carries on from two others has the age of the older.
-- A character flickers only if nothing could be seen in its first cell during the gap.
+- A character flickers only if nothing could be seen in its first cell during the gap. Its cell
+  above the end is at the distance that it was last seen at. If it ends a gap both there and on its own
+  line, it's reported once, for its own line.
+- A status that's drawn again on its own line doesn't flicker when it's later printed below too. But a
+  letter that a log line happens to share with a blinking status is part of that flicker.
 - A bar is a write with nothing but spaces, leaving aside ignorable characters of no width. The write
   that wipes it may have other text.
 - Each stale character has its own age, which drawing it again within a frame doesn't restart. A tail

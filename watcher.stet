@@ -2,6 +2,7 @@
 // and text that flickered. A character is in the same place if it's drawn again on its own line, or
 // as far above the end of the output as it was, as a status line under a log is.
 
+import ./gaps { Gap, Gaps }
 import ./inspector { Recording }
 import ./line { Glyph, Line, Place }
 import ./screen { Screen, Write }
@@ -11,7 +12,7 @@ import ./screen { Screen, Write }
 pub data Vanished { write: Write, place: Place, appeared: Duration, vanished: Duration }
 
 // A stretch of one row whose first and last characters went blank at `from`, and came back at
-// `until`.
+// `until`. `place` is where the first came back.
 pub data Flicker { text: Text, place: Place, from: Duration, until: Duration }
 
 // How far the output had got at some point, which may be in the middle of a frame.
@@ -31,6 +32,10 @@ data Drawing { place: Place, glyph: Glyph, output_end: Size, removed: Progress? 
 // What a person remembers of a cell. If it has gone blank, that's what it had and when that went.
 type Memory = nothing | showing(Sighting) | blanked(Glyph, Duration)
 
+// The first and last columns of a row that have just come back. It's only a flicker if one of them
+// had left its own line.
+data Comeback { first: Size, last: Size, has_left: Bool = false }
+
 pub type Watcher {
   pub readonly limit: Duration,
   // The recording that's being watched, and the time of its last frame so far.
@@ -42,6 +47,7 @@ pub type Watcher {
   // are in the scrollback, where nothing changes.
   seen: Deque<List<Memory>> = Deque(),
   first_line: Size = 0,
+  gaps: Gaps = Gaps.new(),
   // The visible characters that have been written since the last frame.
   drawn: List<Drawing> = [],
   // The indexes of those that haven't been removed, by their line.
@@ -210,7 +216,18 @@ fn Watcher.follow(
     since = min(since, before.since)
   }
 
-  targets.any(target => keeps(screen.lines[target.line], target.column, before.glyph))
+  if targets.any(target => keeps(screen.lines[target.line], target.column, before.glyph)) {
+    return true
+  }
+
+  cell = shifted(place, @progress.output_end, screen.output_end)
+  has_left = not keeps(screen.lines[place.line], place.column, before.glyph)
+  if screen.lines[cell.line].visible_glyph(cell.column) is none and (has_left or cell != place) {
+    gap = Gap { glyph: before.glyph, went: time, has_left }
+    @gaps.open(screen.output_end - cell.line, cell.column, gap)
+  }
+
+  false
 }
 
 // Text only moves down, so the lines above this one have to have been seen first.
@@ -228,8 +245,8 @@ fn Watcher.see_line(edit self, time: Duration, screen: Screen, line: Size) {
   var seen = replace(edit @seen[line - @first_line], [])
   seen.grow_to(row.cells.size, :nothing)
 
-  // The first and last columns that have just come back, by when they went blank.
-  var comebacks = Map<Duration, (Size, Size)>()
+  // What has just come back, by when it went blank.
+  var comebacks = Map<Duration, Comeback>()
   for column, edit memory in seen {
     invariant every other, known in seen {
       is_true(
@@ -241,7 +258,8 @@ fn Watcher.see_line(edit self, time: Duration, screen: Screen, line: Size) {
     }
 
     invariant every went, span in comebacks {
-      time - went < @limit and @source.really_flickered(Place { line, column: span.0 }, went, time)
+      time - went < @limit
+        and @source.really_flickered(Place { line, column: span.first }, went, time)
     }
 
     place = Place { line, column }
@@ -253,34 +271,51 @@ fn Watcher.see_line(edit self, time: Duration, screen: Screen, line: Size) {
     }
 
     glyph = row.visible_glyph(column) else {
-      match memory {
-        // A space that has lost its highlight didn't leave, but there's no more of it to follow.
-        :showing(_) => memory = :nothing
+      if row.visible_glyph(row.first_column(column)) is not none {
         // The second half of a wide character isn't a gap.
-        :blanked(_, _) => if row.visible_glyph(row.first_column(column)) is not none {
-          memory = :nothing
-        }
-        :nothing => {}
+        memory = :nothing
+        _ = @gaps.close(screen.output_end - line, column)
+      } else if memory is :showing(_) {
+        // A space that has lost its highlight didn't leave, but there's no more of it to follow.
+        memory = :nothing
       }
 
       continue
     }
 
+    gap = @gaps.close(screen.output_end - line, column)
     var since = if memory is :showing(before) { before.since } else { time }
     if @arrivals.get(place) is some(earlier) {
       since = min(since, earlier)
     } else if memory is :blanked(before, went) and time - went < @limit and glyph.reads_as(before) {
-      comebacks.get_or_insert(went, (column, column)).1 = column
+      add_comeback(edit comebacks, went, column, true)
+    } else if gap is some(Gap { glyph: before, went, has_left })
+        and time - went < @limit
+        and is_redrawn(screen, before, place, @progress.next_write) {
+      add_comeback(edit comebacks, went, column, has_left)
     }
 
     memory = :showing(Sighting { glyph, since })
   }
 
   @seen[line - @first_line] = seen
-  for from, (first, last) in comebacks {
+  for from, Comeback { first, last, has_left } in comebacks {
+    if not has_left { continue }
+
     place = Place { line, column: first }
     @flickers.push(Flicker { text: row.text(first, last + 1), place, from, until: time })
   }
+}
+
+fn add_comeback(
+  edit comebacks: Map<Duration, Comeback>,
+  went: Duration,
+  column: Size,
+  has_left: Bool,
+) {
+  edit comeback = comebacks.get_or_insert(went, Comeback { first: column, last: column })
+  comeback.last = column
+  if has_left { comeback.has_left = true }
 }
 
 // Returns the place that's as far above a new end of the output as another was above the old one.
