@@ -78,19 +78,20 @@ pub fn Watcher.see_removals(edit self, screen: Screen, start: Size, end: Size, b
     row = screen.lines[line]
     if edit @seen.get(line - @first_line) is some(seen) {
       for column, edit memory in seen {
-        if edit memory is :showing(sighting) and not stands(row, column, sighting.glyph) {
-          sighting.removed = sighting.removed else before
+        if edit memory is :showing(sighting)
+            and sighting.removed is none
+            and not stands(row, column, sighting.glyph) {
+          sighting.removed = before
         }
       }
     }
 
     edit standing = @standing.get(line) else continue
-    for index in standing {
+    standing.retain(index => {
       edit drawing = @drawn[index]
       if not stands(row, drawing.place.column, drawing.glyph) { drawing.removed = before }
-    }
-
-    standing.retain(index => @drawn[index].removed is none)
+      drawing.removed is none
+    })
   }
 }
 
@@ -121,11 +122,16 @@ pub fn Watcher.see_frame(edit self, time: Duration, screen: Screen) {
   while @first_line + @seen.size < screen.lines.size { @seen.push_back([]) }
 
   @standing.clear()
-  for drawing in replace(edit @drawn, []) {
+  var drawn = replace(edit @drawn, [])
+  for drawing in drawn {
     if @has_dropped(screen, drawing) {
       @lose(screen, drawing.place, Sighting { glyph: drawing.glyph, since: time }, time)
     }
   }
+
+  // The next frame uses the list's memory again.
+  drawn.clear()
+  @drawn = drawn
 
   for line in @first_line..screen.lines.size {
     invariant @remembers(0, line - @first_line, time)
@@ -221,8 +227,8 @@ fn Watcher.follow(
   }
 
   cell = shifted(place, @progress.output_end, screen.output_end)
-  has_left = not keeps(screen.lines[place.line], place.column, before.glyph)
-  if screen.lines[cell.line].visible_glyph(cell.column) is none and (has_left or cell != place) {
+  if screen.lines[cell.line].visible_glyph(cell.column) is none {
+    has_left = not keeps(screen.lines[place.line], place.column, before.glyph)
     gap = Gap { glyph: before.glyph, went: time, has_left }
     @gaps.open(screen.output_end - cell.line, cell.column, gap)
   }
@@ -242,6 +248,7 @@ fn Watcher.see_line(edit self, time: Duration, screen: Screen, line: Size) {
   }
 
   row = screen.lines[line]
+  has_grown = screen.output_end > @progress.output_end
   var seen = replace(edit @seen[line - @first_line], [])
   seen.grow_to(row.cells.size, :nothing)
 
@@ -263,10 +270,13 @@ fn Watcher.see_line(edit self, time: Duration, screen: Screen, line: Size) {
     }
 
     place = Place { line, column }
-    if memory is :showing(before) and not stands(row, column, before.glyph) {
-      has_moved = @follow(time, screen, place, before)
+    if memory is :showing(before) {
+      // Text that's still on its own line can only have moved too if the output has grown.
       if not keeps(row, column, before.glyph) {
+        has_moved = @follow(time, screen, place, before)
         memory = if has_moved { :nothing } else { :blanked(before.glyph, time) }
+      } else if has_grown and before.removed is not none {
+        _ = @follow(time, screen, place, before)
       }
     }
 
