@@ -11,7 +11,18 @@ pub type Gaps { rows: List<List<Gap?>> = [] }
 
 pub fn Gaps.new() -> Gaps { Gaps {} }
 
+pub spec fn Gaps.get(self, distance: Int, column: Size) -> Gap? {
+  try (try @rows.get(distance)).get(column)
+}
+
 pub fn Gaps.open(edit self, distance: Size, column: Size, take gap: Gap) {
+  claim every other: Int {
+    every at: Size {
+      @get(other, at)
+        == if other == distance and at == column { old gap } else { (old self).get(other, at) }
+    }
+  }
+
   @rows.grow_to(distance + 1, [])
   @rows[distance].grow_to(column + 1, none)
   @rows[distance][column] = gap
@@ -19,6 +30,14 @@ pub fn Gaps.open(edit self, distance: Size, column: Size, take gap: Gap) {
 
 // Returns the gap that a cell had, now that something can be seen in it.
 pub fn Gaps.close(edit self, distance: Int, column: Size) -> Gap? {
+  claim result == (old self).get(distance, column)
+  claim every other: Int {
+    every at: Size {
+      @get(other, at)
+        == if other == distance and at == column { none } else { (old self).get(other, at) }
+    }
+  }
+
   edit row = try @rows.get(distance)
   edit cell = try row.get(column)
   cell.take()

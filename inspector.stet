@@ -261,6 +261,7 @@ fn Recording.watch(self, limit: Duration) -> Watcher {
   claim identical(result.source, self) and result.limit == limit
 
   var viewer = Watcher.new(limit, proof_only(self)), replayed = @blank_screen()
+  proof moment_is_prefix(@steps, 0, -1s)
   for index, step in @steps {
     invariant @screen_after(index) == replayed
     invariant identical(viewer.source, self) and viewer.limit == limit

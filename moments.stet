@@ -53,28 +53,110 @@ internal spec fn Recording.really_vanished(self, loss: Vanished) -> Bool {
         @drew(loss.place, glyph, loss.vanished)
       } else {
         any moment: Duration {
-          loss.appeared <= moment < loss.vanished and @showed(loss.place, glyph, moment)
+          loss.appeared <= moment
+            and @is_just_before(moment, loss.vanished)
+            and @showed(loss.place, glyph, moment)
+            and not @moved_down(loss.place, glyph, moment, loss.vanished)
         }
       }
   }
 }
 
-// Whether a character that had been on show left its cell blank, and was later back in it.
+// Whether a flicker's first character came back after a gap, and it or one after it had really
+// left.
 internal spec fn Recording.really_flickered(
   self,
   place: Place,
   from: Duration,
   until: Duration,
 ) -> Bool {
+  (@came_back(place, from, until, true) or @came_back(place, from, until, false))
+    and any column: Size {
+      column >= place.column and @came_back(Place { line: place.line, column }, from, until, true)
+    }
+}
+
+// Whether a character is back in a cell that it left blank, going by its line or by the end.
+internal spec fn Recording.came_back(
+  self,
+  place: Place,
+  from: Duration,
+  until: Duration,
+  has_left: Bool,
+) -> Bool {
+  opaque
   from < until and @visible_at(place, until) is some(back) and any glyph: Glyph {
-    @went_blank(place, glyph, from) and is_same_text(back, glyph)
+    is_same_text(back, glyph)
+      and (@went_blank(place, glyph, from)
+        or @went_blank_above_end(@end_at(until) - place.line, place.column, glyph, from, has_left))
   }
 }
 
 internal spec fn Recording.went_blank(self, place: Place, glyph: Glyph, time: Duration) -> Bool {
-  (glyph.is_of_bar or @lacked(place, glyph, time))
-    and @visible_at(place, time) is none
-    and any moment: Duration { moment < time and @showed(place, glyph, moment) }
+  @visible_at(place, time) is none
+    and any moment: Duration { @took(place, glyph, moment, time, true) }
+}
+
+internal spec fn Recording.went_blank_above_end(
+  self,
+  distance: Int,
+  column: Size,
+  glyph: Glyph,
+  time: Duration,
+  has_left: Bool,
+) -> Bool {
+  opaque
+  Size.of(@end_at(time) - distance) is some(line)
+    and @visible_at(Place { line, column }, time) is none
+    and any moment: Duration {
+      Size.of(@end_at(moment) - distance) is some(origin)
+        and @took(Place { line: origin, column }, glyph, moment, time, has_left)
+    }
+}
+
+// Whether a frame took a character that was on show just before it, and didn't move it down. If it
+// hasn't left its line, it was written over there. A bar's space can go by just losing its color.
+internal spec fn Recording.took(
+  self,
+  place: Place,
+  glyph: Glyph,
+  moment: Duration,
+  time: Duration,
+  has_left: Bool,
+) -> Bool {
+  is_gone = @lacked(place, glyph, time)
+    or (not has_left
+      and @seen_at(time) is some(shown)
+      and shown.glyph_at(place.line, place.column)?.write != glyph.write)
+
+  @is_just_before(moment, time)
+    and @showed(place, glyph, moment)
+    and (glyph.is_of_bar or (is_gone and not @moved_down(place, glyph, moment, time)))
+}
+
+// Whether a character has been drawn again since a moment, as far above the end as it was then.
+internal spec fn Recording.moved_down(
+  self,
+  place: Place,
+  glyph: Glyph,
+  moment: Duration,
+  time: Duration,
+) -> Bool {
+  @seen_at(moment) is some(earlier)
+    and @seen_at(time) is some(later)
+    and later.glyph_at(later.output_end - (earlier.output_end - place.line), place.column)
+      is some(found)
+    and found.write >= earlier.writes.size
+    and is_same_text(found, glyph)
+}
+
+// Whether no frame comes between a moment and a later time.
+internal spec fn Recording.is_just_before(self, moment: Duration, time: Duration) -> Bool {
+  moment < time and every step in @steps { step.time <= moment or step.time >= time }
+}
+
+internal spec fn Recording.end_at(self, moment: Duration) -> Int {
+  @seen_at(moment)?.output_end else 0
 }
 
 internal spec fn Recording.showed(self, place: Place, glyph: Glyph, moment: Duration) -> Bool {

@@ -83,6 +83,9 @@ pub type Screen {
 
   claim every method { @keeps_scrollback(old self) }
 
+  claim @lines.size - @rows + @cursor.row <= @output_end < @lines.size
+  claim every method { @output_end == max(old @output_end, @cursor_line()) }
+
 // Whether this screen has an earlier one's size and all of its scrollback. The reports rely on
 // that, and don't look at a line again once it has scrolled off.
 internal spec fn Screen.keeps_scrollback(self, earlier: Screen) -> Bool {
@@ -288,13 +291,17 @@ fn Screen.go_to(edit self, row: Int, column: Int) {
   // Moving along the row carries on the same line, and any other move starts a new one.
   if row != @cursor.row or column < @cursor.column { @wrapped_from = none }
   @cursor = Position { row: row.clamp(0, @rows - 1), column: column.clamp(0, @columns - 1) }
-  @output_end = max(@output_end, @cursor_line())
+  @output_end = max(@output_end, @lines.size - @rows + @cursor.row)
   @is_wrap_pending = false
 }
 
 fn Screen.go_to_next_row(edit self, column: Size) {
   @wrapped_from = none
-  if @cursor.row == @rows - 1 { @lines.push(Line.new()) }
+  if @cursor.row == @rows - 1 {
+    @output_end = @lines.size
+    @lines.push(Line.new())
+  }
+
   @go_to(@cursor.row + 1, column)
 }
 

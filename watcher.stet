@@ -74,6 +74,12 @@ pub fn Watcher.new(limit: Duration, source: ProofOnly<Recording>) -> Watcher {
 
 // Notes what the latest step took away from some lines, given how far the output had got before it.
 pub fn Watcher.see_removals(edit self, screen: Screen, start: Size, end: Size, before: Progress) {
+  claim every time: Duration {
+    if (old self).is_ready_for(time) { @is_ready_for(time) }
+  }
+
+  claim @end_line() == (old self).end_line()
+
   for line in start..end {
     row = screen.lines[line]
     if edit @seen.get(line - @first_line) is some(seen) {
@@ -118,6 +124,7 @@ pub fn Watcher.see_frame(edit self, time: Duration, screen: Screen) {
   proved require @end_line() <= screen.lines.size
   claim @end_line() <= screen.lines.size
   claim @last_frame == time and @drawn.is_empty() and @remembers(0, @seen.size, time)
+  claim @arrivals.is_empty() and @progress == Progress.of(screen) and @has_true_gaps(time)
 
   while @first_line + @seen.size < screen.lines.size { @seen.push_back([]) }
 
@@ -136,6 +143,7 @@ pub fn Watcher.see_frame(edit self, time: Duration, screen: Screen) {
   for line in @first_line..screen.lines.size {
     invariant @remembers(0, line - @first_line, time)
     invariant @remembers(line - @first_line, @seen.size, @last_frame)
+    invariant @is_watching(time, screen)
 
     @see_line(time, screen, line)
   }
@@ -212,6 +220,16 @@ fn Watcher.follow(
   place: Place,
   before: Sighting,
 ) -> Bool {
+  proved require @is_watching(time, screen)
+  proved require is_true(:showing(before), @source, place, @last_frame)
+  proved require not keeps(screen.lines[place.line], place.column, before.glyph)
+    or (screen.output_end > @progress.output_end
+      and not stands(screen.lines[place.line], place.column, before.glyph))
+  claim @is_watching(time, screen)
+  claim if not result and not keeps(screen.lines[place.line], place.column, before.glyph) {
+    @source.took(place, before.glyph, @last_frame, time, true)
+  }
+
   targets = @new_places(screen, place, before)
   if targets.is_empty() and not holds(screen.lines[place.line], place.column, before.glyph) {
     @lose(screen, place, before, time)
@@ -229,6 +247,16 @@ fn Watcher.follow(
   cell = shifted(place, @progress.output_end, screen.output_end)
   if screen.lines[cell.line].visible_glyph(cell.column) is none {
     has_left = not keeps(screen.lines[place.line], place.column, before.glyph)
+    prove @source.took(place, before.glyph, @last_frame, time, has_left)
+    prove @source.end_at(time) == screen.output_end
+      and @source.end_at(@last_frame) == @progress.output_end
+    prove @source.went_blank_above_end(
+      screen.output_end - cell.line,
+      cell.column,
+      before.glyph,
+      time,
+      has_left,
+    )
     gap = Gap { glyph: before.glyph, went: time, has_left }
     @gaps.open(screen.output_end - cell.line, cell.column, gap)
   }
@@ -238,9 +266,10 @@ fn Watcher.follow(
 
 // Text only moves down, so the lines above this one have to have been seen first.
 fn Watcher.see_line(edit self, time: Duration, screen: Screen, line: Size) {
-  proved require @source.seen_at(time) == screen and @last_frame < time
+  proved require @is_watching(time, screen)
   proved require @first_line <= line < @end_line()
     and @remembers(line - @first_line, line - @first_line + 1, @last_frame)
+  claim @is_watching(time, screen)
   claim @seen.size == old @seen.size
     and @remembers(line - @first_line, line - @first_line + 1, time)
   claim every index in 0..@seen.size {
@@ -264,9 +293,15 @@ fn Watcher.see_line(edit self, time: Duration, screen: Screen, line: Size) {
       )
     }
 
+    invariant @is_watching(time, screen)
     invariant every went, span in comebacks {
       time - went < @limit
-        and @source.really_flickered(Place { line, column: span.first }, went, time)
+        and span.first <= column
+        and (@source.came_back(Place { line, column: span.first }, went, time, true)
+          or @source.came_back(Place { line, column: span.first }, went, time, false))
+        and if span.has_left {
+          @source.really_flickered(Place { line, column: span.first }, went, time)
+        }
     }
 
     place = Place { line, column }
@@ -275,7 +310,7 @@ fn Watcher.see_line(edit self, time: Duration, screen: Screen, line: Size) {
       if not keeps(row, column, before.glyph) {
         has_moved = @follow(time, screen, place, before)
         memory = if has_moved { :nothing } else { :blanked(before.glyph, time) }
-      } else if has_grown and before.removed is not none {
+      } else if has_grown and not stands(row, column, before.glyph) {
         _ = @follow(time, screen, place, before)
       }
     }
@@ -298,10 +333,15 @@ fn Watcher.see_line(edit self, time: Duration, screen: Screen, line: Size) {
     if @arrivals.get(place) is some(earlier) {
       since = min(since, earlier)
     } else if memory is :blanked(before, went) and time - went < @limit and glyph.reads_as(before) {
+      prove @source.came_back(place, went, time, true)
       add_comeback(edit comebacks, went, column, true)
     } else if gap is some(Gap { glyph: before, went, has_left })
         and time - went < @limit
         and is_redrawn(screen, before, place, @progress.next_write) {
+      prove @source.end_at(time) == screen.output_end
+      prove @source.went_blank_above_end(screen.output_end - line, column, before, went, has_left)
+      prove went < time
+      prove @source.came_back(place, went, time, has_left)
       add_comeback(edit comebacks, went, column, has_left)
     }
 
@@ -357,7 +397,10 @@ fn Watcher.lose(edit self, screen: Screen, place: Place, sighting: Sighting, tim
   proved require if sighting.since == time {
     @source.drew(place, sighting.glyph, time)
   } else {
-    sighting.since <= @last_frame < time and @source.showed(place, sighting.glyph, @last_frame)
+    sighting.since <= @last_frame
+      and @source.is_just_before(@last_frame, time)
+      and @source.showed(place, sighting.glyph, @last_frame)
+      and not @source.moved_down(place, sighting.glyph, @last_frame, time)
   }
 
   number = sighting.glyph.write
@@ -381,9 +424,36 @@ pub spec fn Watcher.end_line(self) -> Int { @first_line + @seen.size }
 
 // Whether all that it remembers is from an earlier frame, and all that was drawn is from this one.
 pub spec fn Watcher.is_ready_for(self, time: Duration) -> Bool {
-  @last_frame < time
+  @comes_before(time)
     and @remembers(0, @seen.size, @last_frame)
+    and @has_true_gaps(@last_frame)
+    and @arrivals.is_empty()
     and every drawing in @drawn { @source.drew(drawing.place, drawing.glyph, time) }
+}
+
+// Whether it's part of the way through a frame.
+spec fn Watcher.is_watching(self, time: Duration, screen: Screen) -> Bool {
+  @source.seen_at(time) == screen
+    and @comes_before(time)
+    and @has_true_gaps(time)
+    and every _, since in @arrivals { since <= time }
+}
+
+spec fn Watcher.comes_before(self, time: Duration) -> Bool {
+  @source.is_just_before(@last_frame, time)
+    and @source.seen_at(@last_frame) is some(shown)
+    and @progress == Progress.of(shown)
+}
+
+spec fn Watcher.has_true_gaps(self, time: Duration) -> Bool {
+  every distance: Int {
+    every column: Size {
+      if @gaps.get(distance, column) is some(gap) {
+        gap.went <= time
+          and @source.went_blank_above_end(distance, column, gap.glyph, gap.went, gap.has_left)
+      }
+    }
+  }
 }
 
 spec fn Watcher.remembers(self, start: Int, end: Int, time: Duration) -> Bool {
