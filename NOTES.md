@@ -1,22 +1,7 @@
 # Notes
 
 ## Open questions about the spec
-- **What is one write?** `"Downloading\rDone"` in one call leaves a stale tail, but the spec only
-  allows a leftover after "a later write". So control characters count as cursor moves, and each
-  stretch of text between them is a write of its own.
-- **What is "its line" once text has wrapped?** Both the row that the text is on and the line that
-  wrapped onto that row count, since a person sees a stale tail when either beginning is replaced.
-- **Is a spinner's label a leftover?** A spinner that redraws only the first character of its line
-  meets the spec's definition, and nothing shows that it was meant, so the label is reported.
-- **Does a highlighted space vanish when a plain one replaces it?** No, since it's the same text in a
-  new style, and otherwise every menu entry with a space would be reported as its highlight moved on.
-- **Is an accent a visible character of its own?** No, it's part of its letter. So one that's written
-  later traces to the letter's write, which didn't contain it.
-- **Is the blank Braille pattern a space?** No, it counts as visible.
-- **Which terminal decides what happens after the last column?** xterm, where the cursor waits on
-  that column, so erasing to the end of a full row takes its last character. In tmux it survives, and
-  moves and the text after an erasure also land differently.
-- **How soon is "almost immediately"?** The tester passes the limit.
+None.
 
 ## Rules that must always hold
 1. Every visible character traces to exactly one write, and that write really contained it.
@@ -34,6 +19,17 @@
    reported.
 
 ## Other rules that a user would notice
+- Control characters count as cursor moves, and each stretch of text between them is a write of its
+  own. So `"Downloading\rDone"` in one call leaves a leftover.
+- Once text has wrapped, "its line" is both the row that it's on and the line that wrapped onto that
+  row. Replacing either beginning makes a leftover.
+- A spinner that redraws only the first character of its line has its label reported as a leftover.
+- A highlighted space doesn't vanish when a plain one replaces it, since it's the same text in a new
+  style.
+- An accent is part of its letter. So one that's written later traces to the letter's write, which
+  didn't contain it.
+- The blank Braille pattern counts as visible, and not as a space.
+- The tester passes the limit for what vanished "almost immediately".
 - A line begins at its first visible character, as it stood when the text was written. So replacing
   only its indentation makes no leftover, and nor does writing in the middle of it.
 - A wrapped line carries on through moves along its row that don't go left. Any other move begins a
@@ -45,8 +41,9 @@
 - A space is visible only if it's underlined, struck through or inverse, or has a background color
   or an accent. A zero-width space, a joiner or anything else that Unicode calls ignorable isn't one.
 - `\n` also returns to column 0. Tab stops are 8 columns apart, and the bell does nothing.
-- After the last column is written, the cursor waits on it until more text wraps. A move or an
-  erasure ends the wait, apart from a tab or saving the cursor.
+- After the last column is written, the cursor waits on it until more text wraps, as in xterm. So
+  erasing to the end of a full row takes its last character. A move or an erasure ends the wait, apart
+  from a tab or saving the cursor.
 - A wide character that doesn't fit in the row wraps, and leaves the last cell as it was. Writing
   over or erasing either half removes both, and a region that touches either half reads all of it.
 - Widths are by code point, so a joined emoji takes the sum of its parts. A character of no width
