@@ -1,6 +1,6 @@
 // A status line that's erased, and drawn again under each new line of a log.
 
-import inspector { Flicker, Place, Recording, Style, standard_width }
+import inspector { Flicker, Place, Position, Recording, Style, standard_width }
 
 // Each test is run on a screen that's full, and on one that isn't.
 fn started(text: Str) -> Recording {
@@ -52,6 +52,39 @@ test "a status of two rows can be drawn again twice in one frame" {
   }
 
   recording.screen.check(:everything, :reads("one\ntwo\nAAA\nBBB"))
+  expect is_quiet(recording)
+}
+
+test "a status can be drawn below before it's written over, twice in one frame" {
+  var recording = started("start\nWorking")
+  for text in ["one", "two"] {
+    recording.write(50ms, "\nWorking")
+    recording.move(50ms, :up(1))
+    redraw(edit recording, 50ms, text)
+    recording.move(50ms, :down(1))
+  }
+
+  expect is_quiet(recording)
+}
+
+test "a character that carries on from two others has the age of the older" {
+  var recording = Recording.new(20, 5, standard_width)
+  older_row = each(0, 1)
+  for (time, row) in [(0ms, older_row), (490ms, 1 - older_row)] {
+    recording.move(time, :to(Position { row, column: 0 }))
+    recording.write(time, "A")
+  }
+
+  // In the first case, the lower A stays on its line and the upper one joins it. In the second, the
+  // output grows first, so each is as far above the end as it was at a different time.
+  (first_end, text, row) = each((1, "\nA\n", 1), (2, "\n\nA\n", 2))
+  recording.move(500ms, :to(Position { row: first_end, column: 0 }))
+  recording.erase(500ms, :screen)
+  recording.move(500ms, :up(first_end))
+  recording.write(500ms, text)
+  recording.screen.check(:row(row), :reads("A"))
+
+  recording.erase(520ms, :screen)
   expect is_quiet(recording)
 }
 
