@@ -110,6 +110,8 @@ pub fn Watcher.see_write(edit self, screen: Screen, first_line: Size, step: Proo
   for line in first_line..=screen.cursor_line() {
     edit standing = @standing.get_or_insert(line, [])
     for column in 0..screen.lines[line].cells.size {
+      invariant @is_ready_for(@source.steps[step].time)
+
       glyph = screen.lines[line].visible_glyph(column) else continue
       if glyph.write == screen.writes.size - 1 {
         standing.push(@drawn.size)
