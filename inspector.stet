@@ -268,16 +268,16 @@ fn Recording.watch(self, limit: Duration) -> Watcher {
     invariant viewer.end_line() <= replayed.lines.size
     invariant if @steps.get(index) is some(next) { viewer.is_ready_for(next.time) }
 
-    first_line = replayed.cursor_line()
+    start = Place { line: replayed.cursor_line(), column: replayed.cursor.column }
     before = Progress.of(replayed)
     step.apply(edit replayed)
     prove @screen_after(index + 1) == replayed
     if step.action is :write(_, _) {
-      viewer.see_removals(replayed, first_line, replayed.cursor_line() + 1, before)
-      viewer.see_write(replayed, first_line, proof_only(index))
+      touched = replayed.written_from(start)
+      viewer.see_removals(replayed, touched, before)
+      viewer.see_write(replayed, touched, proof_only(index))
     } else if step.action is :erase(erasure) {
-      (start, end) = replayed.lines_erased_by(erasure)
-      viewer.see_removals(replayed, start, end, before)
+      viewer.see_removals(replayed, replayed.erased_by(erasure), before)
     }
 
     if @ends_frame(index) {

@@ -41,7 +41,7 @@ Mismatch is Shown {
 fn quoted(text: Str) -> Text { text.split('\n').map(row => "  |{row}").join("\n") }
 
 // The lines and columns of a region. Each end is one past the last.
-data Bounds { first_line: Size, end_line: Size, first_column: Size, end_column: Size }
+internal data Bounds { first_line: Size, end_line: Size, first_column: Size, end_column: Size }
 
 fn Screen.bounds(self, region: Region) -> Bounds {
   top = @scrollback_size()

@@ -332,12 +332,21 @@ internal fn Screen.erase(edit self, erasure: Erasure) {
   @is_wrap_pending = false
 }
 
-// Returns the first line that an erasure touches, and the one after its last.
-internal fn Screen.lines_erased_by(self, erasure: Erasure) -> (Size, Size) {
-  (
-    if erasure is :to_screen_start | :screen { @scrollback_size() } else { @cursor_line() },
-    if erasure is :to_screen_end | :screen { @lines.size } else { @cursor_line() + 1 },
-  )
+// Returns some bounds outside which the latest write changed nothing, given where it began.
+internal fn Screen.written_from(self, start: Place) -> Bounds {
+  rows = Bounds { ..@bounds(:screen), first_line: start.line, end_line: @cursor_line() + 1 }
+  if start.line < @cursor_line() { return rows }
+
+  // It may have cut a wide character that began one column earlier.
+  Bounds { ..rows, first_column: max(start.column - 1, 0), end_column: @cursor.column + 1 }
+}
+
+// Returns the rows that an erasure touches.
+internal fn Screen.erased_by(self, erasure: Erasure) -> Bounds {
+  var rows = @bounds(:screen)
+  if erasure is not (:to_screen_start | :screen) { rows.first_line = @cursor_line() }
+  if erasure is not (:to_screen_end | :screen) { rows.end_line = @cursor_line() + 1 }
+  rows
 }
 
 fn Screen.erase_lines(edit self, start: Size, end: Size) {

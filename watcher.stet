@@ -5,7 +5,7 @@
 import ./gaps { Gap, Gaps }
 import ./inspector { Recording }
 import ./line { Glyph, Line, Place }
-import ./screen { Screen, Write }
+import ./screen { Bounds, Screen, Write }
 
 // A write of which some part was overwritten or erased too soon to be read. `place` is that of the
 // first such character, and the times are equal if it never lasted to the end of a frame.
@@ -72,19 +72,19 @@ pub fn Watcher.new(limit: Duration, source: ProofOnly<Recording>) -> Watcher {
   Watcher { limit, source }
 }
 
-// Notes what the latest step took away from some lines, given how far the output had got before it.
-pub fn Watcher.see_removals(edit self, screen: Screen, start: Size, end: Size, before: Progress) {
+// Notes what the latest step took away, given how far the output had got before it.
+pub fn Watcher.see_removals(edit self, screen: Screen, touched: Bounds, before: Progress) {
   claim every time: Duration {
     if (old self).is_ready_for(time) { @is_ready_for(time) }
   }
 
   claim @end_line() == (old self).end_line()
 
-  for line in start..end {
+  for line in touched.first_line..touched.end_line {
     row = screen.lines[line]
     if edit @seen.get(line - @first_line) is some(seen) {
-      for column, edit memory in seen {
-        if edit memory is :showing(sighting)
+      for column in touched.first_column..min(touched.end_column, seen.size) {
+        if edit seen[column] is :showing(sighting)
             and sighting.removed is none
             and not stands(row, column, sighting.glyph) {
           sighting.removed = before
@@ -102,14 +102,14 @@ pub fn Watcher.see_removals(edit self, screen: Screen, start: Size, end: Size, b
 }
 
 // Notes what the screen's latest write drew, since it may be gone by the end of the frame.
-pub fn Watcher.see_write(edit self, screen: Screen, first_line: Size, step: ProofOnly<Size>) {
+pub fn Watcher.see_write(edit self, screen: Screen, touched: Bounds, step: ProofOnly<Size>) {
   proved require step < @source.steps.size and @source.screen_after(step + 1) == screen
   proved require @is_ready_for(@source.steps[step].time)
   claim @is_ready_for(@source.steps[step].time) and @end_line() == (old self).end_line()
 
-  for line in first_line..=screen.cursor_line() {
+  for line in touched.first_line..touched.end_line {
     edit standing = @standing.get_or_insert(line, [])
-    for column in 0..screen.lines[line].cells.size {
+    for column in touched.first_column..min(touched.end_column, screen.lines[line].cells.size) {
       invariant @is_ready_for(@source.steps[step].time)
 
       glyph = screen.lines[line].visible_glyph(column) else continue
