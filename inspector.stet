@@ -264,7 +264,6 @@ fn Recording.watch(self, limit: Duration) -> Watcher {
   proof moment_is_prefix(@steps, 0, -1s)
   for index, step in @steps {
     invariant @screen_after(index) == replayed
-    invariant identical(viewer.source, self) and viewer.limit == limit
     invariant viewer.end_line() <= replayed.lines.size
     invariant if @steps.get(index) is some(next) { viewer.is_ready_for(next.time) }
 

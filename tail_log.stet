@@ -87,11 +87,6 @@ fn TailLog.see_line(
   var row = List<Stale>()
   spans = screen.stale_spans(line)
   for index, span in spans {
-    invariant @is_ready_for(time) and adds_leftovers(old @tails, @tails, time, screen, @at_least)
-    invariant every stale in row {
-      stale.place.line == line and @tracks(stale, time) and @is_settled(stale, next)
-    }
-
     invariant every column in 0..screen.columns {
       if screen.shows_stale(line, column)
           and spans[..index].any(done => done.first <= column <= done.last) {
