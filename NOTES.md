@@ -1,7 +1,13 @@
 # Notes
 
 ## Open questions about the spec
-None.
+1. Can a title or another string hold a line feed? For now it can hold backspace to carriage return, as
+   ECMA-48 says, and any other control character breaks it off. In any other sequence they all do,
+   even NUL and DEL.
+2. Is a reset "asking for what's always so" if xterm also moves the cursor for it? For now it isn't,
+   so CSI r, CSI ?6l and leaving the alternate screen can't be played.
+3. What's the time of a sequence that's skipped inside a synchronized update? For now it's that of the
+   chunk that finishes the sequence, so it's listed even if the update never ends.
 
 ## Rules that must always hold
 1. Every visible character traces to exactly one write, and that write really contained it.
@@ -11,12 +17,17 @@ None.
 4. The screen at a moment shows all that was played up to that moment, and nothing played later.
 5. Text is said to have vanished or flickered only if it really left its place. Drawing the same
    text again, or scrolling it away, is neither. A bar that's wiped has left, for flickers alone.
-6. A command that is refused changes nothing.
+6. A command that is refused changes nothing, and that includes what was waiting.
 7. An ignorable character of no width never changes whether text without any is found.
 8. A status line that's drawn again under the log within the frame is never said to have vanished or
    flickered.
 9. Text that went too soon, and is in neither its own line nor its place above the end, is always
    reported.
+10. However raw output that's accepted is cut into chunks, the last screen and scrollback have the same
+    text, styles and cursor.
+11. No part of an escape sequence is ever shown as text.
+12. Raw output gives the same screens and reports as the commands that it stands for.
+13. No frame shows half of a synchronized update.
 
 ## Other rules that a user would notice
 - Control characters count as cursor moves, and each stretch of text between them is a write of its
@@ -40,7 +51,7 @@ None.
   write doesn't end the leftover.
 - A space is visible only if it's underlined, struck through or inverse, or has a background color
   or an accent. A zero-width space, a joiner or anything else that Unicode calls ignorable isn't one.
-- `\n` also returns to column 0. Tab stops are 8 columns apart, and the bell does nothing.
+- In a `write`, `\n` also returns to column 0. Tab stops are 8 columns apart, and the bell does nothing.
 - After the last column is written, the cursor waits on it until more text wraps, as in xterm. So
   erasing to the end of a full row takes its last character. A move or an erasure ends the wait, apart
   from a tab or saving the cursor.
@@ -49,8 +60,8 @@ None.
 - Widths are by code point, so a joined emoji takes the sum of its parts. A character of no width
   joins the one before the cursor and belongs to that one's write. It's dropped if there's none.
 - A write that's empty, or only rings the bell, still takes the recording up to its time.
-- Moves stop at the edges, and only a newline, a line feed or a wrap scrolls. Saving the cursor keeps
-  just its position, and restoring it with nothing saved goes to the top left.
+- Moves stop at the edges, and only a newline, a line feed or a wrap scrolls. The move `:save` keeps
+  just the cursor's position, and restoring it with nothing saved goes to the top left.
 - Erased cells have no style. The scrollback has no limit, and is never erased.
 - `:contains` and `:lacks` see across a wrap if the region has whole rows. The rows stay joined until
   the first one's end is erased, even if they're written over.
@@ -72,3 +83,17 @@ None.
 - Each stale character has its own age, which drawing it again within a frame doesn't restart. A tail
   begins when characters go stale, and lasts until the last of those has gone. Its text is what was
   left of them at the age that was asked for, along with any older stale text that they adjoin.
+- ESC 7 and `:save` share one saved position. ESC 8 restores the style that ESC 7 last saved, or the
+  plain one if there's none.
+- Text that's cut across chunks is a write for each chunk, even inside a synchronized update.
+- A chunk that plays nothing still takes the recording up to its time.
+- A command that's given during a synchronized update is played at once, so it comes before all of
+  the update. Updates don't nest: the first CSI ?2026l ends one.
+- A sequence is played or skipped whole. So CSI 1;8m doesn't turn bold on, and CSI ?1049;25l doesn't
+  hide the cursor. Skipping never lets a control character through.
+- Double and curly underlines are underlines. A color that's cut short or has a number over 255 does
+  nothing, and an empty number in one is 0.
+- A move or an erasure ignores any extra numbers. CSI J and K can't be played with a number that xterm
+  doesn't define.
+- Strings other than OSC end only at ST, and can't be played unless they're queries. ST is ESC \ or
+  U+009C.
