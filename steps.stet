@@ -14,7 +14,12 @@ pub type Action =
 pub data Step { time: Duration, action: Action }
 
 // Why a command was refused.
-pub type Refusal = time_went_back(Duration) | control_character(Char) | bad_width(Char, Int)
+pub type Refusal =
+  | time_went_back(Duration)
+  | control_character(Char)
+  | bad_width(Char, Int)
+  // A sequence is in printable form.
+  | broken_sequence(Text)
 
 Refusal is Shown {
   fn text(self) -> Text {
@@ -26,6 +31,7 @@ Refusal is Shown {
       :bad_width(char, width) => {
         "{code_point(char)} has a width of {width}, but a width is 0, 1 or 2, and has to fit in a row"
       }
+      :broken_sequence(sequence) => "the sequence {sequence} is broken off by its last byte"
     }
   }
 }
