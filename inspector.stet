@@ -6,6 +6,7 @@ pub module
 part moments
 
 import unicode
+import ./decoder { Decoder }
 import ./line { Glyph }
 import ./screen { Lookout }
 import ./steps { Action, Step }
@@ -25,9 +26,11 @@ pub type Mismatch = screen.Mismatch
 pub type Move = screen.Move
 pub type Place = line.Place
 pub type Position = screen.Position
+pub type RawOptions = decoder.RawOptions
 pub type Refusal = steps.Refusal
 pub type Region = screen.Region
 pub type Screen = screen.Screen
+pub type Skipped = decoder.Skipped
 pub type StaleTail = tail_log.StaleTail
 pub type Style = style.Style
 pub type Vanished = watcher.Vanished
@@ -40,6 +43,7 @@ pub fn standard_width(char: Char) -> Int { unicode.char_width(char) }
 // go back. Commands with the same time make one frame, of which a person only sees the result.
 pub type Recording {
   width_of: fn(Char) -> Int,
+  decoder: Decoder,
   internal readonly steps: List<Step>,
   // The screen after the last command.
   pub readonly screen: Screen,
@@ -52,9 +56,35 @@ pub type Recording {
   }
 
 // `width_of` gives the columns that a character takes: 1, 2, or 0 to join the character before it.
-pub fn Recording.new(columns: Extent, rows: Extent, take width_of: fn(Char) -> Int) -> Recording {
-  Recording { width_of, steps: [], screen: Screen.new(columns, rows) }
+// The options only apply to `feed`.
+pub fn Recording.new(
+  columns: Extent,
+  rows: Extent,
+  take width_of: fn(Char) -> Int,
+  options: RawOptions = RawOptions {},
+) -> Recording {
+  Recording {
+    width_of,
+    decoder: Decoder.new(options),
+    steps: [],
+    screen: Screen.new(columns, rows),
+  }
 }
+
+// Plays a chunk of a program's raw output, just as it was read. If it ends inside a character or a
+// sequence, that part waits for the chunk that finishes it.
+pub fn Recording.feed(edit self, time: Duration, chunk: [u8]) fails Refusal {
+  // The time comes first, since the decoder keeps any chunk that it accepts.
+  @check_time(time)
+  actions = @decoder.decode(time, chunk, @screen.columns, @width_of)
+  @play(time, if actions.is_empty() { [:nothing] } else { actions })
+}
+
+// Whether some of the raw output is still waiting for a later chunk.
+pub fn Recording.is_waiting(self) -> Bool { @decoder.is_waiting() }
+
+// Returns the sequences that `skip_unplayable` has skipped, in order.
+pub fn Recording.skipped(self) -> List<Skipped> { @decoder.skipped }
 
 // Plays text. A newline, carriage return, tab or backspace in it moves the cursor, and each stretch
 // between those is a write of its own.
@@ -104,9 +134,7 @@ fn Recording.play(edit self, time: Duration, take actions: List<Action>) fails R
     @steps == old @steps + (old actions).map(action => Step { time, action })
   }
 
-  latest = @steps.last()?.time else 0s
-  if time < latest { fail :time_went_back(latest) }
-
+  @check_time(time)
   for index, action in take actions {
     invariant @steps == old @steps + (old actions)[..index].map(done => Step { time, action: done })
     invariant is_in_order(@steps) and @latest() <= time
@@ -116,6 +144,11 @@ fn Recording.play(edit self, time: Duration, take actions: List<Action>) fails R
     step.apply(edit @screen)
     @steps.push(step)
   }
+}
+
+fn Recording.check_time(self, time: Duration) fails Refusal {
+  latest = @steps.last()?.time else 0s
+  if time < latest { fail :time_went_back(latest) }
 }
 
 // Returns the screen after every command up to and including a time. It replays those commands.

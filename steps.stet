@@ -20,6 +20,7 @@ pub type Refusal =
   | bad_width(Char, Int)
   // A sequence is in printable form.
   | broken_sequence(Text)
+  | unplayable_sequence(Text)
 
 Refusal is Shown {
   fn text(self) -> Text {
@@ -32,6 +33,9 @@ Refusal is Shown {
         "{code_point(char)} has a width of {width}, but a width is 0, 1 or 2, and has to fit in a row"
       }
       :broken_sequence(sequence) => "the sequence {sequence} is broken off by its last byte"
+      :unplayable_sequence(sequence) => {
+        "the sequence {sequence} can't be played: set skip_unplayable to go on without it"
+      }
     }
   }
 }
@@ -121,7 +125,7 @@ spec fn characters_of(action: Action) -> [Char] {
 
 fn is_control(char: Char) -> Bool { char is '\u{0}'..='\u{1f}' | '\u{7f}'..='\u{9f}' }
 
-fn move_of(control: Char) -> Move? fails Refusal {
+pub fn move_of(control: Char) -> Move? fails Refusal {
   match control {
     '\n' => :new_line
     '\r' => :to_column(0)

@@ -1,0 +1,64 @@
+// Turns chunks of raw output into the actions that they stand for.
+
+import codec
+import ./screen { Extent, Move }
+import ./splitter { Splitter }
+import ./steps { Action, Refusal }
+
+pub data RawOptions {
+  // A terminal's driver adds a carriage return to each line feed, and a pipe doesn't.
+  from_pipe: Bool = false,
+  // Whether to skip a well-formed sequence that can't be played, and not refuse its chunk.
+  skip_unplayable: Bool = false,
+}
+
+// A sequence in printable form, and the time of the chunk that finished it.
+pub data Skipped { time: Duration, sequence: Text }
+
+pub type Decoder {
+  options: RawOptions,
+  splitter: Splitter = Splitter.new(),
+  pub readonly skipped: List<Skipped> = [],
+}
+
+pub fn Decoder.new(options: RawOptions) -> Decoder { Decoder { options } }
+
+pub fn Decoder.is_waiting(self) -> Bool { not @splitter.waiting.is_empty() }
+
+// Returns the actions to play at a chunk's time.
+pub fn Decoder.decode(
+  edit self,
+  time: Duration,
+  chunk: [u8],
+  columns: Extent,
+  width_of: fn(Char) -> Int,
+) -> List<Action> fails Refusal {
+  claim if fails { identical(self, old self) }
+
+  split = @splitter.split(chunk)
+  var actions = List<Action>(), skipped = List<Skipped>()
+  for piece in split.pieces {
+    match piece {
+      :text(bytes) => actions.append(steps.actions_of(bytes.utf8_lossy(), columns, width_of))
+      :control(byte) => if move_of(byte, @options) is some(move) { actions.push(:move(move)) }
+      :sequence(bytes) => {
+        sequence = codec.escape_bytes(bytes)
+        if not @options.skip_unplayable { fail :unplayable_sequence(sequence) }
+        skipped.push(Skipped { time, sequence })
+      }
+    }
+  }
+
+  // Nothing can be refused after this.
+  @splitter.accept(split)
+  @skipped.append(skipped)
+  actions
+}
+
+fn move_of(control: u8, options: RawOptions) -> Move? fails Refusal {
+  match control {
+    0x00 | 0x0f | 0x7f => none  // NUL, shift-in and DEL
+    '\n' if not options.from_pipe => :line_feed
+    else => steps.move_of(Char(control))
+  }
+}
