@@ -2,6 +2,7 @@
 
 import codec
 import ./screen { Extent, Move }
+import ./sequences
 import ./splitter { Splitter }
 import ./steps { Action, Refusal }
 
@@ -41,7 +42,9 @@ pub fn Decoder.decode(
     match piece {
       :text(bytes) => actions.append(steps.actions_of(bytes.utf8_lossy(), columns, width_of))
       :control(byte) => if move_of(byte, @options) is some(move) { actions.push(:move(move)) }
-      :sequence(bytes) => {
+      :sequence(bytes) => if sequences.actions_of(bytes) is some(meant) {
+        actions.extend(meant)
+      } else {
         sequence = codec.escape_bytes(bytes)
         if not @options.skip_unplayable { fail :unplayable_sequence(sequence) }
         skipped.push(Skipped { time, sequence })

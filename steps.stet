@@ -1,11 +1,12 @@
 // What a recording keeps of each command, and how a tester's text is turned into it.
 
-import ./screen { Erasure, Extent, Move, Screen, Width, Write }
+import ./screen { Erasure, Extent, Move, Position, Screen, Width, Write }
 import ./style { Style }
 
 pub type Action =
   | write(Text, List<Width>)
   | move(Move)
+  | move_to_row(Size)
   | erase(Erasure)
   | set_style(Style)
   // A write that's empty, or only rings the bell, still takes the recording up to its time.
@@ -54,6 +55,7 @@ pub fn Step.apply(self, edit screen: Screen) {
   match @action {
     :write(text, widths) => screen.write(@time, text, widths)
     :move(move) => screen.move(move)
+    :move_to_row(row) => screen.move(:to(Position { row, column: screen.cursor.column }))
     :erase(erasure) => screen.erase(erasure)
     :set_style(style) => screen.set_style(style)
     :nothing => {}

@@ -1,0 +1,61 @@
+// What each escape sequence means in xterm, as actions.
+
+import ./screen { Position }
+import ./steps { Action }
+
+const digits_and_separators = ascii_set("0123456789:;")
+
+// Returns what a whole, well-formed sequence does, or none if it can't be played.
+pub fn actions_of(sequence: [u8]) -> List<Action>? {
+  match sequence[1] {
+    '[' => actions_of_csi(sequence[2..])
+    else => none
+  }
+}
+
+// A CSI sequence is named by all that's around its parameters, so "?25h" has the name "?h".
+fn actions_of_csi(body: [u8]) -> List<Action>? {
+  start = if body[0] is '<'..='?' { 1 } else { 0 }
+  end = body.skip(start, digits_and_separators)
+  name = concat([body[..start], body[end..]]).utf8_lossy()
+  parameters = body[start..end]
+  if parameters.has(':') { return none }
+
+  numbers = parameters.split(';').map(number_of)
+  count = max(numbers[0], 1)
+  match name {
+    "A" => [:move(:up(count))]
+    "B" => [:move(:down(count))]
+    "C" => [:move(:right(count))]
+    "D" => [:move(:left(count))]
+    "E" => [:move(:down(count)), :move(:to_column(0))]
+    "F" => [:move(:up(count)), :move(:to_column(0))]
+    "G" => [:move(:to_column(count - 1))]
+    "H" | "f" => [
+      :move(:to(Position { row: count - 1, column: max(numbers.get(1) else 1, 1) - 1 })),
+    ]
+    "d" => [:move_to_row(count - 1)]
+    "J" => screen_erasure(numbers[0])
+    "K" => line_erasure(numbers[0])
+    "X" => [:erase(:cells(count))]
+    else => none
+  }
+}
+
+// A missing number is 0. One that's too large for a Size is as far past the edge as the largest.
+fn number_of(digits: [u8]) -> Size { digits.parse_size_clamped() else 0 }
+
+table screen_erasure(number: Size) -> List<Action>? {
+  0    => [:erase(:to_screen_end)]
+  1    => [:erase(:to_screen_start)]
+  2    => [:erase(:screen)]
+  3    => []  // This asks to erase the scrollback, which is always kept.
+  else => none
+}
+
+table line_erasure(number: Size) -> List<Action>? {
+  0    => [:erase(:to_line_end)]
+  1    => [:erase(:to_line_start)]
+  2    => [:erase(:line)]
+  else => none
+}
