@@ -4,7 +4,7 @@ part beginnings, leftovers, lookout, regions
 
 import unicode
 import ./line { Cell, Glyph, Line, Marks, Place }
-import ./style { Style }
+import ./style { Style, StyleChange }
 
 const tab_stop = 8
 
@@ -65,6 +65,7 @@ pub type Screen {
   wrapped_from: Place? = none,
   saved_cursor: Position = Position { row: 0, column: 0 },
   style: Style = Style {},
+  saved_style: Style = Style {},
 }
   claim @lines.size >= @rows and @cursor.row < @rows and @cursor.column < @columns
   claim if @is_wrap_pending { @cursor.column == @columns - 1 }
@@ -357,3 +358,9 @@ fn Screen.erase_lines(edit self, start: Size, end: Size) {
 }
 
 internal fn Screen.set_style(edit self, style: Style) { @style = style }
+
+internal fn Screen.change_style(edit self, change: StyleChange) { @style.change(change) }
+
+internal fn Screen.save_style(edit self) { @saved_style = @style }
+
+internal fn Screen.restore_style(edit self) { @style = @saved_style }

@@ -1,14 +1,21 @@
 // What each escape sequence means in xterm, as actions.
 
+part rendition
+
 import ./screen { Position }
 import ./steps { Action }
+import ./style { Color, Style, StyleChange }
 
 const digits_and_separators = ascii_set("0123456789:;")
+const save: List<Action> = [:move(:save), :save_style]
+const restore: List<Action> = [:move(:restore), :restore_style]
 
 // Returns what a whole, well-formed sequence does, or none if it can't be played.
 pub fn actions_of(sequence: [u8]) -> List<Action>? {
   match sequence[1] {
     '[' => actions_of_csi(sequence[2..])
+    '7' => save
+    '8' => restore
     else => none
   }
 }
@@ -19,6 +26,7 @@ fn actions_of_csi(body: [u8]) -> List<Action>? {
   end = body.skip(start, digits_and_separators)
   name = concat([body[..start], body[end..]]).utf8_lossy()
   parameters = body[start..end]
+  if name == "m" { return style_actions(parameters) }
   if parameters.has(':') { return none }
 
   numbers = parameters.split(';').map(number_of)
@@ -35,6 +43,9 @@ fn actions_of_csi(body: [u8]) -> List<Action>? {
       :move(:to(Position { row: count - 1, column: max(numbers.get(1) else 1, 1) - 1 })),
     ]
     "d" => [:move_to_row(count - 1)]
+    // With numbers, CSI s would set margins.
+    "s" if numbers == [0] => save
+    "u" if numbers == [0] => restore
     "J" => screen_erasure(numbers[0])
     "K" => line_erasure(numbers[0])
     "X" => [:erase(:cells(count))]

@@ -1,7 +1,7 @@
 // What a recording keeps of each command, and how a tester's text is turned into it.
 
 import ./screen { Erasure, Extent, Move, Position, Screen, Width, Write }
-import ./style { Style }
+import ./style { Style, StyleChange }
 
 pub type Action =
   | write(Text, List<Width>)
@@ -9,6 +9,9 @@ pub type Action =
   | move_to_row(Size)
   | erase(Erasure)
   | set_style(Style)
+  | change_style(StyleChange)
+  | save_style
+  | restore_style
   // A write that's empty, or only rings the bell, still takes the recording up to its time.
   | nothing
 
@@ -58,6 +61,9 @@ pub fn Step.apply(self, edit screen: Screen) {
     :move_to_row(row) => screen.move(:to(Position { row, column: screen.cursor.column }))
     :erase(erasure) => screen.erase(erasure)
     :set_style(style) => screen.set_style(style)
+    :change_style(change) => screen.change_style(change)
+    :save_style => screen.save_style()
+    :restore_style => screen.restore_style()
     :nothing => {}
   }
 }
