@@ -56,6 +56,7 @@ pub type Screen {
   internal readonly lines: List<Line>,
   pub readonly writes: List<Write> = [],
   pub readonly cursor: Position = Position { row: 0, column: 0 },
+  pub readonly is_cursor_hidden: Bool = false,
   // The end of the output, which is the lowest line that the cursor has reached.
   internal readonly output_end: Size = 0,
   // After the last column is written, the cursor waits on it. Only more text takes it to the next
@@ -364,3 +365,5 @@ internal fn Screen.change_style(edit self, change: StyleChange) { @style.change(
 internal fn Screen.save_style(edit self) { @saved_style = @style }
 
 internal fn Screen.restore_style(edit self) { @style = @saved_style }
+
+internal fn Screen.set_cursor_hidden(edit self, is_hidden: Bool) { @is_cursor_hidden = is_hidden }

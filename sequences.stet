@@ -1,6 +1,6 @@
 // What each escape sequence means in xterm, as actions.
 
-part rendition
+part rendition, settings
 
 import ./screen { Position }
 import ./steps { Action }
@@ -16,7 +16,9 @@ pub fn actions_of(sequence: [u8]) -> List<Action>? {
     '[' => actions_of_csi(sequence[2..])
     '7' => save
     '8' => restore
-    else => none
+    ']' => []  // An OSC string, such as a title or a link
+    'P' if is_query_string(sequence[2..]) => []
+    else => if is_inert_escape(sequence[1..].utf8_lossy()) { [] } else { none }
   }
 }
 
@@ -49,7 +51,8 @@ fn actions_of_csi(body: [u8]) -> List<Action>? {
     "J" => screen_erasure(numbers[0])
     "K" => line_erasure(numbers[0])
     "X" => [:erase(:cells(count))]
-    else => none
+    "?h" | "?l" => mode_actions(numbers, name == "?h")
+    else => if is_inert_csi(name, numbers) { [] } else { none }
   }
 }
 

@@ -12,6 +12,7 @@ pub type Action =
   | change_style(StyleChange)
   | save_style
   | restore_style
+  | set_cursor_hidden(Bool)
   // A write that's empty, or only rings the bell, still takes the recording up to its time.
   | nothing
 
@@ -64,6 +65,7 @@ pub fn Step.apply(self, edit screen: Screen) {
     :change_style(change) => screen.change_style(change)
     :save_style => screen.save_style()
     :restore_style => screen.restore_style()
+    :set_cursor_hidden(is_hidden) => screen.set_cursor_hidden(is_hidden)
     :nothing => {}
   }
 }
