@@ -19,12 +19,14 @@ pub data Skipped { time: Duration, sequence: Text }
 pub type Decoder {
   options: RawOptions,
   splitter: Splitter = Splitter.new(),
+  // A synchronized update that hasn't ended, from its beginning.
+  held: List<Action> = [],
   pub readonly skipped: List<Skipped> = [],
 }
 
 pub fn Decoder.new(options: RawOptions) -> Decoder { Decoder { options } }
 
-pub fn Decoder.is_waiting(self) -> Bool { not @splitter.waiting.is_empty() }
+pub fn Decoder.is_waiting(self) -> Bool { not @splitter.waiting.is_empty() or not @held.is_empty() }
 
 // Returns the actions to play at a chunk's time.
 pub fn Decoder.decode(
@@ -55,7 +57,23 @@ pub fn Decoder.decode(
   // Nothing can be refused after this.
   @splitter.accept(split)
   @skipped.append(skipped)
-  actions
+  hold_back(edit @held, actions)
+}
+
+// Adds actions to those that are held, and returns all that come before any unfinished update.
+fn hold_back(edit held: List<Action>, take actions: List<Action>) -> List<Action> {
+  var ready = List<Action>()
+  for action in take actions {
+    if held.is_empty() and action is not :begin_update {
+      ready.push(action)
+    } else {
+      is_end = action is :end_update
+      held.push(action)
+      if is_end { ready.append(replace(edit held, [])) }
+    }
+  }
+
+  ready
 }
 
 fn move_of(control: u8, options: RawOptions) -> Move? fails Refusal {

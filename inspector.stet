@@ -71,8 +71,8 @@ pub fn Recording.new(
   }
 }
 
-// Plays a chunk of a program's raw output, just as it was read. If it ends inside a character or a
-// sequence, that part waits for the chunk that finishes it.
+// Plays a chunk of a program's raw output, just as it was read. If it ends inside a character, a
+// sequence or a synchronized update, that part waits for the chunk that finishes it.
 pub fn Recording.feed(edit self, time: Duration, chunk: [u8]) fails Refusal {
   // The time comes first, since the decoder keeps any chunk that it accepts.
   @check_time(time)

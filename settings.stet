@@ -8,6 +8,7 @@ fn mode_actions(modes: [Size], is_set: Bool) -> List<Action>? {
   for mode in modes {
     match mode {
       25 => actions.push(:set_cursor_hidden(not is_set))
+      2026 => actions.push(if is_set { :begin_update } else { :end_update })
       else => if not is_inert_mode(mode, is_set) { return none }
     }
   }

@@ -13,6 +13,9 @@ pub type Action =
   | save_style
   | restore_style
   | set_cursor_hidden(Bool)
+  // These mark a synchronized update, which the decoder holds back until it has ended.
+  | begin_update
+  | end_update
   // A write that's empty, or only rings the bell, still takes the recording up to its time.
   | nothing
 
@@ -66,7 +69,7 @@ pub fn Step.apply(self, edit screen: Screen) {
     :save_style => screen.save_style()
     :restore_style => screen.restore_style()
     :set_cursor_hidden(is_hidden) => screen.set_cursor_hidden(is_hidden)
-    :nothing => {}
+    :begin_update | :end_update | :nothing => {}
   }
 }
 
