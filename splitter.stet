@@ -1,6 +1,8 @@
 // Splits raw output into text, control characters and escape sequences, wherever its chunks end.
 // This knows the shapes that ECMA-48 gives sequences, and nothing of what they mean.
 
+part shapes
+
 import codec
 import ./steps { Refusal }
 
@@ -31,6 +33,7 @@ pub type Splitter {
   // The start of a character or a sequence that no chunk has finished.
   pub readonly waiting: List<u8> = [],
 }
+  claim has_reached(@waiting, @phase)
 
 // The pieces that a chunk finishes, and the bytes of it that come after them.
 pub type Split { pub readonly pieces: List<Piece>, unfinished: List<u8>, phase: Phase }
@@ -40,9 +43,20 @@ pub fn Splitter.new() -> Splitter { Splitter {} }
 // This changes nothing until `accept` is called, so a chunk can be refused without having copied
 // what's waiting, which may be long.
 pub fn Splitter.split(self, chunk: [u8]) -> Split fails Refusal {
+  // Every byte is in one piece or still waits, and no part of a sequence is in any text.
+  claim if succeeds {
+    result.pieces.flat_map(bytes_of) + @rest(result.pieces, result.unfinished) == @waiting + chunk
+      and result.pieces.all(is_well_formed)
+      and @can_accept(result)
+  }
+
   var pieces = List<Piece>(), unfinished = List<u8>(), phase = @phase
-  for byte in chunk {
+  for at, byte in chunk {
+    invariant pieces.flat_map(bytes_of) + @rest(pieces, unfinished) == @waiting + chunk[..at]
+    invariant pieces.all(is_well_formed) and has_reached(@rest(pieces, unfinished), phase)
+
     if phase is not :text {
+      proof byte_keeps_shape(@rest(pieces, unfinished), phase, byte)
       unfinished.push(byte)
       phase = phase_after(phase, byte)
         else fail :broken_sequence(codec.escape_bytes(@in_full(pieces, unfinished)))
@@ -83,6 +97,9 @@ fn Splitter.in_full(self, earlier: [Piece], take bytes: List<u8>) -> List<u8> {
 
 // Moves on past the chunk that was last split.
 pub fn Splitter.accept(edit self, split: Split) {
+  proved require @can_accept(split)
+  claim @waiting == (old self).rest(split.pieces, split.unfinished)
+
   if not split.pieces.is_empty() { @waiting.clear() }
   @waiting.extend(split.unfinished)
   @phase = split.phase
