@@ -23,6 +23,11 @@ pub type Decoder {
   held: List<Action> = [],
   pub readonly skipped: List<Skipped> = [],
 }
+  claim is_unfinished_update(@held)
+
+spec fn is_unfinished_update(held: [Action]) -> Bool {
+  held.is_empty() or (held[0] is :begin_update and held.all(action => action is not :end_update))
+}
 
 pub fn Decoder.new(options: RawOptions) -> Decoder { Decoder { options } }
 
@@ -37,6 +42,7 @@ pub fn Decoder.decode(
   width_of: fn(Char) -> Int,
 ) -> List<Action> fails Refusal {
   claim if fails { identical(self, old self) }
+  claim if succeeds { steps.has_whole_updates(result) }
 
   split = @splitter.split(chunk)
   var actions = List<Action>(), skipped = List<Skipped>()
@@ -62,8 +68,15 @@ pub fn Decoder.decode(
 
 // Adds actions to those that are held, and returns all that come before any unfinished update.
 fn hold_back(edit held: List<Action>, take actions: List<Action>) -> List<Action> {
+  proved require is_unfinished_update(held)
+  claim result + held == old held + old actions
+  claim steps.has_whole_updates(result) and is_unfinished_update(held)
+
   var ready = List<Action>()
-  for action in take actions {
+  for index, action in take actions {
+    invariant ready + held == old held + (old actions)[..index]
+    invariant steps.has_whole_updates(ready) and is_unfinished_update(held)
+
     if held.is_empty() and action is not :begin_update {
       ready.push(action)
     } else {

@@ -55,6 +55,9 @@ pub type Recording {
     if fails { identical(self, old self) }
   }
 
+  // The other commands leave raw output waiting.
+  claim every method except [feed] { identical(@decoder, old @decoder) }
+
 // `width_of` gives the columns that a character takes: 1, 2, or 0 to join the character before it.
 // The options only apply to `feed`.
 pub fn Recording.new(
@@ -74,6 +77,17 @@ pub fn Recording.new(
 // Plays a chunk of a program's raw output, just as it was read. If it ends inside a character, a
 // sequence or a synchronized update, that part waits for the chunk that finishes it.
 pub fn Recording.feed(edit self, time: Duration, chunk: [u8]) fails Refusal {
+  claim if time < (old self).latest() { fails }
+
+  // All that a chunk plays is in one frame, so no frame has half of an update.
+  claim if succeeds {
+    added = @steps[(old @steps).size..]
+    @steps == old @steps + added
+      and not added.is_empty()
+      and added.all(step => step.time == time)
+      and steps.has_whole_updates(added.map(step => step.action))
+  }
+
   // The time comes first, since the decoder keeps any chunk that it accepts.
   @check_time(time)
   actions = @decoder.decode(time, chunk, @screen.columns, @width_of)

@@ -12,6 +12,8 @@ const restore: List<Action> = [:move(:restore), :restore_style]
 
 // Returns what a whole, well-formed sequence does, or none if it can't be played.
 pub fn actions_of(sequence: [u8]) -> List<Action>? {
+  claim if result is some(actions) { actions.all(action => action is not :write(_, _)) }
+
   match sequence[1] {
     '[' => actions_of_csi(sequence[2..])
     '7' => save

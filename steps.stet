@@ -123,6 +123,15 @@ pub spec fn spells(actions: [Action], text: Str) -> Bool {
   actions.flat_map(characters_of) == text.char_list().filter(char => char != '\u{7}')
 }
 
+// Whether each synchronized update that begins among some actions also ends among them.
+pub spec fn has_whole_updates(actions: [Action]) -> Bool {
+  every start, action in actions {
+    if action is :begin_update {
+      any end in start..actions.size { actions[end] is :end_update }
+    }
+  }
+}
+
 spec fn characters_of(action: Action) -> [Char] {
   match action {
     :write(text, _) => text.char_list()
