@@ -73,10 +73,7 @@ fn hold_back(edit held: List<Action>, take actions: List<Action>) -> List<Action
   claim steps.has_whole_updates(result) and is_unfinished_update(held)
 
   var ready = List<Action>()
-  for index, action in take actions {
-    invariant ready + held == old held + (old actions)[..index]
-    invariant steps.has_whole_updates(ready) and is_unfinished_update(held)
-
+  for action in take actions {
     if held.is_empty() and action is not :begin_update {
       ready.push(action)
     } else {

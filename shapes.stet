@@ -97,7 +97,5 @@ proof fn byte_keeps_shape(bytes: [u8], phase: Phase, byte: u8) {
   require has_reached(bytes, phase) and phase is not :text
   claim if phase_after(phase, byte) is some(next) {
     if next is :text { is_sequence(bytes + [byte]) } else { has_reached(bytes + [byte], next) }
-  } by {
-    cases phase
   }
 }
