@@ -1,13 +1,10 @@
 # Notes
 
 ## Open questions about the spec
-1. Can a title or another string hold a line feed? For now it can hold backspace to carriage return, as
-   ECMA-48 says, and any other control character breaks it off. In any other sequence they all do,
-   even NUL and DEL.
-2. Is a reset "asking for what's always so" if xterm also moves the cursor for it? For now it isn't,
-   so CSI r, CSI ?6l and leaving the alternate screen can't be played.
-3. What's the time of a sequence that's skipped inside a synchronized update? For now it's that of the
-   chunk that finishes the sequence, so it's listed even if the update never ends.
+1. Has a deleted character vanished if the same letter slides into its cell, as when "hello" becomes
+   "helo"? For now it has, since the letter that slid there is other text.
+2. Where does a line begin once its first character has been deleted or pushed off? For now it's in the
+   cell where that was lost: the cursor's, or the row's last. Writing over that cell makes a leftover.
 
 ## Rules that must always hold
 1. Every visible character traces to exactly one write, and that write really contained it.
@@ -16,7 +13,8 @@
    the rest standing.
 4. The screen at a moment shows all that was played up to that moment, and nothing played later.
 5. Text is said to have vanished or flickered only if it really left its place. Drawing the same
-   text again, or scrolling it away, is neither. A bar that's wiped has left, for flickers alone.
+   text again, sliding it or scrolling it away is neither. A bar that's wiped has left, for flickers
+   alone.
 6. A command that is refused changes nothing, and that includes what was waiting.
 7. An ignorable character of no width never changes whether text without any is found.
 8. A status line that's drawn again under the log within the frame is never said to have vanished or
@@ -28,6 +26,8 @@
 11. No part of an escape sequence is ever shown as text.
 12. Raw output gives the same screens and reports as the commands that it stands for.
 13. No frame shows half of a synchronized update.
+14. Inserting or deleting changes no other row, and doesn't move the cursor.
+15. A character that slides keeps its text, its style and its write.
 
 ## Other rules that a user would notice
 - Control characters count as cursor moves, and each stretch of text between them is a write of its
@@ -53,8 +53,8 @@
   or an accent. A zero-width space, a joiner or anything else that Unicode calls ignorable isn't one.
 - In a `write`, `\n` also returns to column 0. Tab stops are 8 columns apart, and the bell does nothing.
 - After the last column is written, the cursor waits on it until more text wraps, as in xterm. So
-  erasing to the end of a full row takes its last character. A move or an erasure ends the wait, apart
-  from a tab or saving the cursor.
+  erasing to the end of a full row takes its last character. A move, an erasure, an insertion or a
+  deletion ends the wait, even with a count of 0, apart from a tab or saving the cursor.
 - A wide character that doesn't fit in the row wraps, and leaves the last cell as it was. Writing
   over or erasing either half removes both, and a region that touches either half reads all of it.
 - Widths are by code point, so a joined emoji takes the sum of its parts. A character of no width
@@ -64,7 +64,8 @@
   just the cursor's position, and restoring it with nothing saved goes to the top left.
 - Erased cells have no style. The scrollback has no limit, and is never erased.
 - `:contains` and `:lacks` see across a wrap if the region has whole rows. The rows stay joined until
-  the first one's end is erased, even if they're written over.
+  the first one's end is erased or any of its cells is deleted, even if they're written over or have
+  cells inserted.
 - `:styled` isn't met by a region with nothing visible in it.
 - Text that's overwritten within its own frame has vanished after no time. A write is reported once,
   at its first loss. A new style or an added accent doesn't make a character vanish.
@@ -83,6 +84,17 @@
 - Each stale character has its own age, which drawing it again within a frame doesn't restart. A tail
   begins when characters go stale, and lasts until the last of those has gone. Its text is what was
   left of them at the age that was asked for, along with any older stale text that they adjoin.
+- A wide character goes whole if cells are inserted between its halves, or if either half is deleted
+  or pushed off.
+- A line's beginning slides with its cell, even for the rows that it wrapped onto. So text that's
+  inserted in front of it replaces nothing, and sliding neither makes nor ends a leftover.
+- A stale character keeps its age and its tail as it slides. A tail's place is where it stood at the age
+  that was asked for.
+- A character that slides and is removed in one frame can be drawn again in either column: the one that
+  it was last seen or written in, or the one that it had slid to. If it isn't, it's reported in the first.
+  What's drawn again may slide on.
+- A gap stays in its column when the row slides. Text from an earlier frame that slides into it ends it
+  without a flicker.
 - ESC 7 and `:save` share one saved position. ESC 8 restores the style that ESC 7 last saved, or the
   plain one if there's none.
 - Text that's cut across chunks is a write for each chunk, even inside a synchronized update.
@@ -93,7 +105,13 @@
   hide the cursor. Skipping never lets a control character through.
 - Double and curly underlines are underlines. A color that's cut short or has a number over 255 does
   nothing, and an empty number in one is 0.
-- A move or an erasure ignores any extra numbers. CSI J and K can't be played with a number that xterm
-  doesn't define.
+- A move, an erasure, an insertion or a deletion ignores any extra numbers. CSI J and K can't be played
+  with a number that xterm doesn't define.
+- A title or another string can hold backspace to carriage return, as ECMA-48 says, and any other control
+  character breaks it off. In any other sequence they all do, even NUL and DEL.
+- A reset for which xterm also moves the cursor can't be played, though it asks for what's always so.
+  That covers CSI r, CSI ?6l and leaving the alternate screen.
+- A sequence that's skipped inside a synchronized update has the time of the chunk that finishes the
+  sequence, so it's listed even if the update never ends.
 - Strings other than OSC end only at ST, and can't be played unless they're queries. ST is ESC \ or
   U+009C.
