@@ -132,6 +132,28 @@ pub fn Recording.erase(edit self, time: Duration, erasure: Erasure) fails Refusa
   @play(time, [:erase(erasure)])
 }
 
+// Opens blank cells at the cursor. The rest of the row slides right, and what passes the edge is
+// lost.
+pub fn Recording.insert_cells(edit self, time: Duration, count: Size) fails Refusal {
+  claim fails == (time < (old self).latest())
+  claim if succeeds {
+    @steps == old @steps + [Step { time, action: :slide(:insert(count)) }]
+  }
+
+  @play(time, [:slide(:insert(count))])
+}
+
+// Removes cells at the cursor. The rest of the row slides left, and blank cells come in at the
+// edge.
+pub fn Recording.delete_cells(edit self, time: Duration, count: Size) fails Refusal {
+  claim fails == (time < (old self).latest())
+  claim if succeeds {
+    @steps == old @steps + [Step { time, action: :slide(:delete(count)) }]
+  }
+
+  @play(time, [:slide(:delete(count))])
+}
+
 // Sets the whole style of the text that's written from now on.
 pub fn Recording.set_style(edit self, time: Duration, new_style: Style) fails Refusal {
   claim fails == (time < (old self).latest())

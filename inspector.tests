@@ -53,6 +53,8 @@ test "a command that's refused changes nothing" {
   expect recording.write(4ms, "1") fails :time_went_back(5ms)
   expect recording.erase(4ms, :screen) fails :time_went_back(5ms)
   expect recording.move(4ms, :down(1)) fails :time_went_back(5ms)
+  expect recording.insert_cells(4ms, 1) fails :time_went_back(5ms)
+  expect recording.delete_cells(4ms, 1) fails :time_went_back(5ms)
   expect recording.set_style(4ms, Style { bold: true }) fails :time_went_back(5ms)
   expect recording.write(9ms, "1\n\u{1b}[2K") fails :control_character('\u{1b}')
   expect recording.write(9ms, "1\n2") fails :bad_width('2', 2)

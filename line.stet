@@ -54,6 +54,17 @@ pub fn Glyph.reads_as(self, earlier: Glyph) -> Bool {
 // A wide character is a `wide` cell and the `second_half` after it.
 pub type Cell = blank | narrow(Glyph) | wide(Glyph) | second_half
 
+// Opens blank cells at the cursor, or removes cells there, so that the rest of its row slides.
+pub type Slide = insert(Size) | delete(Size)
+
+// Returns how far the rest of the row goes to the right.
+pub fn Slide.offset(self) -> Int {
+  match self {
+    :insert(count) => count
+    :delete(count) => -count
+  }
+}
+
 pub type Line {
   // The list stops after the last cell that was written, and the rest of the row is blank.
   pub readonly cells: List<Cell>,
@@ -178,6 +189,36 @@ pub fn Line.erase(edit self, start: Size, end: Size) {
 pub fn Line.clear(edit self) {
   @cells.clear()
   @wrap_column = none
+}
+
+// Inserts or deletes cells at the cursor, in a row with a given number of columns.
+pub fn Line.slide(edit self, slide: Slide, cursor: Size, columns: Size) {
+  require cursor < columns
+
+  count = min(slide.offset().abs(), columns - cursor)
+  match slide {
+    :insert(_) => @insert(cursor, count, columns)
+    :delete(_) => @delete(cursor, count)
+  }
+}
+
+fn Line.insert(edit self, column: Size, count: Size, columns: Size) {
+  // A cell that the wrap skipped is the first to be pushed off.
+  if @wrap_column is some(reached) and column < reached { @wrap_column = columns }
+
+  @erase(columns - count, columns)
+  if @first_column(column) < column { @erase(column, column + 1) }
+  if column < @cells.size {
+    rest = @cells.split_off(column)
+    @cells.grow_by(count, :blank)
+    @cells.append(rest)
+  }
+}
+
+fn Line.delete(edit self, column: Size, count: Size) {
+  @wrap_column = none
+  @erase(column, column + count)
+  if column < @cells.size { @cells.remove_range(column, column + count) }
 }
 
 // Puts a character in a column, in place of every character that it overlaps. If it lands on the

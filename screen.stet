@@ -3,7 +3,7 @@
 part beginnings, leftovers, lookout, regions
 
 import unicode
-import ./line { Cell, Glyph, Line, Marks, Place }
+import ./line { Cell, Glyph, Line, Marks, Place, Slide }
 import ./style { Style, StyleChange }
 
 const tab_stop = 8
@@ -332,6 +332,14 @@ internal fn Screen.erase(edit self, erasure: Erasure) {
 
   if erasure is :to_screen_end | :screen { @erase_lines(line + 1, @lines.size) }
   @is_wrap_pending = false
+}
+
+internal fn Screen.slide(edit self, slide: Slide) {
+  @is_wrap_pending = false
+  if slide.offset() == 0 { return }
+
+  line = @cursor_line()
+  @lines[line].slide(slide, @cursor.column, @columns)
 }
 
 // Returns some bounds outside which the latest write changed nothing, given where it began.

@@ -1,5 +1,6 @@
 // What a recording keeps of each command, and how a tester's text is turned into it.
 
+import ./line { Slide }
 import ./screen { Erasure, Extent, Move, Position, Screen, Width, Write }
 import ./style { Style, StyleChange }
 
@@ -8,6 +9,7 @@ pub type Action =
   | move(Move)
   | move_to_row(Size)
   | erase(Erasure)
+  | slide(Slide)
   | set_style(Style)
   | change_style(StyleChange)
   | save_style
@@ -64,6 +66,7 @@ pub fn Step.apply(self, edit screen: Screen) {
     :move(move) => screen.move(move)
     :move_to_row(row) => screen.move(:to(Position { row, column: screen.cursor.column }))
     :erase(erasure) => screen.erase(erasure)
+    :slide(slide) => screen.slide(slide)
     :set_style(style) => screen.set_style(style)
     :change_style(change) => screen.change_style(change)
     :save_style => screen.save_style()

@@ -1,0 +1,58 @@
+// What inserting and deleting do to the cells and the cursor.
+
+import inspector { Position }
+import ./timed { fed }
+
+// Each of these plays its command in column 2.
+fn after_inserting(text: Str, count: Size) -> Text {
+  var recording = fed("{text}␛[1;3H")
+  recording.insert_cells(0ms, count)
+  expect recording.screen.cursor == Position { row: 0, column: 2 }
+  recording.screen.text()
+}
+
+fn after_deleting(text: Str, count: Size) -> Text {
+  var recording = fed("{text}␛[1;3H")
+  recording.delete_cells(0ms, count)
+  expect recording.screen.cursor == Position { row: 0, column: 2 }
+  recording.screen.text()
+}
+
+test after_inserting {
+  "abcdef", 2                => "ab  cdef"
+  "abcdef", 0                => "abcdef"
+  "abcdef", 17               => "ab                 c"
+  "abcdef", 1 << 48          => "ab"
+  "a", 2                     => "a"
+  "abc\r\ndef", 1            => "ab c\ndef"
+  "ab日e\u{301}", 1          => "ab 日e\u{301}"
+  "a日b", 1                  => "a   b"
+  "a日b", 0                  => "a日b"
+  "0123456789abcdefgh日K", 1 => "01 23456789abcdefgh\nK"
+}
+
+test after_deleting {
+  "abcdef", 2       => "abef"
+  "abcdef", 0       => "abcdef"
+  "abcdef", 4       => "ab"
+  "abcdef", 1 << 48 => "ab"
+  "a", 2            => "a"
+  "abc\r\ndef", 1   => "ab\ndef"
+  "a日b", 1         => "a b"
+  "a日b", 0         => "a日b"
+  "ab日c", 1        => "ab c"
+  "a日本b", 2       => "a  b"
+}
+
+test "a count of 0 ends the wait to wrap, and leaves rows joined" {
+  var recording = fed("0123456789abcdefghijKL␛[1;20Hj")
+  if each(true, false) { recording.insert_cells(0ms, 0) } else { recording.delete_cells(0ms, 0) }
+  recording.write(0ms, "X")
+  expect recording.screen.meets(:screen, :contains("iXKL"))
+}
+
+test "a space that slides into the cell that a wrap skipped is still read" {
+  var recording = fed("0123456789abcdefgh 日␛[H")
+  recording.insert_cells(0ms, 1)
+  expect recording.screen.meets(:screen, :contains("h 日"))
+}
