@@ -53,6 +53,8 @@ fn actions_of_csi(body: [u8]) -> List<Action>? {
     "J" => screen_erasure(numbers[0])
     "K" => line_erasure(numbers[0])
     "X" => [:erase(:cells(count))]
+    "@" => [:slide(:insert(count))]
+    "P" => [:slide(:delete(count))]
     "?h" | "?l" => mode_actions(numbers, name == "?h")
     else => if is_inert_csi(name, numbers) { [] } else { none }
   }

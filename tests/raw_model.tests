@@ -10,6 +10,8 @@ type Meaning =
   | moves(List<Move>)
   | to_row(Size)
   | erase(Erasure)
+  | insert(Size)
+  | delete(Size)
   | reset
   | bold
   | background(u8)
@@ -51,6 +53,8 @@ fn any_part(edit rng: random.Rng, from_pipe: Bool) -> Part {
     ("␛[{number % 3}K", :erase(line[number % 3])),
     ("␛[{number % 3}J", :erase(screen[number % 3])),
     ("␛[{n}X", :erase(:cells(count))),
+    ("␛[{n}@", :insert(count)),
+    ("␛[{n}P", :delete(count)),
     ("␛[m", :reset),
     ("␛[1m", :bold),
     ("␛[48;5;{number}m", :background(u8(number))),
@@ -104,6 +108,8 @@ fn Model.play_queue(edit self, time: Duration) {
       :moves(moves) => for move in moves { @recording.move(time, move) }
       :to_row(row) => @recording.move(time, :to(Position { row, column }))
       :erase(erasure) => @recording.erase(time, erasure)
+      :insert(count) => @recording.insert_cells(time, count)
+      :delete(count) => @recording.delete_cells(time, count)
       :reset => @set_style(time, Style {})
       :bold => @set_style(time, Style { ..@style, bold: true })
       :background(index) => @set_style(time, Style { ..@style, background: :palette(index) })

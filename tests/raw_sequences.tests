@@ -1,6 +1,6 @@
 // What each escape sequence does.
 
-import inspector { Position, Recording }
+import inspector { Position, RawOptions, Recording, Style }
 import ./timed { fed, raw }
 
 // Returns the row and the column that a sequence takes the cursor to, from row 2 and column 5.
@@ -62,15 +62,60 @@ test "clearing the screen keeps the scrollback" {
   expect shown.text(:scrollback) == "a"
 }
 
+fn slid_by(sequence: Str) -> Text {
+  shown = fed("abcdef␛[3G{sequence}").screen
+  expect shown.cursor == Position { row: 0, column: 2 }
+  shown.text()
+}
+
+test slid_by {
+  "␛[@"                     => "ab cdef"
+  "␛[0@"                    => "ab cdef"
+  "␛[2;3@"                  => "ab  cdef"
+  "␛[99999999999999999999@" => "ab"
+  "␛[P"                     => "abdef"
+  "␛[0P"                    => "abdef"
+  "␛[2;3P"                  => "abef"
+  "␛[99999999999999999999P" => "ab"
+}
+
+test "inserting leaves wrapped rows joined, and deleting parts them" {
+  inserted = fed("0123456789abcdefghijKL␛[1;6H␛[3@").screen
+  expect inserted.text() == "01234   56789abcdefg\nKL"
+  expect inserted.meets(:screen, :contains("gKL"))
+
+  deleted = fed("0123456789abcdefghijKL␛[1;6H␛[3P").screen
+  expect deleted.text() == "0123489abcdefghij\nKL"
+  expect deleted.meets(:screen, :lacks("jKL")) and deleted.meets(:screen, :lacks("j   KL"))
+}
+
+test "text keeps its style as it slides, and the new cells have none" {
+  shown = fed("a␛[1mbc␛[0;44m␛[2G␛[2@").screen
+  expect shown.text() == "a  bc"
+  expect [1, 2, 3, 4].map(column => shown.character(0, column)?.style)
+    == [none, none, Style { bold: true }, Style { bold: true }]
+}
+
+test "inserting or deleting ends the wait to wrap" {
+  shown = fed("0123456789abcdefghij␛[{each("P", "@")}X").screen
+  expect shown.text() == "0123456789abcdefghiX" and shown.meets(:row(1), :blank)
+}
+
+test "an insertion is played even if the tester chose to skip" {
+  recording = fed("ac␛[D␛[@b", RawOptions { skip_unplayable: true })
+  expect recording.screen.text() == "abc" and recording.skipped().is_empty()
+}
+
 test "any other sequence can't be played" {
   sequence = each(
     "␛[?1049h",
     "␛[2;3r",
     "␛[r",
-    "␛[@",
+    "␛[4h",
+    "␛[2 @",
     "␛[L",
     "␛[M",
-    "␛[P",
+    "␛[#P",
     "␛[S",
     "␛[3b",
     "␛[4J",

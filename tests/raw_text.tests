@@ -98,11 +98,11 @@ test "a sequence that can't be played refuses the chunk that finishes it" {
 }
 
 test "skipped sequences are listed with their times" {
-  var recording = fed("a␛[2@b␛_Gé", skipping)
+  var recording = fed("a␛[2Lb␛_Gé", skipping)
   recording.feed(10ms, raw("␛\\c"))
   expect writes(recording) == ["a", "b", "c"]
   expect recording.skipped() == [
-    Skipped { time: 0ms, sequence: `\x1b[2@` },
+    Skipped { time: 0ms, sequence: `\x1b[2L` },
     Skipped { time: 10ms, sequence: `\x1b_G\xc3\xa9\x1b\\` },
   ]
 }
