@@ -84,12 +84,12 @@ internal fn Screen.leftover(self, line: Size, span: Span) -> Leftover {
 
 // Returns the later write, if there is one, that last went over where a character's line began.
 fn Screen.replacing_write(self, line: Size, glyph: Glyph) -> Size? {
-  @write_after(glyph.write, Place { line, column: glyph.row_start })
-    else @write_after(glyph.write, try glyph.wrapped_from)
+  @write_after(glyph.write, Place { line, column: glyph.row_start }, glyph.write_over_row_start)
+    else @write_after(glyph.write, try glyph.wrapped_from, glyph.write_over_line_start)
 }
 
-fn Screen.write_after(self, write: Size, place: Place) -> Size? {
-  last = try @lines[place.line].last_write(place.column)
+fn Screen.write_after(self, write: Size, place: Place, before_sliding: Size?) -> Size? {
+  last = try (@lines[place.line].last_write(place.column) else before_sliding)
   if last > write { last } else { none }
 }
 

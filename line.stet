@@ -21,10 +21,13 @@ pub data Glyph {
   // does.
   is_of_bar: Bool = false,
   // The column where its row began when it was written: that of the first visible character before
-  // it, or else its own.
+  // it, or else its own. Each beginning slides with its cell.
   row_start: Size = 0,
   // Where its line began, if the line had wrapped onto this row.
   wrapped_from: Place? = none,
+  // The last writes that went over those two beginnings before their rows last slid.
+  write_over_row_start: Size? = none,
+  write_over_line_start: Size? = none,
 }
 
 pub fn Glyph.text(self) -> Text { "{@char}{@marks}" }
@@ -65,18 +68,24 @@ pub fn Slide.offset(self) -> Int {
   }
 }
 
+// Returns where a beginning goes. One that's deleted or pushed off stops where it was lost.
+fn Slide.new_start(self, start: Size, cursor: Size, columns: Size) -> Size {
+  if start < cursor { start } else { (start + @offset()).clamp(cursor, columns - 1) }
+}
+
 pub type Line {
   // The list stops after the last cell that was written, and the rest of the row is blank.
   pub readonly cells: List<Cell>,
-  // The last write that went over each column. An erasure leaves this, since text that was left
-  // over by that write is still left over.
+  // The last write that went over each column since the row last slid. An erasure leaves this,
+  // since text that was left over by that write is still left over.
   last_writes: List<Size?> = [],
+  pub readonly has_slid: Bool = false,
   // If text ran on from this row to the next, the column that it had reached. That's short of the
   // edge if a wide character didn't fit.
   pub wrap_column: Size? = none,
 }
   claim has_no_halves(@cells)
-  claim are_last_written(@cells, @last_writes)
+  claim @has_slid or are_last_written(@cells, @last_writes)
 
 // Whether each character is from the last write that went over its columns.
 spec fn are_last_written(cells: [Cell], last_writes: [Size?]) -> Bool {
@@ -199,6 +208,40 @@ pub fn Line.slide(edit self, slide: Slide, cursor: Size, columns: Size) {
   match slide {
     :insert(_) => @insert(cursor, count, columns)
     :delete(_) => @delete(cursor, count)
+  }
+
+  // A deletion can bring several beginnings into one cell, so each character takes its own record
+  // of what went over its beginning.
+  for edit cell in @cells {
+    if edit cell is :narrow(glyph) | :wide(glyph) {
+      if @last_writes.get(glyph.row_start) is some(some(write)) {
+        glyph.write_over_row_start = write
+      }
+
+      glyph.row_start = slide.new_start(glyph.row_start, cursor, columns)
+    }
+  }
+
+  @last_writes.clear()
+  @has_slid = true
+}
+
+// Does the same for the characters that wrapped here from a row above, just before that row slides.
+pub fn Line.follow_slide(
+  edit self,
+  above: Line,
+  its_number: Size,
+  slide: Slide,
+  cursor: Size,
+  columns: Size,
+) {
+  for edit cell in @cells {
+    if edit cell is :narrow(glyph) | :wide(glyph)
+        and glyph.wrapped_from is some(Place { line, column })
+        and line == its_number {
+      if above.last_write(column) is some(write) { glyph.write_over_line_start = write }
+      glyph.wrapped_from = Place { line, column: slide.new_start(column, cursor, columns) }
+    }
   }
 }
 

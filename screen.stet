@@ -339,6 +339,14 @@ internal fn Screen.slide(edit self, slide: Slide) {
   if slide.offset() == 0 { return }
 
   line = @cursor_line()
+  for below in line + 1..@lines.size {
+    @lines.edit_two(
+      below,
+      line,
+      (row, above) => row.follow_slide(above, line, slide, @cursor.column, @columns),
+    )
+  }
+
   @lines[line].slide(slide, @cursor.column, @columns)
 }
 
