@@ -290,6 +290,7 @@ pub fn Recording.stale_tails(self, at_least: Duration = 0s) -> List<StaleTail> {
 
     step.apply(edit replayed)
     prove @screen_after(index + 1) == replayed
+    if step.action is :slide(slide) { log.see_slide(replayed, slide) }
     if @ends_frame(index) {
       proof moment_is_prefix(@steps, index + 1, step.time)
       prove @seen_at(step.time) == replayed

@@ -68,6 +68,12 @@ pub fn Slide.offset(self) -> Int {
   }
 }
 
+// Returns where a cell goes, unless it's deleted. That may be past the edge.
+pub fn Slide.new_column(self, column: Size, cursor: Size) -> Size? {
+  if column < cursor { return column }
+  if column + @offset() < cursor { none } else { Size.of(column + @offset()) }
+}
+
 // Returns where a beginning goes. One that's deleted or pushed off stops where it was lost.
 fn Slide.new_start(self, start: Size, cursor: Size, columns: Size) -> Size {
   if start < cursor { start } else { (start + @offset()).clamp(cursor, columns - 1) }

@@ -1,7 +1,7 @@
 // Follows leftovers from frame to frame, since most are covered up again before a program ends.
 // Each character has its own age, so a tail doesn't start again when other parts of it come and go.
 
-import ./line { Place }
+import ./line { Glyph, Place, Slide }
 import ./screen { Leftover, Screen, Span }
 
 // A leftover, from when it became one until the last of the characters that went stale at that time
@@ -17,11 +17,30 @@ pub type TailLog {
   pub readonly tails: List<StaleTail> = [],
   // The stale characters that were on the screen in the last frame, in reading order.
   standing: List<Stale> = [],
+  // For each line that has slid since then, where those characters have got to.
+  slid: Map<Size, List<Stale>> = Map(),
+  // The number of the first write since then.
+  next_write: Size = 0,
   // The lines before this one were in the scrollback at the last frame, so they can't have changed.
   pub readonly first_line: Size = 0,
 }
 
 pub fn TailLog.new(at_least: Duration) -> TailLog { TailLog { at_least } }
+
+// Takes in a screen whose cursor's row has just slid.
+pub fn TailLog.see_slide(edit self, screen: Screen, slide: Slide) {
+  line = screen.cursor_line()
+  before = @slid.swap_remove(line) else @standing.filter(stale => stale.place.line == line)
+  var after = List<Stale>()
+  for stale in before {
+    column = slide.new_column(stale.place.column, screen.cursor.column) else continue
+    if screen.lines[line].visible_glyph(column)?.char == stale.char {
+      after.push(Stale { ..stale, place: Place { line, column } })
+    }
+  }
+
+  @slid[line] = after
+}
 
 // Takes in a screen that's shown from `time` until `next`, or for good if that's none.
 pub fn TailLog.see_frame(edit self, time: Duration, next: Duration?, screen: Screen) {
@@ -63,6 +82,8 @@ pub fn TailLog.see_frame(edit self, time: Duration, next: Duration?, screen: Scr
   @first_line = screen.scrollback_size()
   standing.retain(stale => stale.place.line >= @first_line)
   @standing = standing
+  @slid.clear()
+  @next_write = screen.writes.size
 }
 
 // Returns a line's stale characters, and lists the tails of those that are old enough by `next`.
@@ -121,10 +142,11 @@ fn TailLog.with_ages(self, time: Duration, screen: Screen, line: Size, span: Spa
     }
 
     place = Place { line, column }
-    char = screen.lines[line].visible_glyph(column)?.char else continue
+    glyph = screen.lines[line].visible_glyph(column) else continue
+    char = glyph.char
     while @standing.get(at) is some(passed) and passed.place < place { at += 1 }
 
-    if @standing.get(at) is some(known) and known.place == place and known.char == char {
+    if @earlier(place, glyph, at) is some(known) {
       stretch.push(Stale { place, char, since: known.since, tail: known.tail })
     } else {
       stretch.push(Stale { place, char, since: time, tail: none })
@@ -132,6 +154,23 @@ fn TailLog.with_ages(self, time: Duration, screen: Screen, line: Size, span: Spa
   }
 
   stretch
+}
+
+// Returns the stale character that one carries on from. `at` is where its place is in `standing`.
+fn TailLog.earlier(self, place: Place, glyph: Glyph, at: Size) -> Stale? {
+  if @slid.get(place.line) is some(row) {
+    if row.get(row.partition_point(stale => stale.place < place)) is some(known)
+        and known.place == place
+        and known.char == glyph.char {
+      return known
+    }
+
+    // Text that has slid here isn't the text that was here, drawn again.
+    if glyph.write < @next_write { return none }
+  }
+
+  known = try @standing.get(at)
+  if known.place == place and known.char == glyph.char { known } else { none }
 }
 
 // Gives a tail to each character of a leftover that will be old enough by `next`. A tail takes in

@@ -1,7 +1,7 @@
 // Leftovers on rows that slide.
 
 import inspector { Recording }
-import ./timed { fed }
+import ./timed { fed, raw }
 
 // Returns each leftover, and the write that it blames.
 fn blamed(output: Str) -> Text {
@@ -35,4 +35,24 @@ test blamed_after_wrap {
   "␛[3GX␛[H␛[99P" => "KL by X"
   "␛[99@new"      => ""
   "␛[99@␛[20GX"   => "KL by X"
+}
+
+fn tails(recording: Recording, at_least: Duration) -> List<(Text, Size, Duration, Duration?)> {
+  recording.stale_tails(at_least)
+    .map(tail => (tail.leftover.text, tail.leftover.place.column, tail.from, tail.until))
+}
+
+test "a tail that slides is the same tail, and keeps its age" {
+  var recording = fed("Downloading\rDone")
+  for time in [40ms, 80ms, 120ms] { recording.feed(time, raw("\r␛[@")) }
+  recording.feed(160ms, raw("␛[9P"))
+  recording.feed(200ms, raw("␛[9P"))
+  expect tails(recording, 0ms) == [("loading", 4, 0ms, 200ms)]
+  expect tails(recording, 100ms) == [("loading", 6, 0ms, 200ms)]
+}
+
+test "a tail that's deleted and drawn again within a frame keeps its age" {
+  var recording = fed("Downloading\rDone")
+  recording.feed(40ms, raw("\r␛[{each("99P", "2P", "2@␛[K")}Downloading\rDone"))
+  expect tails(recording, 0ms) == [("loading", 4, 0ms, none)]
 }
