@@ -306,8 +306,8 @@ pub fn Recording.stale_tails(self, at_least: Duration = 0s) -> List<StaleTail> {
 }
 
 // Returns each write that lost a character which had been on show for less than `sooner_than`, in
-// the order that they were written. Text that scrolls away isn't lost, and nor is text that's drawn
-// again, either on its own line or as far above the end of the output as it was.
+// the order that they were written. Text that slides or scrolls away isn't lost, and nor is text
+// that's drawn again, either on its own line or as far above the end of the output as it was.
 pub fn Recording.vanished(self, sooner_than: Duration) -> List<Vanished> {
   claim every loss in result {
     @really_vanished(loss) and loss.vanished - loss.appeared < sooner_than
@@ -347,6 +347,8 @@ fn Recording.watch(self, limit: Duration) -> Watcher {
       viewer.see_write(replayed, touched, proof_only(index))
     } else if step.action is :erase(erasure) {
       viewer.see_removals(replayed, replayed.erased_by(erasure), before)
+    } else if step.action is :slide(slide) {
+      viewer.see_slide(replayed, slide)
     }
 
     if @ends_frame(index) {

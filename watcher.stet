@@ -1,10 +1,11 @@
 // Watches each cell from frame to frame as a person would, to find text that was gone too soon,
 // and text that flickered. A character is in the same place if it's drawn again on its own line, or
-// as far above the end of the output as it was, as a status line under a log is.
+// as far above the end of the output as it was, as a status line under a log is. Text that
+// slides along its row takes its place with it.
 
 import ./gaps { Gap, Gaps }
 import ./inspector { Recording }
-import ./line { Glyph, Line, Place }
+import ./line { Glyph, Line, Place, Slide }
 import ./screen { Bounds, Screen, Write }
 
 // A write of which some part was overwritten or erased too soon to be read. `place` is that of the
@@ -23,11 +24,18 @@ pub fn Progress.of(screen: Screen) -> Progress {
 }
 
 // A visible character, and since when its place has shown it, whichever writes drew it there.
-// `removed` says when the frame that's being played erased it or wrote over it.
-data Sighting { glyph: Glyph, since: Duration, removed: Progress? = none }
+// `column` is where the frame that's being played has slid it to, and `removed` says when that
+// frame erased it or wrote over it.
+data Sighting { glyph: Glyph, since: Duration, column: Size, removed: Progress? = none }
 
 // A visible character that no frame has shown yet, and where the output ended after its write.
-data Drawing { place: Place, glyph: Glyph, output_end: Size, removed: Progress? = none }
+data Drawing {
+  place: Place,
+  glyph: Glyph,
+  output_end: Size,
+  column: Size,
+  removed: Progress? = none,
+}
 
 // What a person remembers of a cell. If it has gone blank, that's what it had and when that went.
 type Memory = nothing | showing(Sighting) | blanked(Glyph, Duration)
@@ -83,10 +91,13 @@ pub fn Watcher.see_removals(edit self, screen: Screen, touched: Bounds, before: 
   for line in touched.first_line..touched.end_line {
     row = screen.lines[line]
     if edit @seen.get(line - @first_line) is some(seen) {
-      for column in touched.first_column..min(touched.end_column, seen.size) {
+      // A character that has slid is remembered in the column where it was seen.
+      first = if row.has_slid { 0 } else { touched.first_column }
+      end = if row.has_slid { seen.size } else { min(touched.end_column, seen.size) }
+      for column in first..end {
         if edit seen[column] is :showing(sighting)
             and sighting.removed is none
-            and not stands(row, column, sighting.glyph) {
+            and not stands(row, sighting.column, sighting.glyph) {
           sighting.removed = before
         }
       }
@@ -95,10 +106,46 @@ pub fn Watcher.see_removals(edit self, screen: Screen, touched: Bounds, before: 
     edit standing = @standing.get(line) else continue
     standing.retain(index => {
       edit drawing = @drawn[index]
-      if not stands(row, drawing.place.column, drawing.glyph) { drawing.removed = before }
+      if not stands(row, drawing.column, drawing.glyph) { drawing.removed = before }
       drawing.removed is none
     })
   }
+}
+
+// Notes where the text in the cursor's row has just slid to, and what was deleted or pushed off.
+pub fn Watcher.see_slide(edit self, screen: Screen, slide: Slide) {
+  claim every time: Duration {
+    if (old self).is_ready_for(time) { @is_ready_for(time) }
+  }
+
+  claim @end_line() == (old self).end_line()
+
+  line = screen.cursor_line()
+  if edit @seen.get(line - @first_line) is some(seen) {
+    for edit memory in seen {
+      if edit memory is :showing(sighting) and sighting.removed is none {
+        sighting.removed = carry(edit sighting.column, sighting.glyph, screen, slide)
+      }
+    }
+  }
+
+  edit standing = @standing.get(line) else return
+  standing.retain(index => {
+    edit drawing = @drawn[index]
+    drawing.removed = carry(edit drawing.column, drawing.glyph, screen, slide)
+    drawing.removed is none
+  })
+}
+
+// Takes a character's column along with a slide, or else returns when the slide removed it.
+fn carry(edit column: Size, glyph: Glyph, screen: Screen, slide: Slide) -> Progress? {
+  if slide.new_column(column, screen.cursor.column) is some(target)
+      and stands(screen.lines[screen.cursor_line()], target, glyph) {
+    column = target
+    return none
+  }
+
+  Progress.of(screen)
 }
 
 // Notes what the screen's latest write drew, since it may be gone by the end of the frame.
@@ -115,7 +162,8 @@ pub fn Watcher.see_write(edit self, screen: Screen, touched: Bounds, step: Proof
       glyph = screen.lines[line].visible_glyph(column) else continue
       if glyph.write == screen.writes.size - 1 {
         standing.push(@drawn.size)
-        @drawn.push(Drawing { place: Place { line, column }, glyph, output_end: screen.output_end })
+        place = Place { line, column }
+        @drawn.push(Drawing { place, glyph, output_end: screen.output_end, column })
       }
     }
   }
@@ -134,7 +182,8 @@ pub fn Watcher.see_frame(edit self, time: Duration, screen: Screen) {
   var drawn = replace(edit @drawn, [])
   for drawing in drawn {
     if @has_dropped(screen, drawing) {
-      @lose(screen, drawing.place, Sighting { glyph: drawing.glyph, since: time }, time)
+      sighting = Sighting { glyph: drawing.glyph, since: time, column: drawing.column }
+      @lose(screen, drawing.place, sighting, time)
     }
   }
 
@@ -164,57 +213,122 @@ pub fn Watcher.see_frame(edit self, time: Duration, screen: Screen) {
 fn Watcher.has_dropped(self, screen: Screen, drawing: Drawing) -> Bool {
   Drawing { place, glyph, .. } = drawing
   removed = drawing.removed else return false
-  if holds(screen.lines[place.line], place.column, glyph) { return false }
-  if @sighting_of(glyph, place) is not none { return false }
+  if holds(screen.lines[place.line], place.column, glyph, removed.next_write) { return false }
 
   // A write is only reported once, so this spares the rest of its characters the search below.
   if @limit <= 0s or @losses.has(glyph.write) { return false }
 
-  // No frame showed it, so it counts as having been at each distance from the end that it passed.
-  for end in drawing.output_end..=removed.output_end {
-    if is_redrawn(screen, glyph, shifted(place, end, screen.output_end), removed.next_write) {
-      return false
-    }
+  if @has_removed(screen, glyph, place, (_, _) => true) { return false }
+  if not @later_places(screen, drawing, removed).is_empty() { return false }
 
+  for end in drawing.output_end..=min(removed.output_end, place.line + @progress.output_end) {
     // It's new text if it was printed below a copy that was left standing.
-    if place.line + @progress.output_end >= end {
-      origin = shifted(place, end, @progress.output_end)
-      if @sighting_of(glyph, origin) is some(before)
-          and before.removed is some(made_way)
-          and (made_way.next_write <= glyph.write
-            or not @new_places(screen, origin, before).is_empty()) {
-        return false
-      }
+    if @has_removed(screen, glyph, shifted(place, end, @progress.output_end), (origin, before) => {
+      before.removed is some(made_way)
+        and (made_way.next_write <= glyph.write
+          or not @new_places(screen, origin, before).is_empty())
+    }) {
+      return false
     }
   }
 
   true
 }
 
-// Returns what the last frame showed in a place, if that reads as a given character.
-fn Watcher.sighting_of(self, glyph: Glyph, place: Place) -> read Sighting? {
-  :showing(sighting) =
-    try (try @seen.get(place.line - @first_line)).get(place.column) else return none
+// Whether this frame has removed a character that reads as a given one and passes a test, which the
+// last frame showed in a place or which slid there.
+fn Watcher.has_removed(
+  self,
+  screen: Screen,
+  glyph: Glyph,
+  place: Place,
+  is_wanted: fn(Place, Sighting) -> Bool,
+) -> Bool {
+  seen = @seen.get(place.line - @first_line) else return false
+  (first, end) = if screen.lines[place.line].has_slid {
+    (0, seen.size)
+  } else {
+    (place.column, place.column + 1)
+  }
 
-  if sighting.glyph.reads_as(glyph) { sighting } else { none }
+  for column in first..min(end, seen.size) {
+    if seen[column] is :showing(sighting)
+        and sighting.removed is not none
+        and (column == place.column or sighting.column == place.column)
+        and sighting.glyph.reads_as(glyph)
+        and is_wanted(Place { line: place.line, column }, sighting) {
+      return true
+    }
+  }
+
+  false
 }
 
-// Returns the places on lower lines in which this frame has drawn a removed character again.
-// They're as far above the end as it was, either in the last frame or when it was removed.
-fn Watcher.new_places(self, screen: Screen, place: Place, sighting: Sighting) -> List<Place> {
+// Returns the places in which a character has been drawn again since it was removed. No frame
+// showed it, so it counts as having been at each distance from the end that it passed.
+fn Watcher.later_places(self, screen: Screen, drawing: Drawing, removed: Progress) -> List<Place> {
+  Drawing { place, glyph, column, .. } = drawing
   var places = List<Place>()
-  for end in [@progress.output_end, sighting.removed?.output_end else @progress.output_end] {
+  @find_again(edit places, screen, glyph, place, column, removed.next_write)
+  for end in drawing.output_end..=removed.output_end {
     target = shifted(place, end, screen.output_end)
-    if target != place and is_redrawn(screen, sighting.glyph, target, @progress.next_write) {
-      places.push_unique(target)
-    }
+    @find_again(edit places, screen, glyph, target, column, removed.next_write)
   }
 
   places
 }
 
+// Returns the other places in which this frame has drawn a removed character again. They're on its
+// own line, or as far above the end as it was, either in the last frame or when it was removed.
+fn Watcher.new_places(self, screen: Screen, place: Place, sighting: Sighting) -> List<Place> {
+  var places = List<Place>()
+  removed_at = sighting.removed?.output_end else @progress.output_end
+  for end in [screen.output_end, @progress.output_end, removed_at] {
+    target = shifted(place, end, screen.output_end)
+    @find_again(edit places, screen, sighting.glyph, target, sighting.column, @progress.next_write)
+  }
+
+  places.retain(target => target != place)
+  places
+}
+
+// Adds to a list where a character has been drawn again, in a place or in the column that it slid
+// to.
+fn Watcher.find_again(
+  self,
+  edit places: List<Place>,
+  screen: Screen,
+  glyph: Glyph,
+  place: Place,
+  slid_to: Size,
+  first_write: Size,
+) {
+  for target in [place, Place { line: place.line, column: slid_to }] {
+    if is_redrawn(screen, glyph, target, first_write) { places.push_unique(target) }
+  }
+}
+
+fn Watcher.arrive(edit self, places: [Place], since: Duration) {
+  for place in places {
+    edit earliest = @arrivals.get_or_insert(place, since)
+    earliest = min(earliest, since)
+  }
+}
+
+// Text can slide to the left, so its age has to get there before any of the row is judged.
+fn Watcher.send_ages(edit self, screen: Screen, line: Size, seen: [Memory]) {
+  for column, memory in seen {
+    :showing(before) = memory else continue
+    if before.removed is not none {
+      @arrive(@new_places(screen, Place { line, column }, before), before.since)
+    } else if before.column != column {
+      @arrive([Place { line, column: before.column }], before.since)
+    }
+  }
+}
+
 // Judges a character that the last frame showed and this one removed, and returns whether a person
-// can now see it on a lower line.
+// can now see it in another place.
 fn Watcher.follow(
   edit self,
   time: Duration,
@@ -224,31 +338,28 @@ fn Watcher.follow(
 ) -> Bool {
   proved require @is_watching(time, screen)
   proved require is_true(:showing(before), @source, place, @last_frame)
-  proved require not keeps(screen.lines[place.line], place.column, before.glyph)
+  proved require not @keeps(screen.lines[place.line], place.column, before.glyph)
     or (screen.output_end > @progress.output_end
       and not stands(screen.lines[place.line], place.column, before.glyph))
   claim @is_watching(time, screen)
-  claim if not result and not keeps(screen.lines[place.line], place.column, before.glyph) {
+  claim if not result and not @keeps(screen.lines[place.line], place.column, before.glyph) {
     @source.took(place, before.glyph, @last_frame, time, true)
   }
 
   targets = @new_places(screen, place, before)
-  if targets.is_empty() and not holds(screen.lines[place.line], place.column, before.glyph) {
+  if targets.is_empty()
+      and not holds(screen.lines[place.line], place.column, before.glyph, @progress.next_write) {
     @lose(screen, place, before, time)
   }
 
-  for target in targets {
-    edit since = @arrivals.get_or_insert(target, before.since)
-    since = min(since, before.since)
-  }
-
-  if targets.any(target => keeps(screen.lines[target.line], target.column, before.glyph)) {
+  @arrive(targets, before.since)
+  if targets.any(target => @keeps(screen.lines[target.line], target.column, before.glyph)) {
     return true
   }
 
   cell = shifted(place, @progress.output_end, screen.output_end)
   if screen.lines[cell.line].visible_glyph(cell.column) is none {
-    has_left = not keeps(screen.lines[place.line], place.column, before.glyph)
+    has_left = not @keeps(screen.lines[place.line], place.column, before.glyph)
     prove @source.took(place, before.glyph, @last_frame, time, has_left)
     prove @source.end_at(time) == screen.output_end
       and @source.end_at(@last_frame) == @progress.output_end
@@ -282,6 +393,7 @@ fn Watcher.see_line(edit self, time: Duration, screen: Screen, line: Size) {
   has_grown = screen.output_end > @progress.output_end
   var seen = replace(edit @seen[line - @first_line], [])
   seen.grow_to(row.cells.size, :nothing)
+  if row.has_slid { @send_ages(screen, line, seen) }
 
   // What has just come back, by when it went blank.
   var comebacks = Map<Duration, Comeback>()
@@ -308,11 +420,14 @@ fn Watcher.see_line(edit self, time: Duration, screen: Screen, line: Size) {
 
     place = Place { line, column }
     if memory is :showing(before) {
-      // Text that's still on its own line can only have moved too if the output has grown.
-      if not keeps(row, column, before.glyph) {
+      if row.has_slid and before.removed is none {
+        // Text that only slid away leaves no gap.
+        if before.column != column { memory = :nothing }
+      } else if not @keeps(row, column, before.glyph) {
         has_moved = @follow(time, screen, place, before)
         memory = if has_moved { :nothing } else { :blanked(before.glyph, time) }
       } else if has_grown and not stands(row, column, before.glyph) {
+        // Text that's still on its own line can only be on another too if the output has grown.
         _ = @follow(time, screen, place, before)
       }
     }
@@ -334,7 +449,9 @@ fn Watcher.see_line(edit self, time: Duration, screen: Screen, line: Size) {
     var since = if memory is :showing(before) { before.since } else { time }
     if @arrivals.get(place) is some(earlier) {
       since = min(since, earlier)
-    } else if memory is :blanked(before, went) and time - went < @limit and glyph.reads_as(before) {
+    } else if memory is :blanked(before, went)
+        and 0s < time - went < @limit
+        and glyph.reads_as(before) {
       prove @source.came_back(place, went, time, true)
       add_comeback(edit comebacks, went, column, true)
     } else if gap is some(Gap { glyph: before, went, has_left })
@@ -347,7 +464,7 @@ fn Watcher.see_line(edit self, time: Duration, screen: Screen, line: Size) {
       add_comeback(edit comebacks, went, column, has_left)
     }
 
-    memory = :showing(Sighting { glyph, since })
+    memory = :showing(Sighting { glyph, since, column })
   }
 
   @seen[line - @first_line] = seen
@@ -384,14 +501,19 @@ fn is_redrawn(screen: Screen, glyph: Glyph, place: Place, first_write: Size) -> 
 // Whether a character has been neither erased nor written over.
 fn stands(row: Line, column: Size, glyph: Glyph) -> Bool { row.glyph(column)?.write == glyph.write }
 
-fn holds(row: Line, column: Size, glyph: Glyph) -> Bool {
-  row.glyph(column) is some(current) and current.reads_as(glyph)
+// Whether a cell still has a character, or has had it drawn again. Older text that slid in doesn't
+// count, even if it's the same letter.
+fn holds(row: Line, column: Size, glyph: Glyph, first_write: Size) -> Bool {
+  row.glyph(column) is some(current)
+    and current.reads_as(glyph)
+    and (not row.has_slid or current.write >= first_write)
 }
 
 // Like `holds`, but for flickers. A bar has no other text, so it goes blank when it loses its
 // color.
-fn keeps(row: Line, column: Size, glyph: Glyph) -> Bool {
-  holds(row, column, glyph) and not (glyph.is_of_bar and row.visible_glyph(column) is none)
+fn Watcher.keeps(self, row: Line, column: Size, glyph: Glyph) -> Bool {
+  holds(row, column, glyph, @progress.next_write)
+    and not (glyph.is_of_bar and row.visible_glyph(column) is none)
 }
 
 fn Watcher.lose(edit self, screen: Screen, place: Place, sighting: Sighting, time: Duration) {

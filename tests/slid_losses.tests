@@ -1,0 +1,81 @@
+// Vanished text and flickers on rows that slide.
+
+import inspector { Flicker, Place, Position, Recording }
+import ./timed { fed, raw }
+
+// Feeds some chunks at 0ms, 20ms, 40ms and so on. A bar divides each from the next.
+fn edited(chunks: Str) -> Recording {
+  var recording = fed("")
+  for index, chunk in chunks.split('|').list() { recording.feed(index * 20ms, raw(chunk)) }
+  recording
+}
+
+fn is_quiet(recording: Recording) -> Bool {
+  recording.stale_tails().is_empty()
+    and recording.vanished(100ms).is_empty()
+    and recording.flickers(100ms).is_empty()
+}
+
+test "a letter can be inserted at a prompt" {
+  var recording = fed("$ echo wrld")
+  recording.feed(200ms, raw("␛[3D␛[1@o"))
+  shown = recording.screen
+  expect shown.text() == "$ echo world" and shown.cursor == Position { row: 0, column: 9 }
+  expect [8, 9].map(column => shown.character(0, column).map(c => (c.text, c.write.time)))
+    == [("o", 200ms), ("r", 0ms)]
+  expect recording.screen_at(100ms).text() == "$ echo wrld"
+  expect is_quiet(recording)
+}
+
+test "letters can be deleted at a prompt" {
+  var recording = fed("$ echo world")
+  recording.feed(200ms, raw("␛[4D␛[2P"))
+  expect recording.screen.text() == "$ echo wld"
+  expect recording.screen.cursor == Position { row: 0, column: 8 }
+  expect is_quiet(recording)
+}
+
+test "text that slides keeps its age" {
+  var recording = edited("id: abcdef|␛[5G␛[@|␛[P")
+  expect recording.screen.text() == "id: abcdef" and is_quiet(recording)
+
+  time = each(60ms, 120ms)
+  recording.feed(time, raw("␛[2P"))
+  expect recording.screen.text() == "id: cdef"
+  expect recording.vanished(100ms).map(loss => (loss.place, loss.appeared, loss.vanished))
+    == if time == 60ms { [(Place { line: 0, column: 4 }, 0ms, 60ms)] } else { [] }
+}
+
+// Returns each loss's write and column, and when it appeared and vanished.
+fn lost(chunks: Str) -> Text {
+  edited(chunks)
+    .vanished(100ms)
+    .map(loss => "{loss.write.text} {loss.place.column} {loss.appeared.ms()}-{loss.vanished.ms()}")
+    .join(", ")
+}
+
+test lost {
+  "abc\r␛[2@␛[P"                   => ""
+  "abc\r␛[P"                       => "abc 0 0-0"
+  "abc|\r␛[18@"                    => "abc 2 0-20"
+  "a日|\r␛[18@"                    => "a日 1 0-20"
+  "a日b|␛[3G␛[@"                   => "a日b 1 0-20"
+  "abc|\r␛[@|␛[K"                  => "abc 1 0-40"
+  "abc|\r␛[@␛[K"                   => "abc 0 0-20"
+  // The same letter is other text if it slides in, or is written where one slid away.
+  "hello|␛[3G␛[P"                  => "hello 2 0-20"
+  "hello␛[3G␛[P"                   => "hello 2 0-0"
+  "helo|␛[3G␛[@l|␛[D␛[P"           => "l 2 20-40"
+  // Text is drawn again where it was seen or where it slid to, and nowhere else.
+  "abc|\r␛[Pabc"                   => ""
+  "abc|\r␛[@␛[K abc|\r␛[K"         => " abc 1 0-40"
+  "abc|\r␛[K␛[@ abc"               => "abc 0 0-20"
+  "log\r\nabc|\r␛[@␛[Klog\r\n abc" => ""
+}
+
+test "deleted text flickers if it's written again, but not if the same letter slides in" {
+  expect edited("abc|␛[2G␛[2P|bc").flickers(100ms)
+    == [Flicker { text: "bc", place: Place { line: 0, column: 1 }, from: 20ms, until: 40ms }]
+  expect edited("aa|\r␛[X|␛[P").flickers(100ms).is_empty()
+  expect edited("ab|\r␛[2@|ab").flickers(100ms).is_empty()
+}
