@@ -330,7 +330,8 @@ pub fn Recording.flickers(self, shorter_than: Duration) -> List<Flicker> {
 fn Recording.watch(self, limit: Duration) -> Watcher {
   claim identical(result.source, self) and result.limit == limit
 
-  var viewer = Watcher.new(limit, proof_only(self)), replayed = @blank_screen()
+  has_slides = @steps.any(step => step.action is :slide(_))
+  var viewer = Watcher.new(limit, has_slides, proof_only(self)), replayed = @blank_screen()
   proof moment_is_prefix(@steps, 0, -1s)
   for index, step in @steps {
     invariant @screen_after(index) == replayed

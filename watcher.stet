@@ -28,7 +28,7 @@ pub fn Progress.of(screen: Screen) -> Progress {
 // frame erased it or wrote over it.
 data Sighting { glyph: Glyph, since: Duration, column: Size, removed: Progress? = none }
 
-// A visible character that no frame has shown yet, and where the output ended after its write.
+// A character that no frame has shown yet, and where the output ended after its write.
 data Drawing {
   place: Place,
   glyph: Glyph,
@@ -46,6 +46,8 @@ data Comeback { first: Size, last: Size, has_left: Bool = false }
 
 pub type Watcher {
   pub readonly limit: Duration,
+  // Whether any row ever slides. If none does, some of the work can be left out.
+  has_slides: Bool,
   // The recording that's being watched, and the time of its last frame so far.
   pub readonly source: ProofOnly<Recording>,
   last_frame: ProofOnly<Duration> = proof_only(-1s),
@@ -56,10 +58,14 @@ pub type Watcher {
   seen: Deque<List<Memory>> = Deque(),
   first_line: Size = 0,
   gaps: Gaps = Gaps.new(),
-  // The visible characters that have been written since the last frame.
+  // The visible characters that have been written since the last frame. If rows slide, it has plain
+  // spaces too, since one can stand for a highlighted space.
   drawn: List<Drawing> = [],
   // The indexes of those that haven't been removed, by their line.
   standing: Map<Size, List<Size>> = Map(),
+  // For a place in which this frame drew characters that then slid, the columns that they ended in,
+  // each with the last write that it came from.
+  slid_on: Map<Place, Map<Size, Size>> = Map(),
   // The places to which this frame has moved characters, and since when those have been on show.
   arrivals: Map<Place, Duration> = Map(),
   // The first loss of each write, by its number.
@@ -76,8 +82,8 @@ pub type Watcher {
 
   claim every method { identical(@source, old @source) and @limit == old @limit }
 
-pub fn Watcher.new(limit: Duration, source: ProofOnly<Recording>) -> Watcher {
-  Watcher { limit, source }
+pub fn Watcher.new(limit: Duration, has_slides: Bool, source: ProofOnly<Recording>) -> Watcher {
+  Watcher { limit, has_slides, source }
 }
 
 // Notes what the latest step took away, given how far the output had got before it.
@@ -159,8 +165,8 @@ pub fn Watcher.see_write(edit self, screen: Screen, touched: Bounds, step: Proof
     for column in touched.first_column..min(touched.end_column, screen.lines[line].cells.size) {
       invariant @is_ready_for(@source.steps[step].time)
 
-      glyph = screen.lines[line].visible_glyph(column) else continue
-      if glyph.write == screen.writes.size - 1 {
+      glyph = screen.lines[line].glyph(column) else continue
+      if glyph.write == screen.writes.size - 1 and (@has_slides or glyph.is_visible()) {
         standing.push(@drawn.size)
         place = Place { line, column }
         @drawn.push(Drawing { place, glyph, output_end: screen.output_end, column })
@@ -180,6 +186,7 @@ pub fn Watcher.see_frame(edit self, time: Duration, screen: Screen) {
 
   @standing.clear()
   var drawn = replace(edit @drawn, [])
+  if @has_slides { @trace_slides(screen, drawn) }
   for drawing in drawn {
     if @has_dropped(screen, drawing) {
       sighting = Sighting { glyph: drawing.glyph, since: time, column: drawing.column }
@@ -208,11 +215,32 @@ pub fn Watcher.see_frame(edit self, time: Duration, screen: Screen) {
   }
 }
 
+// Fills in `slid_on`. A character may slide, be drawn again and slide again, so the last come
+// first.
+fn Watcher.trace_slides(edit self, screen: Screen, drawn: [Drawing]) {
+  @slid_on.clear()
+  for drawing in reverse drawn {
+    if drawing.column == drawing.place.column { continue }
+
+    ends: List<Place> = if drawing.removed is some(removed) {
+      @later_places(screen, drawing, removed)
+    } else {
+      [Place { line: drawing.place.line, column: drawing.column }]
+    }
+
+    for Place { line, column } in ends {
+      edit columns = @slid_on.get_or_insert(Place { line, column: drawing.place.column }, Map())
+      if not columns.has(column) { columns[column] = drawing.glyph.write }
+    }
+  }
+}
+
 // Whether a frame drew a new character, and ended without it. One that was only drawn again has the
 // age of the one before it, which `see_line` judges.
 fn Watcher.has_dropped(self, screen: Screen, drawing: Drawing) -> Bool {
   Drawing { place, glyph, .. } = drawing
   removed = drawing.removed else return false
+  if not glyph.is_visible() { return false }
   if holds(screen.lines[place.line], place.column, glyph, removed.next_write) { return false }
 
   // A write is only reported once, so this spares the rest of its characters the search below.
@@ -281,6 +309,8 @@ fn Watcher.later_places(self, screen: Screen, drawing: Drawing, removed: Progres
 // Returns the other places in which this frame has drawn a removed character again. They're on its
 // own line, or as far above the end as it was, either in the last frame or when it was removed.
 fn Watcher.new_places(self, screen: Screen, place: Place, sighting: Sighting) -> List<Place> {
+  if not @has_slides and screen.output_end == @progress.output_end { return [] }
+
   var places = List<Place>()
   removed_at = sighting.removed?.output_end else @progress.output_end
   for end in [screen.output_end, @progress.output_end, removed_at] {
@@ -293,7 +323,7 @@ fn Watcher.new_places(self, screen: Screen, place: Place, sighting: Sighting) ->
 }
 
 // Adds to a list where a character has been drawn again, in a place or in the column that it slid
-// to.
+// to. What was drawn there may have slid on.
 fn Watcher.find_again(
   self,
   edit places: List<Place>,
@@ -305,6 +335,13 @@ fn Watcher.find_again(
 ) {
   for target in [place, Place { line: place.line, column: slid_to }] {
     if is_redrawn(screen, glyph, target, first_write) { places.push_unique(target) }
+    columns = @slid_on.get(target) else continue
+    for column, write in columns {
+      end = Place { line: target.line, column }
+      if write >= first_write and is_redrawn(screen, glyph, end, first_write) {
+        places.push_unique(end)
+      }
+    }
   }
 }
 

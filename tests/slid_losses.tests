@@ -79,3 +79,21 @@ test "deleted text flickers if it's written again, but not if the same letter sl
   expect edited("aa|\r␛[X|␛[P").flickers(100ms).is_empty()
   expect edited("ab|\r␛[2@|ab").flickers(100ms).is_empty()
 }
+
+test "text that's drawn again and then slides in the same frame keeps its age" {
+  var recording = fed(each("a b", "␛[7ma b␛[m"))
+  frame = each(
+    "\ra b\r␛[@",
+    "\ra b\r␛[@ a b\r␛[@  a b\r␛[P",
+    "\r␛[Klog\r\na b\r␛[@",
+    "\r␛[Klog\r\na b\r␛[@␛[Kmore\r\n a b",
+  )
+
+  recording.feed(500ms, raw(frame))
+  recording.erase(520ms, :line)
+  expect is_quiet(recording)
+}
+
+test "a status that slides between its redraws isn't lost, even if no frame showed it" {
+  expect is_quiet(fed("abc\r␛[Kone\r\nabc\r␛[@␛[Ktwo\r\n abc\r␛[P"))
+}
