@@ -35,6 +35,8 @@ type Command =
   | tab
   | backspace
   | erase(Erasure)
+  | insert(Few)
+  | delete(Few)
   | set_look(Look)
   | wait
 
@@ -50,6 +52,8 @@ data Ink {
   // Whether its write had nothing but spaces.
   is_of_bar: Bool,
   place: Place,
+  // Where it was written, which tells it from the rest of its write.
+  origin: Place,
   beginnings: List<Beginning>,
 }
 
@@ -59,8 +63,11 @@ fn Ink.end(self) -> Int { @place.column + @letter.width }
 
 fn Ink.is_visible(self) -> Bool { @letter != :space or @accents > 0 or @look.shows_spaces }
 
-// Where the output ended when a character was taken away, and how many writes had been finished.
-data Removal { end: Int, writes: Int }
+fn Ink.id(self) -> (Place, Int) { (@origin, @write) }
+
+// Where a character was when it was taken away, where the output ended then, and how many writes
+// had been finished.
+data Removal { column: Size, end: Int, writes: Int }
 
 type Model {
   columns: Int,
@@ -78,17 +85,22 @@ type Model {
   jumped_to: Int = 0,
   // The lowest line that the cursor has reached.
   end: Int = 0,
-  // The visible characters that were written in this frame, and where the output ended then.
+  // The characters that were written in this frame, and where the output ended then.
   drawn: List<(Ink, Int)> = [],
-  // What was erased or written over in this frame, by its place and its write.
+  // What was erased or written over in this frame, by its id.
   removals: Map<(Place, Int), Removal> = Map(),
+  // The lines that slid in this frame.
+  slid: Set<Int> = Set(),
+  // What the last frame showed, by the cell that it has slid to, if its letter went along each
+  // time.
+  carried: Map<Place, Ink> = Map(),
   writes: Int = 0,
 }
 
 fn Model.remove(edit self, line: Int, column: Int) {
   ink = @cells.get(Place { line, column }) else return
   @cells.retain((_, other) => other.place != ink.place)
-  @removals[(ink.place, ink.write)] = Removal { end: @end, writes: @writes }
+  @removals[ink.id()] = Removal { column: ink.place.column, end: @end, writes: @writes }
 }
 
 fn Model.next_line(edit self, column: Int) {
@@ -147,6 +159,7 @@ fn Model.put(edit self, letter: Letter, is_of_bar: Bool) {
     write: @writes,
     is_of_bar,
     place,
+    origin: place,
     beginnings: @beginnings(place).map(start => Beginning { place: start }),
   }
 
@@ -171,7 +184,10 @@ fn Model.write(edit self, letters: [Letter]) {
     if letter == :accent { @add_accent() } else { @put(letter, is_bar) }
   }
 
-  @drawn.extend(@visible_inks().filter(ink => ink.write == @writes).map(ink => (ink, @end)))
+  for place, ink in @cells {
+    if ink.write == @writes and ink.place == place { @drawn.push((ink, @end)) }
+  }
+
   if not letters.is_empty() { @writes += 1 }
 }
 
@@ -225,6 +241,50 @@ fn Model.erase(edit self, erasure: Erasure) {
       if is_hit and column == @columns - 1 { _ = @overflowed.swap_remove(line) }
     }
   }
+}
+
+// Inserts cells if the offset is positive, and deletes them if it's negative.
+fn Model.slide(edit self, offset: Int) {
+  @column = min(@column, @columns - 1)
+  if offset == 0 { return }
+
+  for ink in @inks_in(@line, @column, @columns) {
+    if ink.place.column + min(offset, 0) < @column or ink.end() + offset > @columns {
+      @remove(@line, ink.place.column)
+    }
+  }
+
+  var cells = Map<Place, Ink>(), carried = Map<Place, Ink>()
+  for cell, ink in @cells {
+    beginnings =
+      ink.beginnings.map(start => Beginning { ..start, place: @slid_place(start.place, offset) })
+    cells[@slid_place(cell, offset)] = Ink {
+      ..ink,
+      place: @slid_place(ink.place, offset),
+      beginnings,
+    }
+  }
+
+  for cell, ink in @carried {
+    if cell.line != @line or @visible(cell)?.letter == ink.letter {
+      carried[@slid_place(cell, offset)] = ink
+    }
+  }
+
+  @cells = cells
+  @carried = carried
+  @slid.add(@line)
+  if offset < 0 { _ = @overflowed.swap_remove(@line) }
+}
+
+fn Model.slid_place(self, place: Place, offset: Int) -> Place {
+  if place.line != @line or place.column < @column { return place }
+  Place { line: @line, column: max(@column, min(place.column + offset, @columns - 1)) }
+}
+
+// Returns a character as it now stands, wherever it has slid to.
+fn Model.find(self, ink: Ink) -> Ink? {
+  @inks_in(ink.place.line, 0, @columns).first_where(other => other.id() == ink.id())
 }
 
 // Returns the character that begins at a place.
@@ -292,6 +352,14 @@ fn play(
         recording.erase(time, erasure)
         model.erase(erasure)
       }
+      :insert(count) => {
+        recording.insert_cells(time, count)
+        model.slide(count)
+      }
+      :delete(count) => {
+        recording.delete_cells(time, count)
+        model.slide(-count)
+      }
       :set_look(look) => {
         recording.set_style(time, look.style)
         model.look = look
@@ -300,6 +368,8 @@ fn play(
         frames.push(model)
         model.drawn = []
         model.removals = Map()
+        model.slid = Set()
+        model.carried = Map.of(model.visible_inks(), ink => (ink.place, ink))
       }
     }
   }
@@ -396,39 +466,58 @@ fn Model.is_stale(self, place: Place) -> Bool {
   @visible(place) is some(ink) and ink.replaced_by() is not none
 }
 
-// However tails are told apart, a character that stays stale for long enough has to be in one.
+fn has_slid(frames: [Model], line: Int) -> Bool { frames.any(model => model.slid.has(line)) }
+
+// However tails are told apart, a character that stays stale for long enough has to be in one. It's
+// in that tail's columns unless its line has slid since the tail began.
 fn check_no_tail_is_missed(recording: Recording, frames: [Model], at_least: Int) {
   tails = recording.stale_tails(at_least * 1ms)
   for from, model in frames {
     until = min(from + max(at_least, 1), frames.size)
     for ink in model.visible_inks() {
-      if frames[from..until].all(
-        later => later.is_stale(ink.place) and later.visible(ink.place)?.text() == ink.text()
-      ) {
+      stays = not has_slid(frames[from + 1..until], ink.place.line)
+        and frames[from..until].all(
+          later => later.is_stale(ink.place) and later.visible(ink.place)?.text() == ink.text()
+        )
+      if stays
+          or frames[from..until].all(
+            later => later.find(ink) is some(found) and later.is_stale(found.place)
+          ) {
         expect tails.any(
           tail => tail.leftover.place.line == ink.place.line
-            and tail.leftover.place.column <= ink.place.column < tail.leftover.end_column
             and tail.from <= from * 1ms
             and until * 1ms <= (tail.until else 1h)
+            and (tail.leftover.place.column <= ink.place.column < tail.leftover.end_column
+              or has_slid(frames[tail.from.ms() + 1..until], ink.place.line))
         )
       }
     }
   }
 }
 
-// Returns the first of the frames in which a character has been stale without a break, up to a
+// Returns a character's place in each frame in which it has been stale without a break, up to a
 // given one.
-fn stale_since(frames: [Model], last: Int, place: Place) -> Int? {
-  if not frames[last].is_stale(place) { return none }
+fn stale_path(frames: [Model], last: Int, place: Place) -> List<Place> {
+  if not frames[last].is_stale(place) { return [] }
 
-  var first = last
-  while first > 0
-      and frames[first - 1].is_stale(place)
-      and frames[first - 1].ink(place)?.letter == frames[last].ink(place)?.letter {
-    first -= 1
-  }
+  previous = frames.get(last - 1) else return [place]
+  ink = frames[last].cells[place]
+  var sources = List<Place>()
+  if frames[last].carried.get(place) is some(seen) { sources.push(seen.place) }
+  if ink.write >= previous.writes { sources.push(place) }
+  source = sources.first_where(
+    at => previous.is_stale(at) and previous.cells[at].letter == ink.letter
+  ) else return [place]
+  stale_path(frames, last - 1, source) + [place]
+}
 
-  first
+// Whether a frame has a character that went stale in an earlier one, and was part of a run at some
+// age.
+fn has_rest_of(frames: [Model], last: Int, run: [Ink], from: Int, aged: Int) -> Bool {
+  frames[last].inks_in(run[0].place.line, 0, frames[last].columns).any(ink => {
+    path = stale_path(frames, last, ink.place)
+    path.size == last - from + 1 and run.any(member => member.place == path[aged - from])
+  })
 }
 
 // Looks ahead from each frame, for what has become of the characters that went stale in it.
@@ -437,12 +526,10 @@ fn compare_stale_tails(recording: Recording, frames: [Model], at_least: Int) {
   for from in 0..frames.size {
     aged = min(from + max(at_least, 1), frames.size) - 1
     for run in frames[aged].stale_runs(
-      ink => stale_since(frames, aged, ink.place) is some(since) and since <= from
+      ink => stale_path(frames, aged, ink.place).size > aged - from
     ) {
       var until = aged
-      while until < frames.size and run.any(ink => stale_since(frames, until, ink.place) == from) {
-        until += 1
-      }
+      while until < frames.size and has_rest_of(frames, until, run, from, aged) { until += 1 }
 
       if until > aged {
         expected.push(
@@ -504,7 +591,7 @@ fn compare_periods(recording: Recording, frames: [Model], box: Box) {
   }
 }
 
-fn Model.removal(self, ink: Ink) -> Removal? { @removals.get((ink.place, ink.write)) }
+fn Model.removal(self, ink: Ink) -> Removal? { @removals.get(ink.id()) }
 
 // Returns the place that's as far above the end as another was, when the output had an earlier end.
 fn Model.follow(self, place: Place, earlier_end: Int) -> Place {
@@ -516,22 +603,55 @@ fn Model.has_redrawn(self, ink: Ink, place: Place, writes: Int) -> Bool {
   @holds(Ink { ..ink, place }) and @cells[place].write >= writes
 }
 
-// Returns the other lines' places in which a frame drew again what the frame before it showed.
+// Returns the column that a character of this frame or the last has slid to, or was removed from.
+fn Model.last_column(self, ink: Ink) -> Size {
+  @removal(ink)?.column else @find(ink)?.place.column else panic("it's standing or was removed")
+}
+
+// Returns where a removed character has been drawn again, given the ends that the output had while
+// it stood. That's in its first or last column, or wherever what was drawn in one of those has slid
+// to.
+fn Model.redraws(self, ink: Ink, ends: [Int], writes: Int) -> List<Place> {
+  columns = Set.of([ink.place.column, @last_column(ink)])
+  var places = List<Place>()
+  lines = ([@end] + ends).map(end => @follow(ink.place, end).line)
+  for line in lines {
+    places.extend(columns.keys().map(column => Place { line, column }))
+  }
+
+  for (later, end) in @drawn {
+    if later.write >= writes
+        and columns.has(later.place.column)
+        and @last_column(later) != later.place.column {
+      places.extend(@last_places(later, end).filter(place => lines.has(place.line)))
+    }
+  }
+
+  Set.of(places).keys().filter(place => @has_redrawn(ink, place, writes))
+}
+
+// Returns where a character that was written in this frame is when the frame ends.
+fn Model.last_places(self, ink: Ink, first_end: Int) -> List<Place> {
+  removal = @removal(ink) else return [Place { ..ink.place, column: @last_column(ink) }]
+  @redraws(ink, List.filled_by(removal.end - first_end + 1, n => first_end + n), removal.writes)
+}
+
+// Returns where a character that the frame before showed is in this one.
+fn Model.places(self, previous: Model, ink: Ink) -> List<Place> {
+  removal = @removal(ink) else return [Place { ..ink.place, column: @last_column(ink) }]
+  @redraws(ink, [previous.end, removal.end], previous.writes)
+}
+
 fn Model.new_places(self, previous: Model, ink: Ink) -> List<Place> {
-  removal = @removal(ink) else return []
-  [@follow(ink.place, previous.end), @follow(ink.place, removal.end)].filter(
-    place => place != ink.place and @has_redrawn(ink, place, previous.writes)
-  )
+  @places(previous, ink).filter(place => place != ink.place)
 }
 
 // Returns the first of the frames that have shown a character without a break, up to a given one.
 fn shown_since(frames: [Model], last: Int, place: Place) -> Int {
   if last == 0 { return 0 }
 
-  sources = frames[last - 1].visible_inks().filter(
-    ink => (ink.place == place and frames[last].holds(ink))
-      or frames[last].new_places(frames[last - 1], ink).has(place)
-  )
+  sources = frames[last - 1].visible_inks()
+    .filter(ink => frames[last].places(frames[last - 1], ink).has(place))
 
   sources.map(ink => shown_since(frames, last - 1, ink.place)).min() else last
 }
@@ -542,17 +662,17 @@ fn Model.has_dropped(self, previous: Model, ink: Ink, first_end: Int) -> Bool {
   var places = List<Place>()
   for end in first_end..=removal.end { places.push(@follow(ink.place, end)) }
 
-  is_back = @holds(ink) or places.any(place => @has_redrawn(ink, place, removal.writes))
+  is_back = not @last_places(ink, first_end).is_empty()
   is_repeat = previous.visible_inks().any(seen => {
-    has_made_way = @removal(seen) is some(earlier)
-      and (earlier.writes <= ink.write or not @new_places(previous, seen).is_empty())
-
+    earlier = @removal(seen) else return false
+    has_made_way = earlier.writes <= ink.write or not @new_places(previous, seen).is_empty()
     seen.text().starts_with(ink.text())
-      and (seen.place == ink.place
-        or (has_made_way and places.has(@follow(seen.place, previous.end))))
+      and [seen.place, Place { ..seen.place, column: earlier.column }].any(
+        place => place == ink.place or (has_made_way and places.has(@follow(place, previous.end)))
+      )
   })
 
-  not is_back and not is_repeat
+  ink.is_visible() and not is_back and not is_repeat
 }
 
 // A write is lost in the first frame that lacks one of its characters, if that character had been
@@ -566,7 +686,7 @@ fn compare_vanished(recording: Recording, frames: [Model], limit: Int) {
     }
 
     for ink in previous.visible_inks() {
-      if not model.holds(ink) and model.new_places(previous, ink).is_empty() {
+      if model.places(previous, ink).is_empty() {
         losses.push((ink.write, ink.place, shown_since(frames, index - 1, ink.place), index))
       }
     }
@@ -580,12 +700,12 @@ fn compare_vanished(recording: Recording, frames: [Model], limit: Int) {
 }
 
 // Whether a person would still see a character in a place. A bar is only seen by its color.
-fn Model.keeps(self, ink: Ink, place: Place) -> Bool {
-  @holds(Ink { ..ink, place }) and not (ink.is_of_bar and @is_blank(place))
+fn Model.keeps(self, previous: Model, ink: Ink, place: Place) -> Bool {
+  @places(previous, ink).has(place) and not (ink.is_of_bar and @is_blank(place))
 }
 
 fn Model.has_moved(self, previous: Model, ink: Ink) -> Bool {
-  @new_places(previous, ink).any(place => @keeps(ink, place))
+  @new_places(previous, ink).any(place => @keeps(previous, ink, place))
 }
 
 fn Model.has_moved_to(self, previous: Model, place: Place) -> Bool {
@@ -612,7 +732,7 @@ fn gap_before(frames: [Model], index: Int, ink: Ink, follows_end: Bool) -> Gap? 
   }
 
   before = try frames[from - 1].visible(cell)
-  has_left = not frames[from].keeps(before, cell)
+  has_left = not frames[from].keeps(frames[from - 1], before, cell)
   has_gone = frames[from].removal(before) is not none
     and not frames[from].has_moved(frames[from - 1], before)
     and (has_left or (follows_end and frames[from].end > frames[from - 1].end))
@@ -747,6 +867,23 @@ test "long runs of redraws agree with the model" (seed: u64, rows: Rows, limit: 
   }
 }
 
+// Returns a command that is often an insertion or a deletion, or else a move back over the row.
+fn any_edit(edit rng: random.Rng) -> Command {
+  match rng.below(8) {
+    0 => :insert(rng.below(4))
+    1 => :delete(rng.below(4))
+    2 => :move(:to_column(rng.below(3)))
+    else => any_command(edit rng)
+  }
+}
+
+test "long runs of edits agree with the model" (seed: u64, rows: Rows, limit: Few) {
+  var rng = random.new(seed)
+  for columns in [2, 4, 7] {
+    compare(columns, rows, List.filled_by(70, _ => any_edit(edit rng)), limit)
+  }
+}
+
 // Returns a piece of what a program does to keep a status under a log.
 fn any_status_commands(edit rng: random.Rng) -> List<Command> {
   texts: List<List<Letter>> = [[:a], [:a, :b], [:b, :b], [:space, :space], [:sun, :a, :space, :b]]
@@ -770,6 +907,25 @@ test "long runs of status lines under a log agree with the model" (seed: u64, li
     (recording, frames) = play(4, rows, [first_look] + commands)
     compare_vanished(recording, frames, limit)
     compare_flickers(recording, frames, limit)
+  }
+}
+
+test "long runs of status lines that slide agree with the model" (seed: u64, limit: Few) {
+  var rng = random.new(seed)
+  slides: List<List<Command>> = [
+    [:carriage_return, :insert(1)],
+    [:carriage_return, :delete(1)],
+    [:carriage_return, :write([:space, :a, :b])],
+  ]
+
+  for rows in [1, 3] {
+    var commands: List<Command> = [:set_look(Look.all[rng.below(Look.all.size)])]
+    for _ in 0..40 {
+      commands.extend(any_status_commands(edit rng))
+      if rng.below(2) == 0 { commands.extend(slides[rng.below(slides.size)]) }
+    }
+
+    compare(5, rows, commands, limit)
   }
 }
 

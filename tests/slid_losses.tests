@@ -1,6 +1,6 @@
 // Vanished text and flickers on rows that slide.
 
-import inspector { Flicker, Place, Position, Recording }
+import inspector { Flicker, Place, Position, Recording, standard_width }
 import ./timed { fed, raw }
 
 // Feeds some chunks at 0ms, 20ms, 40ms and so on. A bar divides each from the next.
@@ -96,4 +96,30 @@ test "text that's drawn again and then slides in the same frame keeps its age" {
 
 test "a status that slides between its redraws isn't lost, even if no frame showed it" {
   expect is_quiet(fed("abc\r␛[Kone\r\nabc\r␛[@␛[Ktwo\r\n abc\r␛[P"))
+}
+
+// Each edit is a place in the line, and a letter to insert there or else none to delete one.
+test "a line editor only loses the letters that it deletes too soon" (edits: List<(u8, Bool?)>) {
+  var recording = Recording.new(edits.size + 3, 1, standard_width)
+  recording.write(0ms, "$ ")
+
+  // When each letter of the line was typed, and when those that went too soon appeared and went.
+  var typed = List<Duration>(), losses = List<(Duration, Duration)>()
+  for index, (position, letter) in edits {
+    time = (index + 1) * 20ms
+    at = position % (typed.size + 1)
+    recording.move(time, :to_column(at + 2))
+    if letter is some(is_a) {
+      recording.insert_cells(time, 1)
+      recording.write(time, if is_a { "a" } else { "b" })
+      typed.insert(at, time)
+    } else if at < typed.size {
+      recording.delete_cells(time, 1)
+      appeared = typed.remove(at)
+      if time - appeared < 100ms { losses.push((appeared, time)) }
+    }
+  }
+
+  expect recording.vanished(100ms).map(loss => (loss.appeared, loss.vanished)) == losses.sorted()
+  expect recording.stale_tails().is_empty()
 }
