@@ -31,6 +31,8 @@ spec fn Screen.has_true_beginnings(self, write: Int) -> Bool {
     every column, cell in line.cells {
       if cell is :narrow(glyph) | :wide(glyph) and glyph.write == write {
         line.begins_at(glyph.row_start, column)
+          and glyph.write_over_row_start is none
+          and glyph.write_over_line_start is none
           and number <= @cursor_line()
           and glyph.wrapped_from
             == if @wrapped_from is some(start) and start.line < number { start } else { none }

@@ -276,6 +276,7 @@ pub fn Recording.stale_tails(self, at_least: Duration = 0s) -> List<StaleTail> {
   for index, step in @steps {
     invariant @screen_after(index) == replayed
     invariant log.at_least == at_least and log.first_line <= replayed.scrollback_size()
+    invariant every line in log.slid_lines { index > 0 and @has_slid(line, @steps[index - 1].time) }
     invariant every tail in log.tails { @was_left_over(tail, at_least) }
     invariant if @steps.get(index) is some(next) { log.is_ready_for(next.time) }
     invariant every tail in log.tails {

@@ -111,11 +111,10 @@ internal spec fn Screen.is_leftover(self, leftover: Leftover) -> Bool {
     and @writes.get(glyph.write) == leftover.write
     and @writes.get(leftover.replaced_by.number) == leftover.replaced_by
     and leftover.replaced_by.number > glyph.write
-    and if @is_covered_later(line, glyph.row_start, glyph.write) {
-      last_write_in(@lines, line, glyph.row_start) == leftover.replaced_by.number
+    and if is_later(@row_cover(line, glyph), glyph.write) {
+      @row_cover(line, glyph) == leftover.replaced_by.number
     } else {
-      glyph.wrapped_from is some(start)
-        and last_write_in(@lines, start.line, start.column) == leftover.replaced_by.number
+      @line_cover(glyph) == leftover.replaced_by.number
     }
 }
 
@@ -164,13 +163,20 @@ spec fn Screen.has_same_stale_text(self, earlier: Screen) -> Bool {
 
 // A character is stale if a later write went over the cell where its row or its wrapped line began.
 spec fn Screen.is_stale(self, line: Int, glyph: Glyph) -> Bool {
-  @is_covered_later(line, glyph.row_start, glyph.write)
-    or (glyph.wrapped_from is some(start)
-      and @is_covered_later(start.line, start.column, glyph.write))
+  is_later(@row_cover(line, glyph), glyph.write) or is_later(@line_cover(glyph), glyph.write)
 }
 
-spec fn Screen.is_covered_later(self, line: Int, column: Int, write: Int) -> Bool {
-  last_write_in(@lines, line, column) is some(covering) and covering > write
+spec fn is_later(cover: Size?, write: Int) -> Bool { cover is some(number) and number > write }
+
+// The last write over the cell where a character's row began, wherever that cell was at the time.
+spec fn Screen.row_cover(self, line: Int, glyph: Glyph) -> Size? {
+  last_write_in(@lines, line, glyph.row_start) else glyph.write_over_row_start
+}
+
+// The same for the cell where its wrapped line began.
+spec fn Screen.line_cover(self, glyph: Glyph) -> Size? {
+  start = try glyph.wrapped_from
+  last_write_in(@lines, start.line, start.column) else glyph.write_over_line_start
 }
 
 // The write of the character that covers a cell.

@@ -208,8 +208,26 @@ pub fn Line.clear(edit self) {
 
 // Inserts or deletes cells at the cursor, in a row with a given number of columns.
 pub fn Line.slide(edit self, slide: Slide, cursor: Size, columns: Size) {
-  require cursor < columns
+  require cursor < columns and slide.offset() != 0
+  proved require @cells.size <= columns
+  claim @cells.size <= columns and @last_writes.is_empty()
+  claim every column in 0..columns {
+    if (old self).source(column, slide, cursor, columns) is some(from) {
+      column < @cells.size
+        and has_slid_row_start(
+          @cells[column],
+          (old @cells)[from],
+          old @last_writes,
+          slide,
+          cursor,
+          columns,
+        )
+    } else {
+      @glyph(column) is none
+    }
+  }
 
+  @has_slid = true
   count = min(slide.offset().abs(), columns - cursor)
   match slide {
     :insert(_) => @insert(cursor, count, columns)
@@ -218,7 +236,16 @@ pub fn Line.slide(edit self, slide: Slide, cursor: Size, columns: Size) {
 
   // A deletion can bring several beginnings into one cell, so each character takes its own record
   // of what went over its beginning.
-  for edit cell in @cells {
+  spec moved = @cells
+  for index, edit cell in @cells {
+    invariant every column, other in @cells {
+      if column < index {
+        has_slid_row_start(other, moved[column], @last_writes, slide, cursor, columns)
+      } else {
+        other == moved[column]
+      }
+    }
+
     if edit cell is :narrow(glyph) | :wide(glyph) {
       if @last_writes.get(glyph.row_start) is some(some(write)) {
         glyph.write_over_row_start = write
@@ -229,7 +256,6 @@ pub fn Line.slide(edit self, slide: Slide, cursor: Size, columns: Size) {
   }
 
   @last_writes.clear()
-  @has_slid = true
 }
 
 // Does the same for the characters that wrapped here from a row above, just before that row slides.
@@ -241,6 +267,9 @@ pub fn Line.follow_slide(
   cursor: Size,
   columns: Size,
 ) {
+  proved require cursor < columns
+  claim @has_followed(old self, above, its_number, slide, cursor, columns)
+
   for edit cell in @cells {
     if edit cell is :narrow(glyph) | :wide(glyph)
         and glyph.wrapped_from is some(Place { line, column })
@@ -252,6 +281,9 @@ pub fn Line.follow_slide(
 }
 
 fn Line.insert(edit self, column: Size, count: Size, columns: Size) {
+  proved require @has_slid and count > 0 and column + count <= columns and @cells.size <= columns
+  claim @cells.size <= columns and @has_cells_of(old self, :insert(count), column, columns)
+
   // A cell that the wrap skipped is the first to be pushed off.
   if @wrap_column is some(reached) and column < reached { @wrap_column = columns }
 
@@ -265,6 +297,10 @@ fn Line.insert(edit self, column: Size, count: Size, columns: Size) {
 }
 
 fn Line.delete(edit self, column: Size, count: Size) {
+  proved require @has_slid and count > 0
+  claim @cells.size <= old @cells.size
+    and @has_cells_of(old self, :delete(count), column, old @cells.size)
+
   @wrap_column = none
   @erase(column, column + count)
   if column < @cells.size { @cells.remove_range(column, column + count) }
@@ -346,4 +382,130 @@ pub fn Line.text_before_wrap(self, column: Size, marks: Marks) -> Text {
   end = if @visible_glyph(@first_column(column)) is none { column } else { @cells.size }
   last = @cells.first_items(end).find_last_where(cell => cell is not :blank) else -1
   @text(0, end, marks) + " ".repeat(end - last - 1)
+}
+
+// The claims about sliding are written in terms of these definitions.
+
+// Whether two cells have the same text, width, style and write.
+pub spec fn Cell.is_like(self, other: Cell) -> Bool {
+  match (self, other) {
+    (:narrow(a), :narrow(b)) | (:wide(a), :wide(b)) => {
+      a.char == b.char
+        and a.marks == b.marks
+        and a.style == b.style
+        and a.write == b.write
+        and a.is_of_bar == b.is_of_bar
+    }
+    else => self == other
+  }
+}
+
+// Where a beginning is after a slide.
+pub spec fn Slide.start_after(self, start: Int, cursor: Int, columns: Int) -> Int {
+  match self {
+    _ if start < cursor => start
+    :insert(count) => min(start + count, columns - 1)
+    :delete(count) => min(max(start - count, cursor), columns - 1)
+  }
+}
+
+// The column of the character that a slide takes to a column. Nothing comes from a deleted cell,
+// and a wide character has to get there whole.
+pub spec fn Line.source(self, column: Int, slide: Slide, cursor: Int, columns: Int) -> Int? {
+  from = match slide {
+    _ if column < cursor => column
+    :insert(count) => column - count
+    :delete(count) => column + count
+  }
+
+  width = match try @cells.get(from) {
+    :narrow(_) => 1
+    :wide(_) => 2
+    :blank | :second_half => return none
+  }
+
+  if column + width <= cursor
+      or (column >= cursor and from >= cursor and column + width <= columns) {
+    from
+  } else {
+    none
+  }
+}
+
+// Whether each column has the character that slid there, or else none.
+spec fn Line.has_cells_of(self, earlier: Line, slide: Slide, cursor: Int, columns: Int) -> Bool {
+  every column in 0..columns {
+    if earlier.source(column, slide, cursor, columns) is some(from) {
+      column < @cells.size and @cells[column] == earlier.cells[from]
+    } else {
+      @glyph(column) is none
+    }
+  }
+}
+
+// Whether a cell is the same, but for its row's beginning, which has slid.
+spec fn has_slid_row_start(
+  cell: Cell,
+  earlier: Cell,
+  last_writes: [Size?],
+  slide: Slide,
+  cursor: Size,
+  columns: Size,
+) -> Bool {
+  cell.is_like(earlier)
+    and if cell is :narrow(glyph) | :wide(glyph) and earlier is :narrow(was) | :wide(was) {
+      glyph.row_start == slide.start_after(was.row_start, cursor, columns)
+        and glyph.write_over_row_start
+          == if last_writes.get(was.row_start) is some(some(write)) {
+            write
+          } else {
+            was.write_over_row_start
+          }
+        and glyph.wrapped_from == was.wrapped_from
+        and glyph.write_over_line_start == was.write_over_line_start
+    }
+}
+
+// Whether a row is the same, but for the beginnings that it has in a row above, which have slid.
+pub spec fn Line.has_followed(
+  self,
+  earlier: Line,
+  above: Line,
+  its_number: Size,
+  slide: Slide,
+  cursor: Size,
+  columns: Size,
+) -> Bool {
+  @wrap_column == earlier.wrap_column
+    and @last_writes == earlier.last_writes
+    and @cells.size == earlier.cells.size
+    and every column, cell in @cells {
+      has_slid_line_start(cell, earlier.cells[column], above, its_number, slide, cursor, columns)
+    }
+}
+
+spec fn has_slid_line_start(
+  cell: Cell,
+  earlier: Cell,
+  above: Line,
+  its_number: Size,
+  slide: Slide,
+  cursor: Size,
+  columns: Size,
+) -> Bool {
+  if earlier is :narrow(was) | :wide(was)
+      and was.wrapped_from is some(start)
+      and start.line == its_number {
+    cell.is_like(earlier)
+      and cell is :narrow(glyph) | :wide(glyph)
+      and glyph.wrapped_from is some(moved)
+      and moved.line == start.line
+      and moved.column == slide.start_after(start.column, cursor, columns)
+      and glyph.write_over_line_start
+        == (above.last_write(start.column) else was.write_over_line_start)
+      and glyph.row_start == was.row_start
+      and glyph.write_over_row_start == was.write_over_row_start
+  } else {
+    cell == earlier
+  }
 }

@@ -38,8 +38,19 @@ spec fn Recording.was_left_over(self, tail: StaleTail, age: Duration) -> Bool {
 spec fn Recording.has_all_tails(self, tails: [StaleTail], moment: Duration) -> Bool {
   @seen_at(moment) is some(shown) and every line in shown.scrollback_size()..shown.lines.size {
     every column in 0..shown.columns {
-      if shown.shows_stale(line, column) { tail_log.reaches(tails, line, column, moment) }
+      if shown.shows_stale(line, column) {
+        tail_log.reaches(tails, line, column, moment, @has_slid(line, moment))
+      }
     }
+  }
+}
+
+// Whether cells had been inserted or deleted in a line by a moment.
+spec fn Recording.has_slid(self, line: Int, moment: Duration) -> Bool {
+  any index, step in @steps {
+    step.action is :slide(_)
+      and step.time <= moment
+      and @screen_after(index + 1)?.cursor_line() == line
   }
 }
 
@@ -48,14 +59,15 @@ spec fn Recording.has_all_tails(self, tails: [StaleTail], moment: Duration) -> B
 internal spec fn Recording.really_vanished(self, loss: Vanished) -> Bool {
   any glyph: Glyph {
     glyph.write == loss.write.number
-      and @lacked(loss.place, glyph, loss.vanished)
       and if loss.appeared == loss.vanished {
         @drew(loss.place, glyph, loss.vanished)
+          and @lacked(loss.place, glyph, loss.vanished, loss.vanished)
       } else {
         any moment: Duration {
           loss.appeared <= moment
             and @is_just_before(moment, loss.vanished)
             and @showed(loss.place, glyph, moment)
+            and @lacked(loss.place, glyph, moment, loss.vanished)
             and not @moved_down(loss.place, glyph, moment, loss.vanished)
         }
       }
@@ -124,7 +136,7 @@ internal spec fn Recording.took(
   time: Duration,
   has_left: Bool,
 ) -> Bool {
-  is_gone = @lacked(place, glyph, time)
+  is_gone = @lacked(place, glyph, moment, time)
     or (not has_left
       and @seen_at(time) is some(shown)
       and shown.glyph_at(place.line, place.column)?.write != glyph.write)
@@ -172,9 +184,20 @@ internal spec fn Recording.drew(self, place: Place, glyph: Glyph, time: Duration
   }
 }
 
-internal spec fn Recording.lacked(self, place: Place, glyph: Glyph, moment: Duration) -> Bool {
-  @seen_at(moment) is some(shown)
-    and not (shown.glyph_at(place.line, place.column) is some(found) and is_same_text(found, glyph))
+// Whether a place didn't have some text at a time. If its row has slid, the same letter only counts
+// if it has been written since a given moment.
+internal spec fn Recording.lacked(
+  self,
+  place: Place,
+  glyph: Glyph,
+  moment: Duration,
+  time: Duration,
+) -> Bool {
+  @seen_at(moment) is some(earlier)
+    and @seen_at(time) is some(shown)
+    and not (shown.glyph_at(place.line, place.column) is some(found)
+      and is_same_text(found, glyph)
+      and (not shown.lines[place.line].has_slid or found.write >= earlier.writes.size))
 }
 
 spec fn Recording.visible_at(self, place: Place, moment: Duration) -> Glyph? {

@@ -1,6 +1,6 @@
 // The virtual screen: its cells, cursor and scrollback, and the writes that produced them.
 
-part beginnings, leftovers, lookout, regions
+part beginnings, leftovers, lookout, regions, slides
 
 import unicode
 import ./line { Cell, Glyph, Line, Marks, Place, Slide }
@@ -78,6 +78,15 @@ pub type Screen {
     every cell in line.cells { is_traced(cell, @writes) }
   }
 
+  // A line only wraps downward.
+  claim every number, line in @lines {
+    every cell in line.cells {
+      if cell is :narrow(glyph) | :wide(glyph) and glyph.wrapped_from is some(start) {
+        start.line < number
+      }
+    }
+  }
+
   // The line that's being written can't be said to begin at text that has gone.
   claim if @wrapped_from is some(start) {
     wraps_onto(@lines, start, @lines.size - @rows + @cursor.row)
@@ -118,6 +127,8 @@ spec fn keeps_origins(before: [Line], after: [Line], write_count: Int) -> Bool {
           and earlier.char == glyph.char
           and earlier.row_start == glyph.row_start
           and earlier.wrapped_from == glyph.wrapped_from
+          and earlier.write_over_row_start == glyph.write_over_row_start
+          and earlier.write_over_line_start == glyph.write_over_line_start
       }
     }
   }
@@ -335,11 +346,35 @@ internal fn Screen.erase(edit self, erasure: Erasure) {
 }
 
 internal fn Screen.slide(edit self, slide: Slide) {
+  claim @cursor == old @cursor and not @is_wrap_pending
+  claim @writes == old @writes and @wrapped_from == old @wrapped_from
+  claim @lines.size == old @lines.size
+  claim if slide.offset() == 0 { identical(@lines, old @lines) }
+  claim if slide.offset() != 0 {
+    @has_slid_row(old self, slide) and @keeps_other_rows(old self, slide)
+  }
+
   @is_wrap_pending = false
   if slide.offset() == 0 { return }
 
   line = @cursor_line()
   for below in line + 1..@lines.size {
+    invariant @lines.size == old @lines.size
+    invariant every number, row in @lines {
+      if line < number < below {
+        row.has_followed(
+          (old @lines)[number],
+          (old @lines)[line],
+          line,
+          slide,
+          @cursor.column,
+          @columns,
+        )
+      } else {
+        identical(row, (old @lines)[number])
+      }
+    }
+
     @lines.edit_two(
       below,
       line,

@@ -19,6 +19,8 @@ pub type TailLog {
   standing: List<Stale> = [],
   // For each line that has slid since then, where those characters have got to.
   slid: Map<Size, List<Stale>> = Map(),
+  // Every line that has ever slid. On those, a character may have left its tail's columns.
+  pub readonly slid_lines: ProofOnly<List<Size>> = proof_only([]),
   // The number of the first write since then.
   next_write: Size = 0,
   // The lines before this one were in the scrollback at the last frame, so they can't have changed.
@@ -29,10 +31,25 @@ pub fn TailLog.new(at_least: Duration) -> TailLog { TailLog { at_least } }
 
 // Takes in a screen whose cursor's row has just slid.
 pub fn TailLog.see_slide(edit self, screen: Screen, slide: Slide) {
+  claim every time: Duration {
+    if (old self).is_ready_for(time) { @is_ready_for(time) }
+  }
+
+  claim @slid_lines == old @slid_lines + [screen.cursor_line()]
+
   line = screen.cursor_line()
+  @slid_lines = proof_only(@slid_lines + [line])
   before = @slid.swap_remove(line) else @standing.filter(stale => stale.place.line == line)
   var after = List<Stale>()
   for stale in before {
+    invariant every time: Duration {
+      if (old self).is_ready_for(time) {
+        every moved in after {
+          moved.place.line == line and @tracks(moved, time) and @is_settled(moved, time)
+        }
+      }
+    }
+
     column = slide.new_column(stale.place.column, screen.cursor.column) else continue
     if screen.lines[line].visible_glyph(column)?.char == stale.char {
       after.push(Stale { ..stale, place: Place { line, column } })
@@ -53,7 +70,9 @@ pub fn TailLog.see_frame(edit self, time: Duration, next: Duration?, screen: Scr
     every line in screen.scrollback_size()..screen.lines.size {
       every column in 0..screen.columns {
         if screen.shows_stale(line, column) {
-          any tail in @tails { is_open_over(tail, line, column) and tail.from <= time }
+          any tail in @tails {
+            is_open_over(tail, line, column, @slid_lines.has(line)) and tail.from <= time
+          }
         }
       }
     }
@@ -243,20 +262,26 @@ pub fn TailLog.report(self) -> List<StaleTail> {
 
 // The claims above are written in terms of these definitions.
 
-// Whether a cell is in a tail that stood at a moment.
-pub spec fn reaches(tails: [StaleTail], line: Int, column: Int, moment: Duration) -> Bool {
+// Whether a cell is in a tail that stood at a moment. If its line has slid, so may the tail have.
+pub spec fn reaches(
+  tails: [StaleTail],
+  line: Int,
+  column: Int,
+  moment: Duration,
+  has_slid: Bool,
+) -> Bool {
   any tail in tails {
     tail.leftover.place.line == line
-      and tail.leftover.place.column <= column < tail.leftover.end_column
+      and (has_slid or tail.leftover.place.column <= column < tail.leftover.end_column)
       and tail.from <= moment
       and (if tail.until is some(until) { moment < until })
   }
 }
 
-spec fn is_open_over(tail: StaleTail, line: Int, column: Int) -> Bool {
+spec fn is_open_over(tail: StaleTail, line: Int, column: Int, has_slid: Bool) -> Bool {
   tail.until is none
     and tail.leftover.place.line == line
-    and tail.leftover.place.column <= column < tail.leftover.end_column
+    and (has_slid or tail.leftover.place.column <= column < tail.leftover.end_column)
 }
 
 spec fn has_place(characters: [Stale], line: Int, column: Int) -> Bool {
@@ -287,7 +312,12 @@ spec fn TailLog.tracks(self, stale: Stale, time: Duration) -> Bool {
     and if stale.tail is some(index) {
       index < @tails.size
         and @tails[index].from == stale.since
-        and is_open_over(@tails[index], stale.place.line, stale.place.column)
+        and is_open_over(
+          @tails[index],
+          stale.place.line,
+          stale.place.column,
+          @slid_lines.has(stale.place.line),
+        )
     } else {
       true
     }
@@ -304,7 +334,13 @@ spec fn TailLog.is_current(self, stale: Stale, time: Duration) -> Bool {
 }
 
 pub spec fn TailLog.is_ready_for(self, time: Duration) -> Bool {
-  time >= 0s and every stale in @standing { @tracks(stale, time) and @is_settled(stale, time) }
+  time >= 0s
+    and every stale in @standing { @tracks(stale, time) and @is_settled(stale, time) }
+    and every line, row in @slid {
+      every stale in row {
+        stale.place.line == line and @tracks(stale, time) and @is_settled(stale, time)
+      }
+    }
 }
 
 // A frame can only end tails that are old enough, and add leftovers of its screen.

@@ -309,6 +309,11 @@ fn Watcher.later_places(self, screen: Screen, drawing: Drawing, removed: Progres
 // Returns the other places in which this frame has drawn a removed character again. They're on its
 // own line, or as far above the end as it was, either in the last frame or when it was removed.
 fn Watcher.new_places(self, screen: Screen, place: Place, sighting: Sighting) -> List<Place> {
+  spec below = shifted(place, @progress.output_end, screen.output_end)
+  claim if below != place and is_redrawn(screen, sighting.glyph, below, @progress.next_write) {
+    result.has(below)
+  }
+
   if not @has_slides and screen.output_end == @progress.output_end { return [] }
 
   var places = List<Place>()
@@ -333,6 +338,9 @@ fn Watcher.find_again(
   slid_to: Size,
   first_write: Size,
 ) {
+  claim every known in old places { places.has(known) }
+  claim if is_redrawn(screen, glyph, place, first_write) { places.has(place) }
+
   for target in [place, Place { line: place.line, column: slid_to }] {
     if is_redrawn(screen, glyph, target, first_write) { places.push_unique(target) }
     columns = @slid_on.get(target) else continue
@@ -346,6 +354,11 @@ fn Watcher.find_again(
 }
 
 fn Watcher.arrive(edit self, places: [Place], since: Duration) {
+  claim identical(self, Watcher { ..old self, arrivals: @arrivals })
+  claim every place, earliest in @arrivals {
+    earliest <= since or (old @arrivals).get(place) == earliest
+  }
+
   for place in places {
     edit earliest = @arrivals.get_or_insert(place, since)
     earliest = min(earliest, since)
@@ -554,13 +567,13 @@ fn Watcher.keeps(self, row: Line, column: Size, glyph: Glyph) -> Bool {
 }
 
 fn Watcher.lose(edit self, screen: Screen, place: Place, sighting: Sighting, time: Duration) {
-  proved require @source.lacked(place, sighting.glyph, time)
   proved require if sighting.since == time {
-    @source.drew(place, sighting.glyph, time)
+    @source.drew(place, sighting.glyph, time) and @source.lacked(place, sighting.glyph, time, time)
   } else {
     sighting.since <= @last_frame
       and @source.is_just_before(@last_frame, time)
       and @source.showed(place, sighting.glyph, @last_frame)
+      and @source.lacked(place, sighting.glyph, @last_frame, time)
       and not @source.moved_down(place, sighting.glyph, @last_frame, time)
   }
 
@@ -589,7 +602,9 @@ pub spec fn Watcher.is_ready_for(self, time: Duration) -> Bool {
     and @remembers(0, @seen.size, @last_frame)
     and @has_true_gaps(@last_frame)
     and @arrivals.is_empty()
-    and every drawing in @drawn { @source.drew(drawing.place, drawing.glyph, time) }
+    and every drawing in @drawn {
+      if drawing.glyph.is_visible() { @source.drew(drawing.place, drawing.glyph, time) }
+    }
 }
 
 // Whether it's part of the way through a frame.
