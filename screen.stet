@@ -359,7 +359,6 @@ internal fn Screen.slide(edit self, slide: Slide) {
 
   line = @cursor_line()
   for below in line + 1..@lines.size {
-    invariant @lines.size == old @lines.size
     invariant every number, row in @lines {
       if line < number < below {
         row.has_followed(

@@ -80,6 +80,7 @@ pub fn TailLog.see_frame(edit self, time: Duration, next: Duration?, screen: Scr
 
   var standing = List<Stale>()
   for line in @first_line..screen.lines.size {
+    // The lines only add tails. None is ended until they've all been seen.
     invariant @is_ready_for(time) and adds_leftovers(old @tails, @tails, time, screen, @at_least)
     invariant every stale in standing {
       @tracks(stale, time)

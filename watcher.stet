@@ -201,6 +201,8 @@ pub fn Watcher.see_frame(edit self, time: Duration, screen: Screen) {
   for line in @first_line..screen.lines.size {
     invariant @remembers(0, line - @first_line, time)
     invariant @remembers(line - @first_line, @seen.size, @last_frame)
+
+    // The gaps and arrivals that one line leaves for the next are true.
     invariant @is_watching(time, screen)
 
     @see_line(time, screen, line)
