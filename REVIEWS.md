@@ -55,3 +55,58 @@ These follow the rules as they're written, but could hurt a user.
    The other way round, `rld`, `\r␛[2@wo` and `R` make "ld" a tail, by a write in the middle of "world".
 4. **Restoring the cursor ends its wait to wrap.** `0123456789abcdefghij␛7␛[3Hx␛8K` puts "K" over "j", so a
    program that draws a status just as a row fills up loses a letter. I had no xterm to compare with.
+
+## 2027-01-08, a second look at the same code
+
+What I tried, from another project that adds the package as README.md says:
+- Twelve recordings of real programs, among them rich, git, less, top, node and bash's history search, and
+  400 random scripts of moves and erasures. All ended on the same text as tmux, apart from top (question 1).
+- 40,000 random recordings each with empty frames put in, or an insertion on a blank row before or after
+  them. No report changed.
+- Random one-row programs with and without a slide of the whole row. A slide in a frame of its own changed
+  no tail or loss in 20,000. Where reports did differ, the shrunk cases that I read fit NOTES.md.
+- Odd color sequences, wide and wrapped statuses, long expected texts, tall screens and 300,000 redraws in
+  one frame.
+
+I found no new wrong answer, and one new bug of speed. The five above still stand, as the code hasn't changed.
+Chunks and ␛ are as above. Times are for an optimized build.
+
+### Bug
+1. **`periods` over `:everything` takes minutes if the expected text has many lines.** On 80 by 24, feed
+   line `i` at `i` × 10 ms, as `i` in five digits, a space, 54 x's and `\r\n`.
+   - With 20,000 lines, ask when `:everything` `:contains` the last 40, joined by `\n`, as a test would for a
+     closing summary. Right: a second or two. It's 1.6 s for one line, and 0.6 s for all 40 over `:screen`
+     on 41 rows. Seen: the right period, after 114 s. For 10 lines it's 13 s.
+   - Ask when `:everything` `:reads` the whole log, as a test would for a saved copy. Right: seconds, since
+     `meets` takes under 0.2 s and only the last frame can match. Seen: the right period, after 10 s for
+     5,000 lines and 100 s for 15,000.
+   - Every row here has text, so this isn't the input of bug 4 above.
+
+### For the owner to decide
+These follow the rules as they're written, but could hurt a user. The first four let a test pass wrongly.
+1. **Erasing at a full row takes a letter, so `:lacks` can pass on what tmux shows.** Feed what
+   `grep --color` sends, `0123456789abcde␛[01;31m␛[Kerror␛[m␛[K: x`. It reads "0123456789abcdeerro:\n x", and
+   lacks "error". `top` loses the last column of its full rows, which tmux keeps. README.md doesn't say that
+   terminals differ here.
+2. **A search for text with a tab or a return can never match, and isn't refused.** After `write` of
+   `FAIL\tpkg`, the screen meets `:lacks("FAIL\tpkg")`. Fed with `\r\n` after it, it meets `:lacks("pkg\r\n")`.
+   Likewise `10\u{a0}MB` meets `:lacks("10 MB")`, though a no-break space looks the same as a plain one.
+3. **A shorter line that only covers the indentation leaves no tail.** Feed `  5 files left`, and `\rok` at
+   500 ms. It reads "ok5 files left", and all three reports are empty. Right-aligned counters end like this.
+4. **A bar that's painted by erasing is never seen.** Feed `␛[41m␛[K␛[m`, and `␛[K` at 20 ms. The row is
+   `:blank` throughout and nothing has vanished, though xterm would flash it red. README.md says that
+   erasures mean what they do in xterm, and only NOTES.md says that erased cells have no style.
+5. **Leaving bash's history search makes a tail on a screen that's right.** On 60 columns, feed
+   ``(reverse-i-search)`on': echo one two``, and `\r␛[22P$ echo on\b\b\r\n` at 500 ms. It reads
+   "$ echo one two", and "e two" is a tail to the end. Unlike question 1 above, this needs no wrap.
+6. **A status vanishes if its last redraw ends with a newline.** Feed `Working`, and
+   `\r␛[Klog\r\nWorking\r\n` at 20 ms. `vanished(100ms)` lists it, though it's still under the log. It
+   doesn't if the last `\r\n` comes 1 ms later.
+7. **A new tail is left out if it takes the place of one that slid away in that frame.** On 40 columns, feed
+   `Downloading`, `\rDone` at 500 ms, and `\r␛[12@Downloading\rDone` at 1 s. It reads
+   "Doneloading Doneloading", and `stale_tails()` has one entry. It has two if the text comes 1 ms later.
+8. **One title that's cut off blocks the rest of the recording, even with skipping.** After `a␛]0;tit`, as
+   from a program that's killed, `␛[mb` is refused, `hello\r\n` goes into the title, and `␛[K` is refused.
+   The tester has no call to drop what's waiting, and has to feed a made-up ending.
+9. **A screen that's made tall, to keep a log from scrolling, makes the reports slow.** For 10,000 of the
+   lines in the bug above, `vanished(100ms)` takes 78 s on 10,000 rows, and 0.3 s on 24.
