@@ -29,3 +29,25 @@ test "a misspelled sequence is skipped and listed like any other" {
 test "a colon can't stand for the semicolon between two attributes" {
   expect fed(each("␛[1:31m", "␛[31:1m", "␛[3;0:1m")) fails :unplayable_sequence(_)
 }
+
+// Whether what's between CSI and a final byte is at most one marker, then numbers, and then
+// intermediate bytes. Colons only give the parts of an underline or a color.
+fn is_spelled_right(body: Str, final: Char) -> Bool {
+  has_marker = body.get(0) is some('<'..='?')
+  numbers = body[if has_marker { 1 } else { 0 }..].trim_end_chars(ascii_set(" $"))
+  is_style = final == 'm' and numbers == body
+  numbers.split(';').all(parameter => {
+    parts = parameter.split(':').list()
+    parts.all(part => part.bytes.all(byte => byte.is_digit()))
+      and (parts.size == 1 or (is_style and parts[0].to_int() is some(4 | 38 | 48 | 58)))
+  })
+}
+
+test "of all short CSI sequences, only those that are spelled right are played" {
+  pieces = ["", "?", "<", "=", ">", "4", "25", ";", ":", " ", "$"]
+  body = pieces[each(0..11)] + pieces[each(0..11)] + pieces[each(0..11)]
+  for byte in u8('@')..=u8('~') {
+    _ = fed("␛[{body}{Char(byte)}") catch _ { continue }
+    expect is_spelled_right(body, Char(byte))
+  }
+}
