@@ -28,6 +28,7 @@
 13. No frame shows half of a synchronized update.
 14. Inserting or deleting changes no other row, and doesn't move the cursor.
 15. A character that slides keeps its text, its style and its write.
+16. A sequence is only played if it's spelled as a terminal would accept it.
 
 ## Other rules that a user would notice
 - Control characters count as cursor moves, and each stretch of text between them is a write of its
@@ -105,6 +106,7 @@
   hide the cursor. Skipping never lets a control character through.
 - Double and curly underlines are underlines. A color that's cut short or has a number over 255 does
   nothing, and an empty number in one is 0.
+- A number or a marker after an intermediate byte breaks a sequence off, so CSI $?p is never skipped.
 - A move, an erasure, an insertion or a deletion ignores any extra numbers. CSI J and K can't be played
   with a number that xterm doesn't define.
 - A title or another string can hold backspace to carriage return, as ECMA-48 says, and any other control

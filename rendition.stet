@@ -11,6 +11,10 @@ fn style_actions(text: [u8]) -> List<Action>? {
   while next < parameters.size {
     parameter = parameters[next]
     next += 1
+
+    // Only an underline or a color has parts, so any other colon is a slip for a semicolon.
+    if parameter.size > 1 and parameter[0] is not (4 | 38 | 48 | 58) { return none }
+
     match parameter[0] {
       0 => actions.push(:set_style(Style {}))
       // Showing hidden text would let a test find what nobody could see.

@@ -28,6 +28,10 @@ pub fn actions_of(sequence: [u8]) -> List<Action>? {
 fn actions_of_csi(body: [u8]) -> List<Action>? {
   start = if body[0] is '<'..='?' { 1 } else { 0 }
   end = body.skip(start, digits_and_separators)
+
+  // A marker only counts if it's first, and "25?h" would otherwise have that name too.
+  if body[end] is '<'..='?' { return none }
+
   name = concat([body[..start], body[end..]]).utf8_lossy()
   parameters = body[start..end]
   if name == "m" { return style_actions(parameters) }
