@@ -1,0 +1,48 @@
+// Searching across the edge where a line wrapped.
+
+import inspector { RawOptions, Recording, standard_width }
+import ./timed { raw }
+
+// Feeds a chunk at 500ms, to a screen of 10 columns whose first two rows are joined.
+fn rewritten(chunk: Str, options: RawOptions = RawOptions {}) -> Recording {
+  var recording = Recording.new(10, 3, standard_width, options)
+  recording.feed(0ms, "abcdefghijkl")
+  recording.feed(500ms, raw(chunk))
+  recording
+}
+
+test "a full row that's ended by a newline no longer joins the next" {
+  recording = rewritten("␛[H0123456789\r\nxy")
+  recording.screen.check(:screen, :reads("0123456789\nxy"))
+  recording.screen.check(:screen, :contains("9\nxy"))
+  recording.screen.check(:screen, :lacks("9x"))
+  recording.screen_at(100ms).check(:screen, :contains("jkl"))
+}
+
+test "a newline from a pipe parts the rows too" {
+  recording = rewritten("␛[H0123456789\nxy", RawOptions { from_pipe: true })
+  recording.screen.check(:screen, :lacks("9x"))
+}
+
+test "other writing over a joined row leaves it joined" {
+  rewritten("␛[H0123456789xy").screen.check(:screen, :contains("9x"))
+  rewritten("␛[1;10HJ").screen.check(:screen, :contains("Jkl"))
+}
+
+fn stays_joined(chunk: Str) -> Bool { rewritten(chunk).screen.meets(:screen, :contains("jkl")) }
+
+test stays_joined {
+  "␛[1;10Hj\n"          => false
+  "␛[1;10Hj␛[m\r\n"     => false
+  "␛[1;10Hj\r\r\n"      => false
+  "␛[1;10Hj␛7\t\r\n"    => false
+  "␛[1;10Hj\r␛[X\n"     => false
+  "␛[1;10Hj\r"          => true
+  "␛[1;10Hj\ra\n"       => true
+  "␛[1;10Hj␛[D\n"       => true
+  "␛[1;10Hj␛[E"         => true
+  "␛[1;10Hj␛[B␛[A\r\n"  => true
+  "␛[1;10H\n"           => true
+  "␛[Habcdefghi\r\n"    => true
+  "␛[Habcdefghijkl\r\n" => true
+}
