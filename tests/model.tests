@@ -79,8 +79,11 @@ type Model {
   column: Int = 0,
   saved: (Int, Int) = (0, 0),
   look: Look = :plain,
-  // The lines that text ran off the end of, and whose ends haven't been erased since.
+  // The lines that text ran off the end of, and that haven't been ended or had their ends erased
+  // since.
   overflowed: Set<Int> = Set(),
+  // The moves since the last character, if that filled its row's last cell.
+  moves_since_full: List<Move>? = none,
   // The line that the cursor last jumped to.
   jumped_to: Int = 0,
   // The lowest line that the cursor has reached.
@@ -168,6 +171,7 @@ fn Model.put(edit self, letter: Letter, is_of_bar: Bool) {
   }
 
   @column += letter.width
+  @moves_since_full = if @column == @columns { List<Move>() } else { none }
 }
 
 fn Model.add_accent(edit self) {
@@ -202,6 +206,15 @@ fn Model.go_to(edit self, row: Int, column: Int) {
 }
 
 fn Model.move(edit self, move: Move) {
+  if edit @moves_since_full is some(moves) {
+    if move is :new_line | :line_feed and moves.all(earlier => earlier == :to_column(0)) {
+      _ = @overflowed.swap_remove(@line)
+    }
+
+    is_idle = move is :save or (move is :tab and @column == @columns)
+    if not is_idle { moves.push(move) }
+  }
+
   (row, column) = @cursor()
   match move {
     :to(position) => @go_to(position.row, position.column)
@@ -326,7 +339,7 @@ fn play(
       }
       :go_to(row, column) => {
         recording.move(time, :to(Position { row, column }))
-        model.go_to(row, column)
+        model.move(:to(Position { row, column }))
       }
       :move(move) => {
         recording.move(time, move)
@@ -411,6 +424,22 @@ fn Model.text(self, line: Int, start: Int, end: Int) -> Text {
   }
 
   text
+}
+
+// A search finds a full row and the next, with no newline between them, just if they're joined.
+fn compare_joins(recording: Recording, frames: [Model]) {
+  for index, model in frames {
+    shown = recording.screen_at(index * 1ms)
+    for top in 0..model.rows - 1 {
+      line = model.top + top
+      upper = model.text(line, 0, model.columns)
+      lower = model.text(line + 1, 0, model.columns).trim_end_chars(" ")
+      if model.is_blank(Place { line, column: model.columns - 1 }) or lower.is_empty() { continue }
+
+      both = Box { top, left: 0, rows: 2, columns: model.columns }
+      expect shown.meets(:box(both), :contains(upper + lower)) == model.overflowed.has(line)
+    }
+  }
 }
 
 // A leftover, with the numbers of its writes.
@@ -770,6 +799,7 @@ fn compare_flickers(recording: Recording, frames: [Model], limit: Int) {
 fn compare(columns: Int, rows: Int, commands: [Command], limit: Int) {
   (recording, frames) = play(columns, rows, commands)
   compare_cells(recording, frames)
+  compare_joins(recording, frames)
   compare_leftovers(recording, frames)
   check_no_tail_is_missed(recording, frames, limit)
   compare_stale_tails(recording, frames, limit)
@@ -831,6 +861,28 @@ test "whatever comes between a wrap and more text, the line begins where the mod
   second = choices[each(0..9)]
   ending: List<Command> = [:write([:b]), :go_to(each(0, 1), 0), :write([:sun])]
   compare(3, 4, [Command.write([:a, :b, :a, :b]), first, second] + ending, 2)
+}
+
+test "whatever follows a full row that's written again, it's joined if the model says so" {
+  choices: List<Command> = [
+    :carriage_return,
+    :new_line,
+    :move(:line_feed),
+    :move(:down(1)),
+    :move(:save),
+    :tab,
+    :backspace,
+    :erase(:cells(1)),
+    :insert(1),
+    :write([:accent]),
+    :write([:b]),
+  ]
+
+  texts: List<List<Letter>> = [[:b, :b], [:b, :b, :b], [:b, :sun]]
+  var commands: List<Command> = [:write([:a, :a, :a, :a]), :go_to(0, 0), :write(texts[each(0..3)])]
+  for _ in 0..3 { commands.push(choices[each(0..11)]) }
+  (recording, frames) = play(3, 3, commands)
+  compare_joins(recording, frames)
 }
 
 fn any_command(edit rng: random.Rng) -> Command {
