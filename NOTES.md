@@ -64,9 +64,8 @@
 - Moves stop at the edges, and only a newline, a line feed or a wrap scrolls. The move `:save` keeps
   just the cursor's position, and restoring it with nothing saved goes to the top left.
 - Erased cells have no style. The scrollback has no limit, and is never erased.
-- `:contains` and `:lacks` see across a wrap if the region has whole rows. The rows stay joined until
-  the first one's end is erased or any of its cells is deleted, even if they're written over or have
-  cells inserted.
+- For a newline to part a full row from the next, any number of returns may come before it, and so may
+  erasures, insertions, saving the cursor, or a tab that can't move it. More text may not.
 - `:styled` isn't met by a region with nothing visible in it.
 - Text that's overwritten within its own frame has vanished after no time. A write is reported once,
   at its first loss. A new style or an added accent doesn't make a character vanish.

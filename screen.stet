@@ -62,6 +62,8 @@ pub type Screen {
   // After the last column is written, the cursor waits on it. Only more text takes it to the next
   // row.
   is_wrap_pending: Bool = false,
+  // Whether the last character filled its row, and only returns have moved the cursor since.
+  has_filled_row: Bool = false,
   // Where the line that's being written began, if it has wrapped onto the cursor's row.
   wrapped_from: Place? = none,
   saved_cursor: Position = Position { row: 0, column: 0 },
@@ -256,6 +258,7 @@ fn Screen.print(edit self, char: Char, width: Int, write: Size, is_of_bar: Bool)
   glyph = Glyph { char, style: @style, write, is_of_bar, row_start, wrapped_from: @wrapped_from }
   @lines[line].put(@cursor.column, glyph, width == 2)
   @is_wrap_pending = @cursor.column + width == @columns
+  @has_filled_row = @is_wrap_pending
   @cursor.column = min(@cursor.column + width, @columns - 1)
 }
 
@@ -282,6 +285,13 @@ internal fn Screen.move(edit self, move: Move) {
   claim keeps_cells(old @lines, @lines)
   claim @wrapped_from
     == if carries_on(move, old @cursor, old @saved_cursor) { old @wrapped_from } else { none }
+
+  // A full row that a newline ends is a whole line, even if the text that it replaced had wrapped.
+  line = @cursor_line()
+  if @has_filled_row and move is :new_line | :line_feed { @lines[line].wrap_column = none }
+
+  is_idle = move is :save or (move is :tab and @is_wrap_pending)
+  if not is_idle and move is not :to_column(0) { @has_filled_row = false }
 
   Position { row, column } = @cursor
   match move {
