@@ -33,6 +33,44 @@ fn finds_a_summary_quickly() -> Bool {
   max(forty, all) <= one * 3 + 1s
 }
 
+fn time_to_ask(recording: Recording, region: Region, expected: Expectation) -> Duration {
+  began = Clock.monotonic()
+  _ = recording.periods(region, expected)
+  Clock.monotonic() - began
+}
+
+// Whatever is asked of a log, it should take about as long as looking for one missing letter.
+fn answers_all_quickly(name: Str, lines: [Text]) -> Bool {
+  recording = logged(lines)
+  last_half = lines[lines.size / 2..].join("\n")
+  expectations: List<Expectation> = [
+    :contains(last_half),
+    :lacks(last_half + "\n?"),
+    :reads(lines.join("\n")),
+  ]
+
+  for region in [Region.everything, :scrollback, :screen] {
+    short = time_to_ask(recording, region, :contains("?"))
+    for expected in expectations {
+      long = time_to_ask(recording, region, expected)
+      Console.print("{name}, in {region}: {short} for a letter, and {long} for a long text")
+      if long > short * 3 + 500ms { return false }
+    }
+  }
+
+  true
+}
+
 fn main() -> u8 {
+  logs = [
+    ("numbered lines", List.filled_by(4_000, index => "{index} {"x".repeat(30)}")),
+    ("the same line", List.filled_by(4_000, _ => "x".repeat(30))),
+    ("wrapped lines", List.filled_by(2_000, index => "{index} {"x".repeat(90)}")),
+  ]
+
+  for (name, lines) in logs {
+    if not answers_all_quickly(name, lines) { return 1 }
+  }
+
   if finds_a_summary_quickly() { 0 } else { 1 }
 }
