@@ -73,6 +73,10 @@ pub fn Screen.text(self, region: Region = :screen) -> Text {
 }
 
 fn Screen.text_within(self, bounds: Bounds, marks: Marks) -> Text {
+  @rows_within(bounds, marks).join("\n")
+}
+
+fn Screen.rows_within(self, bounds: Bounds, marks: Marks) -> List<Text> {
   Bounds { first_line, end_line, first_column, end_column } = bounds
   var rows = List<Text>()
   for line in @lines[first_line..end_line] {
@@ -80,7 +84,7 @@ fn Screen.text_within(self, bounds: Bounds, marks: Marks) -> Text {
   }
 
   while rows.last() == "" { _ = rows.pop() }
-  rows.join("\n")
+  rows
 }
 
 pub fn Screen.meets(self, region: Region, expected: Expectation) -> Bool {
@@ -103,31 +107,12 @@ pub fn Screen.check(self, region: Region, expected: Expectation) fails Mismatch 
 }
 
 fn Screen.contains(self, bounds: Bounds, text: Str) -> Bool {
-  marks = marks_to_compare(text)
-  @unwrapped_text(bounds, marks).contains(text) or @text_within(bounds, marks).contains(text)
+  var search = Search.new(text)
+  search.read(self, bounds)
 }
 
 fn marks_to_compare(expected: Str) -> Marks {
   if expected.chars.any(unicode.is_default_ignorable) { :every_mark } else { :accents_only }
-}
-
-// Returns a region as it was written, with the spaces that end its rows and no break where it
-// wrapped.
-fn Screen.unwrapped_text(self, bounds: Bounds, marks: Marks) -> Text {
-  Bounds { first_line, end_line, first_column, end_column } = bounds
-  has_whole_rows = first_column == 0 and end_column == @columns
-  var text = ""
-  for number in first_line..end_line {
-    line = @lines[number]
-    if has_whole_rows and line.wrap_column is some(column) {
-      text.add(line.text_before_wrap(column, marks))
-    } else {
-      text.add(line.text(first_column, end_column, marks))
-      if number + 1 < end_line { text.push('\n') }
-    }
-  }
-
-  text
 }
 
 // Returns each style that can be seen in a region, once.

@@ -1,6 +1,6 @@
 // The virtual screen: its cells, cursor and scrollback, and the writes that produced them.
 
-part beginnings, leftovers, lookout, regions, slides
+part beginnings, leftovers, lookout, regions, search, slides
 
 import unicode
 import ./line { Cell, Glyph, Line, Marks, Place, Slide }
