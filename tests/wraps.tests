@@ -1,7 +1,7 @@
 // Searching across the edge where a line wrapped.
 
-import inspector { RawOptions, Recording, standard_width }
-import ./timed { raw }
+import inspector { Period, RawOptions, Recording, standard_width }
+import ./timed { fed, raw }
 
 // Feeds a chunk at 500ms, to a screen of 10 columns whose first two rows are joined.
 fn rewritten(chunk: Str, options: RawOptions = RawOptions {}) -> Recording {
@@ -45,4 +45,32 @@ test stays_joined {
   "␛[1;10H\n"           => true
   "␛[Habcdefghi\r\n"    => true
   "␛[Habcdefghijkl\r\n" => true
+}
+
+test "spaces at the end of a wrapped line don't defeat a search" {
+  recording = fed("0123456789abcdefghijKL{" ".repeat(each(0, 2, 18, 40))}\r\nnext")
+  expect recording.screen.meets(:everything, :contains("jKL\nnext"))
+  expect not recording.screen.meets(:everything, :lacks("jKL\nnext"))
+  expect recording.periods(:everything, :contains("jKL\nnext"))
+    == [Period { from: 0s, until: none }]
+}
+
+test "spaces inside a wrapped line count, even at the edge" {
+  shown = fed("0123456789abcdefghi KL  \r\nnext").screen
+  shown.check(:screen, :contains("i KL\nnext"))
+  shown.check(:screen, :lacks("iKL"))
+}
+
+fn is_found(text: Str) -> Bool {
+  fed("0123456789abcdefghijKL  \r\n$ ").screen.meets(:screen, :contains(text))
+}
+
+test is_found {
+  "jKL\n$"    => true
+  "jKL\n$ "   => true
+  "jKL \n$"   => true
+  "jKL  \n$ " => true
+  "jKL   \n$" => false
+  "jKL\n$  "  => false
+  "jK\n$"     => false
 }
