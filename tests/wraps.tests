@@ -1,6 +1,7 @@
 // Searching across the edge where a line wrapped.
 
 import inspector { Period, RawOptions, Recording, standard_width }
+import random
 import ./timed { fed, raw }
 
 // Feeds a chunk at 500ms, to a screen of 10 columns whose first two rows are joined.
@@ -73,4 +74,66 @@ test is_found {
   "jKL   \n$" => false
   "jKL\n$  "  => false
   "jK\n$"     => false
+}
+
+// Returns some lines with newlines between them, in each way of leaving out spaces at their ends.
+fn readings(lines: [Text]) -> List<Text> {
+  line = lines[0]
+  rests: List<Text> = if lines.size == 1 {
+    [""]
+  } else {
+    readings(lines[1..]).map(rest => "\n{rest}")
+  }
+
+  var found = List<Text>()
+  for size in line.trim_end_chars(" ").size..=line.size {
+    found.extend(rests.map(rest => line[..size] + rest))
+  }
+
+  found
+}
+
+// Prints each line in a frame of its own.
+fn printed(columns: Int, lines: [Text]) -> Recording {
+  var recording = Recording.new(columns, 2, standard_width)
+  for index, line in lines {
+    recording.write(index * 1ms, if index == 0 { line } else { "\n{line}" })
+  }
+
+  recording
+}
+
+fn any_line(edit rng: random.Rng) -> Text {
+  List.filled_by(rng.below(6), _ => Text(["a", "b", " "][rng.below(3)])).join("")
+    + " ".repeat(rng.below(8))
+}
+
+test "any part of what was printed is found, however its lines were padded" (seed: u64) {
+  var rng = random.new(seed)
+  lines = List.filled_by(4, _ => any_line(edit rng))
+  choices = readings(lines)
+  recording = printed(1 + rng.below(4), lines)
+  for _ in 0..20 {
+    all = choices[rng.below(choices.size)]
+    start = rng.below(all.size)
+    wanted = all[start..].first_bytes(rng.below(20))
+    recording.screen.check(:everything, :contains(wanted))
+    expect recording.periods(:everything, :contains(wanted)).last()
+      is some(Period { until: none, .. })
+  }
+}
+
+test "no text is found but what was printed, less some spaces at the ends of lines" {
+  texts = ["", " ", "a", "a ", " a", "a  ", "a a"]
+  lines = List.filled_by(3, _ => Text(texts[each(0..7)]))
+  shown = printed(4, lines).screen
+  choices = readings(lines)
+  for first in texts {
+    for second in texts {
+      for wanted in ["{first}\n{second}", "a\n{first}\n{second}"] {
+        expect shown.meets(:everything, :contains(wanted))
+          == choices.any(reading => reading.contains(wanted))
+      }
+    }
+  }
 }
