@@ -29,6 +29,7 @@
 14. Inserting or deleting changes no other row, and doesn't move the cursor.
 15. A character that slides keeps its text, its style and its write.
 16. A sequence is only played if it's spelled as a terminal would accept it.
+17. Plain spaces at the end of a wrapped line never defeat a search across its wrap.
 
 ## Other rules that a user would notice
 - Control characters count as cursor moves, and each stretch of text between them is a write of its
@@ -64,6 +65,7 @@
 - Moves stop at the edges, and only a newline, a line feed or a wrap scrolls. The move `:save` keeps
   just the cursor's position, and restoring it with nothing saved goes to the top left.
 - Erased cells have no style. The scrollback has no limit, and is never erased.
+- A search may leave out the spaces at the end of a line in any style, just as `text` does.
 - For a newline to part a full row from the next, any number of returns may come before it, and so may
   erasures, insertions, saving the cursor, or a tab that can't move it. More text may not.
 - `:styled` isn't met by a region with nothing visible in it.

@@ -77,7 +77,21 @@ fn Search.is_in(self, lines: [Text], start: Size, searched: Size) -> Bool {
 // Whether the text begins in the first of some lines, and has a piece in each.
 fn Search.spans(self, lines: [Text]) -> Bool {
   last = lines.size - 1
-  lines[last].starts_with(@pieces[last])
-    and lines[0].ends_with(@pieces[0])
-    and lines[1..last] == @pieces[1..last]
+  if not lines[last].starts_with(@pieces[last]) { return false }
+
+  for index in 0..last {
+    before = text_before(@pieces[index], lines[index]) else return false
+    if index > 0 and not before.is_empty() { return false }
+  }
+
+  true
+}
+
+// Returns what comes before a piece, if a line ends with it. Nobody can see how many spaces end a
+// line, so the piece may leave some out.
+fn text_before(piece: Str, line: Str) -> Str? {
+  bare_piece = piece.trim_end_chars(" ")
+  bare_line = line.trim_end_chars(" ")
+  if piece.size - bare_piece.size > line.size - bare_line.size { return none }
+  bare_line.strip_suffix(bare_piece)
 }
