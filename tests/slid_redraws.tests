@@ -1,6 +1,7 @@
 // Vanished text on a row that's drawn again in a frame where it slides.
 
-import inspector { Recording }
+import inspector { Place, Recording, standard_width }
+import random
 import ./timed { fed, raw }
 
 // Feeds some chunks at 0ms and then at some later times. A bar divides each from the next.
@@ -74,4 +75,86 @@ test lost_later {
   "ok|\r␛[Klog\r\nok\r␛[@ ok\r␛[K" => ""
   // A log line that shares a letter with the status doesn't take its age away.
   "ok|\r␛[@ out\r\n ok|\r␛[K"      => ""
+}
+
+type Edit =
+  | write(Size, Text)
+  | erase(Size, Size)
+  | insert(Size, Size)
+  | delete(Size, Size)
+  // This erases the row, prints a line of a log there and goes on to the next.
+  | log
+  | next_frame
+  // This writes the row's text over itself, perhaps after erasing it.
+  | redraw(Bool)
+
+const columns = 6
+
+// Returns some edits of one row, of which at least one makes it slide.
+fn any_edits(edit rng: random.Rng, longest_write: Int, has_redraws: Bool) -> List<Edit> {
+  var edits = List<Edit>()
+  count = 1 + rng.below(8)
+  surely_slides = rng.below(count)
+  for index in 0..=count {
+    if has_redraws and rng.below(3) == 0 { edits.push(:redraw(rng.below(4) == 0)) }
+    if index == count { break }
+
+    column = rng.below(columns)
+    size = 1 + rng.below(min(longest_write, columns - column))
+    edits.push(match rng.below(if index == surely_slides { 2 } else { 8 }) {
+      0 => :insert(column / 2, 1 + rng.below(2))
+      1 => :delete(column / 2, 1 + rng.below(2))
+      2 => :erase(column, 1 + rng.below(3))
+      else =>
+        :write(column, List.filled_by(size, _ => Text(["a", "a", "b"][rng.below(3)])).join(""))
+    })
+  }
+
+  edits
+}
+
+// Returns where and when each loss was, if no write has more than a given number of letters.
+fn losses_after(edits: [Edit], longest_write: Int) -> List<(Place, Duration, Duration)> {
+  var recording = Recording.new(columns, 1, standard_width), time = 0ms
+  for step in edits {
+    match step {
+      :write(column, text) => recording.feed(time, raw("␛[{column + 1}G{text}"))
+      :erase(column, count) => recording.feed(time, raw("␛[{column + 1}G␛[{count}X"))
+      :insert(column, count) => recording.feed(time, raw("␛[{column + 1}G␛[{count}@"))
+      :delete(column, count) => recording.feed(time, raw("␛[{column + 1}G␛[{count}P"))
+      :log => recording.feed(time, raw("\r␛[K#\r\n"))
+      :next_frame => time += 20ms
+      :redraw(is_erased) => {
+        text = recording.screen.text()
+        recording.feed(time, raw(if is_erased { "\r␛[K" } else { "\r" }))
+        for letters in text.bytes.chunks(longest_write) { recording.feed(time, letters) }
+      }
+    }
+  }
+
+  recording.vanished(1h).map(loss => (loss.place, loss.appeared, loss.vanished)).sorted()
+}
+
+// A write is only reported once, so a redraw in one write changes which of the later losses are
+// listed. It's only tried in the last frame, and the others are drawn a letter at a time.
+test "drawing a row again in a frame where it slides neither hides a loss nor invents one" (
+  seed: u64,
+) {
+  var rng = random.new(seed)
+  for _ in 0..40 {
+    longest_write = [1, columns][rng.below(2)]
+    var edits = List<Edit>()
+    for frames_left in reverse 0..4 {
+      has_redraws = longest_write == 1 or frames_left == 0
+      edits.extend(any_edits(edit rng, longest_write, has_redraws))
+      if rng.below(4) == 0 {
+        edits.extend([Edit.log] + any_edits(edit rng, longest_write, has_redraws))
+      }
+
+      edits.push(:next_frame)
+    }
+
+    expect losses_after(edits, longest_write)
+      == losses_after(edits.filter(step => step is not :redraw(_)), longest_write)
+  }
 }
