@@ -1,10 +1,9 @@
 # Notes
 
 ## Open questions about the spec
-1. Has a deleted character vanished if the same letter slides into its cell, as when "hello" becomes
-   "helo"? For now it has, since the letter that slid there is other text.
-2. Where does a line begin once its first character has been deleted or pushed off? For now it's in the
-   cell where that was lost: the cursor's, or the row's last. Writing over that cell makes a leftover.
+1. Should a status keep its age below a log line that has the same text, if that row slid in the frame?
+   The log line is then the row's text over itself, so rules 8 and 18 clash. For now rule 8 wins: it
+   keeps its age, as on any other row.
 
 ## Rules that must always hold
 1. Every visible character traces to exactly one write, and that write really contained it.
@@ -30,6 +29,7 @@
 15. A character that slides keeps its text, its style and its write.
 16. A sequence is only played if it's spelled as a terminal would accept it.
 17. Plain spaces at the end of a wrapped line never defeat a search across its wrap.
+18. Writing a row's text over itself, in a frame where it slides, neither hides a loss nor invents one.
 
 ## Other rules that a user would notice
 - Control characters count as cursor moves, and each stretch of text between them is a write of its
@@ -88,6 +88,10 @@
   left of them at the age that was asked for, along with any older stale text that they adjoin.
 - A wide character goes whole if cells are inserted between its halves, or if either half is deleted
   or pushed off.
+- A deleted character has vanished even if the same letter slides into its cell, as when "hello" becomes
+  "helo".
+- Once a line's first character is deleted or pushed off, the line begins in the cell where that was
+  lost: the cursor's, or the row's last. Writing over that cell makes a leftover.
 - A line's beginning slides with its cell, even for the rows that it wrapped onto. So text that's
   inserted in front of it replaces nothing, and sliding neither makes nor ends a leftover.
 - A stale character keeps its age and its tail as it slides. A tail's place is where it stood at the age
@@ -95,6 +99,12 @@
 - A character that slides and is removed in one frame can be drawn again in either column: the one that
   it was last seen or written in, or the one that it had slid to. If it isn't, it's reported in the first.
   What's drawn again may slide on.
+- In a frame where a row slides, a letter that's drawn in the cell that it was last taken from is that same
+  character. If it's then lost, the write that's reported is the one that the frame began with, or else the
+  first to draw it.
+- Such a letter stands for no other character of its row, unless the row has been put back as it was.
+  So after an "l" of "hello" is deleted, writing "hello" in that frame loses nothing. But writing "hel" and
+  then "lo" loses the "l", since "hel" only put text over itself.
 - A gap stays in its column when the row slides. Text from an earlier frame that slides into it ends it
   without a flicker.
 - ESC 7 and `:save` share one saved position. ESC 8 restores the style that ESC 7 last saved, or the

@@ -3,6 +3,8 @@
 // as far above the end of the output as it was, as a status line under a log is. Text that
 // slides along its row takes its place with it.
 
+part trails
+
 import ./gaps { Gap, Gaps }
 import ./inspector { Recording }
 import ./line { Glyph, Line, Place, Slide }
@@ -23,19 +25,18 @@ pub fn Progress.of(screen: Screen) -> Progress {
   Progress { output_end: screen.output_end, next_write: screen.writes.size }
 }
 
+// Where the frame that's being played has slid a character to, and when it erased it or wrote over
+// it. If a repeat has then brought it back, `back_in` is the column in which that ends the frame.
+data Course { column: Size, removed: Progress? = none, back_in: Size? = none }
+
 // A visible character, and since when its place has shown it, whichever writes drew it there.
-// `column` is where the frame that's being played has slid it to, and `removed` says when that
-// frame erased it or wrote over it.
-data Sighting { glyph: Glyph, since: Duration, column: Size, removed: Progress? = none }
+data Sighting { glyph: Glyph, since: Duration, course: Course }
 
 // A character that no frame has shown yet, and where the output ended after its write.
-data Drawing {
-  place: Place,
-  glyph: Glyph,
-  output_end: Size,
-  column: Size,
-  removed: Progress? = none,
-}
+data Drawing { place: Place, glyph: Glyph, output_end: Size, course: Course }
+
+// The column that a drawing ended in, and the line that it was drawn on if it was a repeat.
+data Ending { column: Size, repeated_on: Size? }
 
 // What a person remembers of a cell. If it has gone blank, that's what it had and when that went.
 type Memory = nothing | showing(Sighting) | blanked(Glyph, Duration)
@@ -63,9 +64,10 @@ pub type Watcher {
   drawn: List<Drawing> = [],
   // The indexes of those that haven't been removed, by their line.
   standing: Map<Size, List<Size>> = Map(),
-  // For a place in which this frame drew characters that then slid, the columns that they ended in,
-  // each with the last write that it came from.
-  slid_on: Map<Place, Map<Size, Size>> = Map(),
+  trails: Trails = Trails {},
+  // For a place in which this frame drew characters on a row that slid, where they ended, each with
+  // the last write that it came from.
+  slid_on: Map<Place, Map<Ending, Size>> = Map(),
   // The places to which this frame has moved characters, and since when those have been on show.
   arrivals: Map<Place, Duration> = Map(),
   // The first loss of each write, by its number.
@@ -94,6 +96,7 @@ pub fn Watcher.see_removals(edit self, screen: Screen, touched: Bounds, before: 
 
   claim @end_line() == (old self).end_line()
 
+  by_write: Size? = if screen.writes.size > before.next_write { before.next_write } else { none }
   for line in touched.first_line..touched.end_line {
     row = screen.lines[line]
     if edit @seen.get(line - @first_line) is some(seen) {
@@ -102,9 +105,12 @@ pub fn Watcher.see_removals(edit self, screen: Screen, touched: Bounds, before: 
       end = if row.has_slid { seen.size } else { min(touched.end_column, seen.size) }
       for column in first..end {
         if edit seen[column] is :showing(sighting)
-            and sighting.removed is none
-            and not stands(row, sighting.column, sighting.glyph) {
-          sighting.removed = before
+            and sighting.course.removed is none
+            and not stands(row, sighting.course.column, sighting.glyph) {
+          sighting.course.removed = before
+          if @has_slides {
+            @trails.see(Place { line, column }, sighting.glyph, sighting.course, by_write)
+          }
         }
       }
     }
@@ -112,8 +118,14 @@ pub fn Watcher.see_removals(edit self, screen: Screen, touched: Bounds, before: 
     edit standing = @standing.get(line) else continue
     standing.retain(index => {
       edit drawing = @drawn[index]
-      if not stands(row, drawing.column, drawing.glyph) { drawing.removed = before }
-      drawing.removed is none
+      if stands(row, drawing.course.column, drawing.glyph) { return true }
+
+      drawing.course.removed = before
+      if @has_slides {
+        @trails.see(drawing.place, drawing.glyph, drawing.course, by_write)
+      }
+
+      false
     })
   }
 }
@@ -127,10 +139,12 @@ pub fn Watcher.see_slide(edit self, screen: Screen, slide: Slide) {
   claim @end_line() == (old self).end_line()
 
   line = screen.cursor_line()
+  if slide.offset() != 0 { @trails.slid_lines.add(line) }
   if edit @seen.get(line - @first_line) is some(seen) {
-    for edit memory in seen {
-      if edit memory is :showing(sighting) and sighting.removed is none {
-        sighting.removed = carry(edit sighting.column, sighting.glyph, screen, slide)
+    for column, edit memory in seen {
+      if edit memory is :showing(sighting) and sighting.course.removed is none {
+        sighting.course.carry(sighting.glyph, screen, slide)
+        @trails.see(Place { line, column }, sighting.glyph, sighting.course)
       }
     }
   }
@@ -138,20 +152,20 @@ pub fn Watcher.see_slide(edit self, screen: Screen, slide: Slide) {
   edit standing = @standing.get(line) else return
   standing.retain(index => {
     edit drawing = @drawn[index]
-    drawing.removed = carry(edit drawing.column, drawing.glyph, screen, slide)
-    drawing.removed is none
+    drawing.course.carry(drawing.glyph, screen, slide)
+    @trails.see(drawing.place, drawing.glyph, drawing.course)
+    drawing.course.removed is none
   })
 }
 
-// Takes a character's column along with a slide, or else returns when the slide removed it.
-fn carry(edit column: Size, glyph: Glyph, screen: Screen, slide: Slide) -> Progress? {
-  if slide.new_column(column, screen.cursor.column) is some(target)
+// Takes a character along with a slide, unless the slide removed it.
+fn Course.carry(edit self, glyph: Glyph, screen: Screen, slide: Slide) {
+  if slide.new_column(@column, screen.cursor.column) is some(target)
       and stands(screen.lines[screen.cursor_line()], target, glyph) {
-    column = target
-    return none
+    @column = target
+  } else {
+    @removed = Progress.of(screen)
   }
-
-  Progress.of(screen)
 }
 
 // Notes what the screen's latest write drew, since it may be gone by the end of the frame.
@@ -169,7 +183,12 @@ pub fn Watcher.see_write(edit self, screen: Screen, touched: Bounds, step: Proof
       if glyph.write == screen.writes.size - 1 and (@has_slides or glyph.is_visible()) {
         standing.push(@drawn.size)
         place = Place { line, column }
-        @drawn.push(Drawing { place, glyph, output_end: screen.output_end, column })
+        @drawn.push(Drawing {
+          place,
+          glyph,
+          output_end: screen.output_end,
+          course: Course { column },
+        })
       }
     }
   }
@@ -189,7 +208,7 @@ pub fn Watcher.see_frame(edit self, time: Duration, screen: Screen) {
   if @has_slides { @trace_slides(screen, drawn) }
   for drawing in drawn {
     if @has_dropped(screen, drawing) {
-      sighting = Sighting { glyph: drawing.glyph, since: time, column: drawing.column }
+      sighting = Sighting { glyph: drawing.glyph, since: time, course: drawing.course }
       @lose(screen, drawing.place, sighting, time)
     }
   }
@@ -209,6 +228,7 @@ pub fn Watcher.see_frame(edit self, time: Duration, screen: Screen) {
   }
 
   @arrivals.clear()
+  @trails.clear()
   @last_frame = proof_only(time)
   @progress = Progress.of(screen)
   while @first_line < screen.scrollback_size() {
@@ -217,44 +237,56 @@ pub fn Watcher.see_frame(edit self, time: Duration, screen: Screen) {
   }
 }
 
-// Fills in `slid_on`. A character may slide, be drawn again and slide again, so the last come
-// first.
+// Fills in `trails` and `slid_on`. A character may slide, be drawn again and slide again, so the
+// last come first.
 fn Watcher.trace_slides(edit self, screen: Screen, drawn: [Drawing]) {
   @slid_on.clear()
-  for drawing in reverse drawn {
-    if drawing.column == drawing.place.column { continue }
+  if @trails.slid_lines.is_empty() { return }
 
-    ends: List<Place> = if drawing.removed is some(removed) {
-      @later_places(screen, drawing, removed)
+  @trails.join(drawn)
+  for drawing in reverse drawn {
+    if not @has_slid(drawing.place.line) or @trails.is_echo(drawing) { continue }
+
+    ends: List<Place> = if drawing.course.removed is none {
+      [Place { line: drawing.place.line, column: drawing.course.column }]
     } else {
-      [Place { line: drawing.place.line, column: drawing.column }]
+      @later_places(screen, drawing)
     }
 
+    repeated_on: Size? = if @trails.is_repeat(drawing) { drawing.place.line } else { none }
     for Place { line, column } in ends {
-      edit columns = @slid_on.get_or_insert(Place { line, column: drawing.place.column }, Map())
-      if not columns.has(column) { columns[column] = drawing.glyph.write }
+      edit endings = @slid_on.get_or_insert(Place { line, column: drawing.place.column }, Map())
+      _ = endings.get_or_insert(Ending { column, repeated_on }, drawing.glyph.write)
     }
   }
 }
 
+// Whether a line has slid in this frame.
+fn Watcher.has_slid(self, line: Size) -> Bool { @trails.slid_lines.has(line) }
+
 // Whether a frame drew a new character, and ended without it. One that was only drawn again has the
 // age of the one before it, which `see_line` judges.
 fn Watcher.has_dropped(self, screen: Screen, drawing: Drawing) -> Bool {
-  Drawing { place, glyph, .. } = drawing
-  removed = drawing.removed else return false
-  if not glyph.is_visible() { return false }
-  if holds(screen.lines[place.line], place.column, glyph, removed.next_write) { return false }
+  Drawing { place, glyph, course, .. } = drawing
+  if course.removed is none or not glyph.is_visible() or @trails.is_repeat(drawing) { return false }
+
+  removed = @trails.course(place, glyph, course).removed else panic("it has been removed")
+  if not @has_slid(place.line)
+      and holds(screen.lines[place.line], place.column, glyph, removed.next_write) {
+    return false
+  }
 
   // A write is only reported once, so this spares the rest of its characters the search below.
   if @limit <= 0s or @losses.has(glyph.write) { return false }
 
-  if @has_removed(screen, glyph, place, (_, _) => true) { return false }
-  if not @later_places(screen, drawing, removed).is_empty() { return false }
+  if @has_removed(screen, glyph, place, place.line, (_, _) => true) { return false }
+  if not @later_places(screen, drawing).is_empty() { return false }
 
   for end in drawing.output_end..=min(removed.output_end, place.line + @progress.output_end) {
     // It's new text if it was printed below a copy that was left standing.
-    if @has_removed(screen, glyph, shifted(place, end, @progress.output_end), (origin, before) => {
-      before.removed is some(made_way)
+    above = shifted(place, end, @progress.output_end)
+    if @has_removed(screen, glyph, above, place.line, (origin, before) => {
+      before.course.removed is some(made_way)
         and (made_way.next_write <= glyph.write
           or not @new_places(screen, origin, before).is_empty())
     }) {
@@ -265,13 +297,15 @@ fn Watcher.has_dropped(self, screen: Screen, drawing: Drawing) -> Bool {
   true
 }
 
-// Whether this frame has removed a character that reads as a given one and passes a test, which the
-// last frame showed in a place or which slid there.
+// Whether this frame has removed a character that reads as one on a given line and passes a test,
+// which the last frame showed in a place or which slid there. One that a repeat has brought back to
+// that line doesn't count.
 fn Watcher.has_removed(
   self,
   screen: Screen,
   glyph: Glyph,
   place: Place,
+  line: Size,
   is_wanted: fn(Place, Sighting) -> Bool,
 ) -> Bool {
   seen = @seen.get(place.line - @first_line) else return false
@@ -282,11 +316,14 @@ fn Watcher.has_removed(
   }
 
   for column in first..min(end, seen.size) {
-    if seen[column] is :showing(sighting)
-        and sighting.removed is not none
-        and (column == place.column or sighting.column == place.column)
-        and sighting.glyph.reads_as(glyph)
-        and is_wanted(Place { line: place.line, column }, sighting) {
+    :showing(sighting) = seen[column] else continue
+    if sighting.course.removed is none or not sighting.glyph.reads_as(glyph) { continue }
+
+    origin = Place { line: place.line, column }
+    course = @trails.course(origin, sighting.glyph, sighting.course)
+    if (column == place.column or course.column == place.column)
+        and (course.back_in is none or place.line != line)
+        and is_wanted(origin, Sighting { ..sighting, course }) {
       return true
     }
   }
@@ -296,61 +333,104 @@ fn Watcher.has_removed(
 
 // Returns the places in which a character has been drawn again since it was removed. No frame
 // showed it, so it counts as having been at each distance from the end that it passed.
-fn Watcher.later_places(self, screen: Screen, drawing: Drawing, removed: Progress) -> List<Place> {
-  Drawing { place, glyph, column, .. } = drawing
+fn Watcher.later_places(self, screen: Screen, drawing: Drawing) -> List<Place> {
+  Drawing { place, glyph, .. } = drawing
+  course = @trails.course(place, glyph, drawing.course)
+  removed = course.removed else panic("it has been removed")
   var places = List<Place>()
-  @find_again(edit places, screen, glyph, place, column, removed.next_write)
+  @find_again(edit places, screen, glyph, place, course, place.line, removed.next_write)
   for end in drawing.output_end..=removed.output_end {
-    target = shifted(place, end, screen.output_end)
-    @find_again(edit places, screen, glyph, target, column, removed.next_write)
+    line = shifted(place, end, screen.output_end).line
+    @find_again(edit places, screen, glyph, place, course, line, removed.next_write)
   }
 
   places
 }
 
-// Returns the other places in which this frame has drawn a removed character again. They're on its
-// own line, or as far above the end as it was, either in the last frame or when it was removed.
+// Returns the places in which this frame has drawn a removed character again. They're on its own
+// line, or as far above the end as it was, either in the last frame or when it was removed.
+fn Watcher.places(self, screen: Screen, place: Place, sighting: Sighting) -> List<Place> {
+  spec below = shifted(place, @progress.output_end, screen.output_end)
+  claim if not @has_slid(below.line)
+      and is_redrawn(screen, sighting.glyph, below, @progress.next_write) {
+    result.has(below)
+  }
+
+  var places = List<Place>()
+  course = @trails.course(place, sighting.glyph, sighting.course)
+  removed_at = course.removed?.output_end else @progress.output_end
+  for end in [screen.output_end, @progress.output_end, removed_at] {
+    line = shifted(place, end, screen.output_end).line
+    @find_again(edit places, screen, sighting.glyph, place, course, line, @progress.next_write)
+  }
+
+  places
+}
+
+// Returns those places, but for the one that it was seen in.
 fn Watcher.new_places(self, screen: Screen, place: Place, sighting: Sighting) -> List<Place> {
   spec below = shifted(place, @progress.output_end, screen.output_end)
-  claim if below != place and is_redrawn(screen, sighting.glyph, below, @progress.next_write) {
+  claim if below != place
+      and not @has_slid(below.line)
+      and is_redrawn(screen, sighting.glyph, below, @progress.next_write) {
     result.has(below)
   }
 
   if not @has_slides and screen.output_end == @progress.output_end { return [] }
 
-  var places = List<Place>()
-  removed_at = sighting.removed?.output_end else @progress.output_end
-  for end in [screen.output_end, @progress.output_end, removed_at] {
-    target = shifted(place, end, screen.output_end)
-    @find_again(edit places, screen, sighting.glyph, target, sighting.column, @progress.next_write)
-  }
-
+  var places = @places(screen, place, sighting)
   places.retain(target => target != place)
   places
 }
 
-// Adds to a list where a character has been drawn again, in a place or in the column that it slid
-// to. What was drawn there may have slid on.
+// Adds to a list where on a line a character has been drawn again, in its first column or in the
+// one that it slid to. What was drawn there may have slid on.
 fn Watcher.find_again(
   self,
   edit places: List<Place>,
   screen: Screen,
   glyph: Glyph,
-  place: Place,
-  slid_to: Size,
+  origin: Place,
+  course: Course,
+  line: Size,
   first_write: Size,
 ) {
+  spec first = Place { line, column: origin.column }
   claim every known in old places { places.has(known) }
-  claim if is_redrawn(screen, glyph, place, first_write) { places.has(place) }
+  claim if not @has_slid(line) and is_redrawn(screen, glyph, first, first_write) {
+    places.has(first)
+  }
 
-  for target in [place, Place { line: place.line, column: slid_to }] {
-    if is_redrawn(screen, glyph, target, first_write) { places.push_unique(target) }
-    columns = @slid_on.get(target) else continue
-    for column, write in columns {
-      end = Place { line: target.line, column }
-      if write >= first_write and is_redrawn(screen, glyph, end, first_write) {
-        places.push_unique(end)
-      }
+  has_slid = @has_slid(line)
+  if has_slid
+      and line == origin.line
+      and course.back_in is some(column)
+      and is_redrawn(screen, glyph, Place { line, column }, first_write) {
+    places.push_unique(Place { line, column })
+    return
+  }
+
+  targets = [Place { line, column: origin.column }, Place { line, column: course.column }]
+  for target in targets {
+    if not has_slid and is_redrawn(screen, glyph, target, first_write) {
+      places.push_unique(target)
+    }
+
+    endings = @slid_on.get(target) else continue
+    for Ending { column, repeated_on }, write in endings {
+      // A repeat stands for just one character of its own line, but a status can move down onto it.
+      if repeated_on == origin.line or write < first_write { continue }
+
+      end = Place { line, column }
+      if is_redrawn(screen, glyph, end, first_write) { places.push_unique(end) }
+    }
+  }
+
+  if not has_slid or places.any(place => place.line == line) { return }
+
+  for target in targets {
+    if @trails.spare_copy(screen, glyph, origin.line, target, first_write) is some(spare) {
+      places.push_unique(spare)
     }
   }
 }
@@ -371,10 +451,10 @@ fn Watcher.arrive(edit self, places: [Place], since: Duration) {
 fn Watcher.send_ages(edit self, screen: Screen, line: Size, seen: [Memory]) {
   for column, memory in seen {
     :showing(before) = memory else continue
-    if before.removed is not none {
+    if before.course.removed is not none {
       @arrive(@new_places(screen, Place { line, column }, before), before.since)
-    } else if before.column != column {
-      @arrive([Place { line, column: before.column }], before.since)
+    } else if before.course.column != column {
+      @arrive([Place { line, column: before.course.column }], before.since)
     }
   }
 }
@@ -390,28 +470,25 @@ fn Watcher.follow(
 ) -> Bool {
   proved require @is_watching(time, screen)
   proved require is_true(:showing(before), @source, place, @last_frame)
-  proved require not @keeps(screen.lines[place.line], place.column, before.glyph)
+  proved require not @keeps(screen, place, before)
     or (screen.output_end > @progress.output_end
       and not stands(screen.lines[place.line], place.column, before.glyph))
   claim @is_watching(time, screen)
-  claim if not result and not @keeps(screen.lines[place.line], place.column, before.glyph) {
+  claim if not result and not @keeps(screen, place, before) {
     @source.took(place, before.glyph, @last_frame, time, true)
   }
 
   targets = @new_places(screen, place, before)
-  if targets.is_empty()
-      and not holds(screen.lines[place.line], place.column, before.glyph, @progress.next_write) {
+  if targets.is_empty() and not @is_in_place(screen, place, before) {
     @lose(screen, place, before, time)
   }
 
   @arrive(targets, before.since)
-  if targets.any(target => @keeps(screen.lines[target.line], target.column, before.glyph)) {
-    return true
-  }
+  if targets.any(target => not is_wiped(screen, target, before.glyph)) { return true }
 
   cell = shifted(place, @progress.output_end, screen.output_end)
   if screen.lines[cell.line].visible_glyph(cell.column) is none {
-    has_left = not @keeps(screen.lines[place.line], place.column, before.glyph)
+    has_left = not @keeps(screen, place, before)
     prove @source.took(place, before.glyph, @last_frame, time, has_left)
     prove @source.end_at(time) == screen.output_end
       and @source.end_at(@last_frame) == @progress.output_end
@@ -472,10 +549,10 @@ fn Watcher.see_line(edit self, time: Duration, screen: Screen, line: Size) {
 
     place = Place { line, column }
     if memory is :showing(before) {
-      if row.has_slid and before.removed is none {
+      if row.has_slid and before.course.removed is none {
         // Text that only slid away leaves no gap.
-        if before.column != column { memory = :nothing }
-      } else if not @keeps(row, column, before.glyph) {
+        if before.course.column != column { memory = :nothing }
+      } else if not @keeps(screen, place, before) {
         has_moved = @follow(time, screen, place, before)
         memory = if has_moved { :nothing } else { :blanked(before.glyph, time) }
       } else if has_grown and not stands(row, column, before.glyph) {
@@ -516,7 +593,7 @@ fn Watcher.see_line(edit self, time: Duration, screen: Screen, line: Size) {
       add_comeback(edit comebacks, went, column, has_left)
     }
 
-    memory = :showing(Sighting { glyph, since, column })
+    memory = :showing(Sighting { glyph, since, course: Course { column } })
   }
 
   @seen[line - @first_line] = seen
@@ -561,11 +638,20 @@ fn holds(row: Line, column: Size, glyph: Glyph, first_write: Size) -> Bool {
     and (not row.has_slid or current.write >= first_write)
 }
 
-// Like `holds`, but for flickers. A bar has no other text, so it goes blank when it loses its
-// color.
-fn Watcher.keeps(self, row: Line, column: Size, glyph: Glyph) -> Bool {
-  holds(row, column, glyph, @progress.next_write)
-    and not (glyph.is_of_bar and row.visible_glyph(column) is none)
+// Like `holds`, but if the row has just slid, the letter in the cell has to be this character's.
+fn Watcher.is_in_place(self, screen: Screen, place: Place, sighting: Sighting) -> Bool {
+  holds(screen.lines[place.line], place.column, sighting.glyph, @progress.next_write)
+    and (not @has_slid(place.line) or @places(screen, place, sighting).has(place))
+}
+
+// Like `is_in_place`, but for flickers.
+fn Watcher.keeps(self, screen: Screen, place: Place, sighting: Sighting) -> Bool {
+  @is_in_place(screen, place, sighting) and not is_wiped(screen, place, sighting.glyph)
+}
+
+// A bar has no other text, so it goes blank when it loses its color.
+fn is_wiped(screen: Screen, place: Place, glyph: Glyph) -> Bool {
+  glyph.is_of_bar and screen.lines[place.line].visible_glyph(place.column) is none
 }
 
 fn Watcher.lose(edit self, screen: Screen, place: Place, sighting: Sighting, time: Duration) {

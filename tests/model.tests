@@ -69,6 +69,10 @@ fn Ink.id(self) -> (Place, Int) { (@origin, @write) }
 // had been finished.
 data Removal { column: Size, end: Int, writes: Int }
 
+// A visible character as it was seen or written, the cell that it was taken from, and any write
+// that did that.
+data Vacancy { ink: Ink, cell: Place, by_write: Int? }
+
 type Model {
   columns: Int,
   rows: Int,
@@ -92,6 +96,14 @@ type Model {
   drawn: List<(Ink, Int)> = [],
   // What was erased or written over in this frame, by its id.
   removals: Map<(Place, Int), Removal> = Map(),
+  // What the last frame showed and this one wrote, as it was then.
+  known: List<Ink> = [],
+  // What this frame has removed, and hasn't yet drawn again in the same cell.
+  vacancies: List<Vacancy> = [],
+  // The vacancy that each character filled, by its id.
+  filled: Map<(Place, Int), Vacancy> = Map(),
+  // Where each character that this frame wrote has got to, once the frame is over.
+  endings: Map<(Place, Int), List<Place>> = Map(),
   // The lines that slid in this frame.
   slid: Set<Int> = Set(),
   // What the last frame showed, by the cell that it has slid to, if its letter went along each
@@ -100,10 +112,13 @@ type Model {
   writes: Int = 0,
 }
 
-fn Model.remove(edit self, line: Int, column: Int) {
+fn Model.remove(edit self, line: Int, column: Int, by_write: Int? = none) {
   ink = @cells.get(Place { line, column }) else return
   @cells.retain((_, other) => other.place != ink.place)
   @removals[ink.id()] = Removal { column: ink.place.column, end: @end, writes: @writes }
+  if @known.first_where(first => first.id() == ink.id() and first.is_visible()) is some(first) {
+    @vacancies.push(Vacancy { ink: first, cell: ink.place, by_write })
+  }
 }
 
 fn Model.next_line(edit self, column: Int) {
@@ -139,7 +154,7 @@ fn Model.beginnings(self, place: Place) -> List<Place> {
 // there.
 fn Model.write_over(edit self, cell: Place) {
   replaced = [cell, @cells.get(cell)?.place else cell]
-  @remove(cell.line, cell.column)
+  @remove(cell.line, cell.column, @writes)
   for _, edit ink in @cells {
     for edit start in ink.beginnings {
       if replaced.has(start.place) { start.replaced_by = @writes }
@@ -170,6 +185,11 @@ fn Model.put(edit self, letter: Letter, is_of_bar: Bool) {
     @cells[Place { line: @line, column: @column + offset }] = ink
   }
 
+  if @vacancies.find_last_where(gone => gone.cell == place and gone.ink.letter == letter)
+      is some(index) {
+    @filled[ink.id()] = @vacancies.remove(index)
+  }
+
   @column += letter.width
   @moves_since_full = if @column == @columns { List<Move>() } else { none }
 }
@@ -189,7 +209,10 @@ fn Model.write(edit self, letters: [Letter]) {
   }
 
   for place, ink in @cells {
-    if ink.write == @writes and ink.place == place { @drawn.push((ink, @end)) }
+    if ink.write == @writes and ink.place == place {
+      @drawn.push((ink, @end))
+      @known.push(ink)
+    }
   }
 
   if not letters.is_empty() { @writes += 1 }
@@ -378,16 +401,19 @@ fn play(
         model.look = look
       }
       :wait => {
-        frames.push(model)
+        frames.push(model.finished())
         model.drawn = []
         model.removals = Map()
+        model.known = model.visible_inks()
+        model.vacancies = []
+        model.filled = Map()
         model.slid = Set()
         model.carried = Map.of(model.visible_inks(), ink => (ink.place, ink))
       }
     }
   }
 
-  (recording, frames + [model])
+  (recording, frames + [model.finished()])
 }
 
 fn compare_cells(recording: Recording, frames: [Model]) {
@@ -637,37 +663,137 @@ fn Model.last_column(self, ink: Ink) -> Size {
   @removal(ink)?.column else @find(ink)?.place.column else panic("it's standing or was removed")
 }
 
-// Returns where a removed character has been drawn again, given the ends that the output had while
-// it stood. That's in its first or last column, or wherever what was drawn in one of those has slid
-// to.
-fn Model.redraws(self, ink: Ink, ends: [Int], writes: Int) -> List<Place> {
-  columns = Set.of([ink.place.column, @last_column(ink)])
-  var places = List<Place>()
-  lines = ([@end] + ends).map(end => @follow(ink.place, end).line)
-  for line in lines {
-    places.extend(columns.keys().map(column => Place { line, column }))
+// On a row that slid, a letter that's drawn in the cell that it was taken from is a repeat of it.
+fn Model.repeated(self, ink: Ink) -> Vacancy? {
+  if @slid.has(ink.place.line) { @filled.get(ink.id()) } else { none }
+}
+
+fn Model.original(self, ink: Ink) -> Ink {
+  if @repeated(ink) is some(vacancy) { @original(vacancy.ink) } else { ink }
+}
+
+// Returns a character and then its repeats.
+fn Model.copies(self, ink: Ink) -> List<Ink> {
+  var copies: List<Ink> = [@original(ink)]
+  for (later, _) in @drawn {
+    if @repeated(later)?.ink == copies[copies.size - 1] { copies.push(later) }
   }
 
-  for (later, end) in @drawn {
-    if later.write >= writes
-        and columns.has(later.place.column)
-        and @last_column(later) != later.place.column {
-      places.extend(@last_places(later, end).filter(place => lines.has(place.line)))
+  copies
+}
+
+fn Model.last_removal(self, ink: Ink) -> Removal? {
+  @copies(ink).filter_map(each => @removal(each)).last()
+}
+
+// Returns where a removed character's last repeat is, if that's still standing.
+fn Model.back_in(self, ink: Ink) -> Place? {
+  copies = @copies(ink)
+  if copies.size > 1 { @find(copies[copies.size - 1])?.place } else { none }
+}
+
+fn Model.adds_text(self, write: Int) -> Bool {
+  @drawn.any(
+    ((ink, _)) => ink.write == write
+      and ink.is_visible()
+      and @slid.has(ink.place.line)
+      and @repeated(ink) is none
+  )
+}
+
+// Returns where a removed character has been drawn again, given the ends that the output had while
+// it stood.
+fn Model.redraws(self, ink: Ink, ends: [Int], writes: Int) -> List<Place> {
+  lines = Set.of(([@end] + ends).map(end => @follow(ink.place, end).line))
+  lines.keys().flat_map(line => @redraws_on(ink, line, writes))
+}
+
+// That's where its repeat is, or else in its first or last column, or wherever what was drawn in
+// one of those has slid to.
+fn Model.redraws_on(self, ink: Ink, line: Size, writes: Int) -> List<Place> {
+  if @back_in(ink) is some(place) and place.line == line and @has_redrawn(ink, place, writes) {
+    return [place]
+  }
+
+  last_column = @last_removal(ink)?.column else panic("it was removed")
+  cells = Set.of([ink.place.column, last_column]).keys().map(column => Place { line, column })
+  var places: List<Place> = if @slid.has(line) { [] } else { copy cells }
+  for (later, _) in @drawn {
+    if later.write < writes
+        or not @slid.has(later.place.line)
+        or not cells.has(Place { ..later.place, line }) {
+      continue
+    }
+
+    // Only a status from another line can move onto a repeat, unless slid text was just redrawn.
+    if @repeated(later) is none
+        or (later.place.line != ink.place.line
+          and (@original(later).place == later.place or @adds_text(later.write))) {
+      places.extend(@endings[later.id()].filter(place => place.line == line))
     }
   }
 
-  Set.of(places).keys().filter(place => @has_redrawn(ink, place, writes))
+  places.retain(place => @has_redrawn(ink, place, writes))
+  if places.is_empty() and @slid.has(line) {
+    places = cells.filter_map(cell => @spare_copy(ink, cell, writes, []))
+  }
+
+  Set.of(places).keys()
+}
+
+// Returns a copy that has been drawn since some number of writes, and stands for no other character
+// of the same line. It's in a cell, or else in the first column of what that cell stands for.
+fn Model.spare_copy(self, ink: Ink, cell: Place, writes: Int, tried: [Ink]) -> Place? {
+  if tried.any(found => found.place == cell) {
+    return tried.last_where(found => @original(found).write >= writes)?.place
+  }
+
+  if not @has_redrawn(ink, cell, writes) { return none }
+
+  found = @cells[cell]
+  copies = @copies(try @known.first_where(first => first.id() == found.id()))
+  is_drawn_since = copies.any(
+    each => each.write >= writes
+      and (@repeated(each)?.by_write != each.write or @adds_text(each.write))
+  )
+  if not is_drawn_since { return none }
+
+  original = copies[0]
+  is_taken = if original.write < writes {
+    cell.line == ink.place.line
+  } else {
+    @known.any(
+      other => other.place == Place { ..original.place, line: ink.place.line }
+        and other.letter == ink.letter
+        and other.write < writes
+        and other.is_visible()
+        and @repeated(other) is none
+        and @removal(other) is not none
+        and @back_in(other) is none
+    )
+  }
+
+  if is_taken { @spare_copy(ink, original.place, writes, tried + [found]) } else { cell }
 }
 
 // Returns where a character that was written in this frame is when the frame ends.
 fn Model.last_places(self, ink: Ink, first_end: Int) -> List<Place> {
-  removal = @removal(ink) else return [Place { ..ink.place, column: @last_column(ink) }]
+  if @removal(ink) is none { return [Place { ..ink.place, column: @last_column(ink) }] }
+
+  removal = @last_removal(ink) else panic("it was removed")
   @redraws(ink, List.filled_by(removal.end - first_end + 1, n => first_end + n), removal.writes)
+}
+
+// Where a character ends only depends on those that were written after it.
+fn Model.finished(self) -> Model {
+  var model = self
+  for (ink, end) in @drawn.reversed() { model.endings[ink.id()] = model.last_places(ink, end) }
+  model
 }
 
 // Returns where a character that the frame before showed is in this one.
 fn Model.places(self, previous: Model, ink: Ink) -> List<Place> {
-  removal = @removal(ink) else return [Place { ..ink.place, column: @last_column(ink) }]
+  removal = @last_removal(ink) else return [Place { ..ink.place, column: @last_column(ink) }]
   @redraws(ink, [previous.end, removal.end], previous.writes)
 }
 
@@ -687,13 +813,17 @@ fn shown_since(frames: [Model], last: Int, place: Place) -> Int {
 
 // Whether a frame drew a character that was new, and didn't have it any more when it ended.
 fn Model.has_dropped(self, previous: Model, ink: Ink, first_end: Int) -> Bool {
-  removal = @removal(ink) else return false
+  if @removal(ink) is none or @repeated(ink) is not none { return false }
+
+  removal = @last_removal(ink) else panic("it was removed")
   var places = List<Place>()
   for end in first_end..=removal.end { places.push(@follow(ink.place, end)) }
 
-  is_back = not @last_places(ink, first_end).is_empty()
+  is_back = not @endings[ink.id()].is_empty()
   is_repeat = previous.visible_inks().any(seen => {
-    earlier = @removal(seen) else return false
+    earlier = @last_removal(seen) else return false
+    if @back_in(seen)?.line == ink.place.line { return false }
+
     has_made_way = earlier.writes <= ink.write or not @new_places(previous, seen).is_empty()
     seen.text().starts_with(ink.text())
       and [seen.place, Place { ..seen.place, column: earlier.column }].any(

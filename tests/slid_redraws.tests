@@ -85,10 +85,14 @@ type Edit =
   // This erases the row, prints a line of a log there and goes on to the next.
   | log
   | next_frame
-  // This writes the row's text over itself, perhaps after erasing it.
-  | redraw(Bool)
+  // This writes the row's text over itself.
+  | redraw
 
 const columns = 6
+
+fn any_letters(edit rng: random.Rng, count: Int) -> Text {
+  List.filled_by(count, _ => Text(["a", "a", "b"][rng.below(3)])).join("")
+}
 
 // Returns some edits of one row, of which at least one makes it slide.
 fn any_edits(edit rng: random.Rng, longest_write: Int, has_redraws: Bool) -> List<Edit> {
@@ -96,7 +100,7 @@ fn any_edits(edit rng: random.Rng, longest_write: Int, has_redraws: Bool) -> Lis
   count = 1 + rng.below(8)
   surely_slides = rng.below(count)
   for index in 0..=count {
-    if has_redraws and rng.below(3) == 0 { edits.push(:redraw(rng.below(4) == 0)) }
+    if has_redraws and rng.below(3) == 0 { edits.push(:redraw) }
     if index == count { break }
 
     column = rng.below(columns)
@@ -105,8 +109,7 @@ fn any_edits(edit rng: random.Rng, longest_write: Int, has_redraws: Bool) -> Lis
       0 => :insert(column / 2, 1 + rng.below(2))
       1 => :delete(column / 2, 1 + rng.below(2))
       2 => :erase(column, 1 + rng.below(3))
-      else =>
-        :write(column, List.filled_by(size, _ => Text(["a", "a", "b"][rng.below(3)])).join(""))
+      else => :write(column, any_letters(edit rng, size))
     })
   }
 
@@ -124,9 +127,9 @@ fn losses_after(edits: [Edit], longest_write: Int) -> List<(Place, Duration, Dur
       :delete(column, count) => recording.feed(time, raw("␛[{column + 1}G␛[{count}P"))
       :log => recording.feed(time, raw("\r␛[K#\r\n"))
       :next_frame => time += 20ms
-      :redraw(is_erased) => {
+      :redraw => {
         text = recording.screen.text()
-        recording.feed(time, raw(if is_erased { "\r␛[K" } else { "\r" }))
+        recording.feed(time, "\r")
         for letters in text.bytes.chunks(longest_write) { recording.feed(time, letters) }
       }
     }
@@ -155,6 +158,20 @@ test "drawing a row again in a frame where it slides neither hides a loss nor in
     }
 
     expect losses_after(edits, longest_write)
-      == losses_after(edits.filter(step => step is not :redraw(_)), longest_write)
+      == losses_after(edits.filter(step => step is not :redraw), longest_write)
+  }
+}
+
+test "whatever a frame does first, it loses no old text if it ends by drawing that afresh" (
+  seed: u64,
+) {
+  var rng = random.new(seed)
+  for _ in 0..40 {
+    text = any_letters(edit rng, 1 + rng.below(columns))
+    wipe: Edit = if rng.below(2) == 0 { :log } else { :erase(0, columns) }
+    edits = [Edit.write(0, text), :next_frame]
+      + any_edits(edit rng, columns, true)
+      + [wipe, :write(0, text)]
+    expect losses_after(edits, columns).all(((_, appeared, _)) => appeared > 0ms)
   }
 }
