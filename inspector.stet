@@ -350,7 +350,7 @@ fn Recording.watch(self, limit: Duration) -> Watcher {
     } else if step.action is :erase(erasure) {
       viewer.see_removals(replayed, replayed.erased_by(erasure), before)
     } else if step.action is :slide(slide) {
-      viewer.see_slide(replayed, slide)
+      viewer.see_slide(replayed, slide, proof_only(index))
     }
 
     if @ends_frame(index) {

@@ -54,6 +54,15 @@ spec fn Recording.has_slid(self, line: Int, moment: Duration) -> Bool {
   }
 }
 
+// Whether cells were inserted or deleted in a line in the frame at a time.
+internal spec fn Recording.slides_at(self, line: Int, time: Duration) -> Bool {
+  any index, step in @steps {
+    step.action is :slide(_)
+      and step.time == time
+      and @screen_after(index + 1)?.cursor_line() == line
+  }
+}
+
 // Whether a visible character of the write was in its place, and then wasn't. A place doesn't move
 // when the screen scrolls, so neither that nor drawing the text again can meet this.
 internal spec fn Recording.really_vanished(self, loss: Vanished) -> Bool {
@@ -147,6 +156,7 @@ internal spec fn Recording.took(
 }
 
 // Whether a character has been drawn again since a moment, as far above the end as it was then.
+// If that row has just slid, the letter there may be another one.
 internal spec fn Recording.moved_down(
   self,
   place: Place,
@@ -160,6 +170,7 @@ internal spec fn Recording.moved_down(
       is some(found)
     and found.write >= earlier.writes.size
     and is_same_text(found, glyph)
+    and not @slides_at(later.output_end - (earlier.output_end - place.line), time)
 }
 
 // Whether no frame comes between a moment and a later time.
@@ -185,7 +196,7 @@ internal spec fn Recording.drew(self, place: Place, glyph: Glyph, time: Duration
 }
 
 // Whether a place didn't have some text at a time. If its row has slid, the same letter only counts
-// if it has been written since a given moment.
+// if it has been written since a given moment, and the row didn't slide in that very frame.
 internal spec fn Recording.lacked(
   self,
   place: Place,
@@ -197,6 +208,7 @@ internal spec fn Recording.lacked(
     and @seen_at(time) is some(shown)
     and not (shown.glyph_at(place.line, place.column) is some(found)
       and is_same_text(found, glyph)
+      and not @slides_at(place.line, time)
       and (not shown.lines[place.line].has_slid or found.write >= earlier.writes.size))
 }
 

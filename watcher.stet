@@ -130,8 +130,17 @@ pub fn Watcher.see_removals(edit self, screen: Screen, touched: Bounds, before: 
   }
 }
 
+pub fn Watcher.see_slide(edit self, screen: Screen, slide: Slide, step: ProofOnly<Size>) {
+  proved require step < @source.steps.size and @source.screen_after(step + 1) == screen
+  proved require @source.steps[step].action is :slide(_) and @is_ready_for(@source.steps[step].time)
+  claim @is_ready_for(@source.steps[step].time) and @end_line() == (old self).end_line()
+
+  @carry_row(screen, slide)
+  if slide.offset() != 0 { @trails.slid_lines.add(screen.cursor_line()) }
+}
+
 // Notes where the text in the cursor's row has just slid to, and what was deleted or pushed off.
-pub fn Watcher.see_slide(edit self, screen: Screen, slide: Slide) {
+fn Watcher.carry_row(edit self, screen: Screen, slide: Slide) {
   claim every time: Duration {
     if (old self).is_ready_for(time) { @is_ready_for(time) }
   }
@@ -139,10 +148,9 @@ pub fn Watcher.see_slide(edit self, screen: Screen, slide: Slide) {
   claim @end_line() == (old self).end_line()
 
   line = screen.cursor_line()
-  if slide.offset() != 0 { @trails.slid_lines.add(line) }
   if edit @seen.get(line - @first_line) is some(seen) {
-    for column, edit memory in seen {
-      if edit memory is :showing(sighting) and sighting.course.removed is none {
+    for column in 0..seen.size {
+      if edit seen[column] is :showing(sighting) and sighting.course.removed is none {
         sighting.course.carry(sighting.glyph, screen, slide)
         @trails.see(Place { line, column }, sighting.glyph, sighting.course)
       }
@@ -199,6 +207,7 @@ pub fn Watcher.see_frame(edit self, time: Duration, screen: Screen) {
   proved require @end_line() <= screen.lines.size
   claim @end_line() <= screen.lines.size
   claim @last_frame == time and @drawn.is_empty() and @remembers(0, @seen.size, time)
+  claim @trails.slid_lines.is_empty()
   claim @arrivals.is_empty() and @progress == Progress.of(screen) and @has_true_gaps(time)
 
   while @first_line + @seen.size < screen.lines.size { @seen.push_back([]) }
@@ -369,13 +378,6 @@ fn Watcher.places(self, screen: Screen, place: Place, sighting: Sighting) -> Lis
 
 // Returns those places, but for the one that it was seen in.
 fn Watcher.new_places(self, screen: Screen, place: Place, sighting: Sighting) -> List<Place> {
-  spec below = shifted(place, @progress.output_end, screen.output_end)
-  claim if below != place
-      and not @has_slid(below.line)
-      and is_redrawn(screen, sighting.glyph, below, @progress.next_write) {
-    result.has(below)
-  }
-
   if not @has_slides and screen.output_end == @progress.output_end { return [] }
 
   var places = @places(screen, place, sighting)
@@ -707,6 +709,7 @@ spec fn Watcher.comes_before(self, time: Duration) -> Bool {
   @source.is_just_before(@last_frame, time)
     and @source.seen_at(@last_frame) is some(shown)
     and @progress == Progress.of(shown)
+    and every line in @trails.slid_lines { @source.slides_at(line, time) }
 }
 
 spec fn Watcher.has_true_gaps(self, time: Duration) -> Bool {
