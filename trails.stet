@@ -10,7 +10,7 @@ data Origin { place: Place, write: Size }
 fn Drawing.origin(self) -> Origin { Origin { place: @place, write: @glyph.write } }
 
 // A character, the column that it was taken from, when that was, and any write that did it.
-data Removal { origin: Origin, char: Char, column: Size, removed: Progress, by_write: Size? }
+data Removal { origin: Origin, glyph: Glyph, column: Size, removed: Progress, by_write: Size? }
 
 // The character that a repeat stands for, and whether it was written straight over it.
 data Repeat { original: Origin, is_over_itself: Bool }
@@ -39,7 +39,7 @@ type Trails {
 fn Trails.see(edit self, place: Place, glyph: Glyph, course: Course, by_write: Size? = none) {
   if course.removed is some(removed) and glyph.is_visible() {
     origin = Origin { place, write: glyph.write }
-    @removals.push(Removal { origin, char: glyph.char, column: course.column, removed, by_write })
+    @removals.push(Removal { origin, glyph, column: course.column, removed, by_write })
   }
 }
 
@@ -59,13 +59,16 @@ fn Trails.find_repeats(edit self, drawn: [Drawing]) {
     while @removals.get(next) is some(removal) and removal.removed.next_write <= glyph.write {
       cell = Place { line: removal.origin.place.line, column: removal.column }
       if @slid_lines.has(cell.line) {
-        vacated.get_or_insert((cell, removal.char), []).push(removal)
+        vacated.get_or_insert((cell, removal.glyph.char), []).push(removal)
       }
 
       next += 1
     }
 
-    if edit vacated.get((place, glyph.char)) is some(waiting) and waiting.pop() is some(removal) {
+    if edit vacated.get((place, glyph.char)) is some(waiting)
+        and waiting.last() is some(last)
+        and is_same_letter(last.glyph, glyph)
+        and waiting.pop() is some(removal) {
       original = @original(removal.origin)
       is_over_itself = removal.by_write == glyph.write
       @repeats[drawing.origin()] = Repeat { original, is_over_itself }
@@ -80,11 +83,14 @@ fn Trails.find_repeats(edit self, drawn: [Drawing]) {
   }
 }
 
+// Either one may still be waiting for an accent, which can come in a later write.
+fn is_same_letter(a: Glyph, b: Glyph) -> Bool { a.reads_as(b) or b.reads_as(a) }
+
 fn Trails.find_missing(edit self) {
-  for Removal { origin, char, .. } in @removals {
+  for Removal { origin, glyph, .. } in @removals {
     if @repeats.has(origin) or @courses.get(origin)?.back_in is not none { continue }
 
-    edit first = @missing.get_or_insert((origin.place, char), origin.write)
+    edit first = @missing.get_or_insert((origin.place, glyph.char), origin.write)
     first = min(first, origin.write)
   }
 }

@@ -73,6 +73,8 @@ test lost_later {
   " 0|\r␛[Klog\r\n00\r␛[@|\r␛[K"   => "#2 1:1 500-520"
   "hello|␛[3G␛[P\rhello|\r␛[K"     => ""
   "ok|\r␛[Klog\r\nok\r␛[@ ok\r␛[K" => ""
+  // A letter with another accent is other text.
+  "e\u{301}|\re\u{300}\r␛[@␛[K"    => "#1 0:0 500-500"
   // A log line that shares a letter with the status doesn't take its age away.
   "ok|\r␛[@ out\r\n ok|\r␛[K"      => ""
 }
