@@ -1,5 +1,5 @@
 import inspector { Flicker, Place, Recording, Style, standard_width }
-import ./timed { played }
+import ./helpers { played }
 
 fn blinks(recording: Recording) -> List<(Text, Duration, Duration)> {
   recording.flickers(50ms).map(flicker => (flicker.text, flicker.from, flicker.until))

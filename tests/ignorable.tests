@@ -1,7 +1,7 @@
 // Searching a screen that has characters which can't be seen.
 
 import inspector { Box, Expectation, Period, Recording, Region, standard_width }
-import ./timed { played }
+import ./helpers { played }
 
 test "direction marks don't hide text from a search" {
   var recording = Recording.new(20, each(2, 5), standard_width)

@@ -8,13 +8,14 @@ fn recording_of(text: Str, columns: Int = 20) -> Recording {
   recording
 }
 
-fn tails(recording: Recording) -> Text {
+// Returns the text of each leftover on the last screen, with a bar between each and the next.
+fn leftovers(recording: Recording) -> Text {
   recording.screen.leftovers().map(leftover => leftover.text).join("|")
 }
 
-fn tails_after(text: Str) -> Text { tails(recording_of(text)) }
+fn leftovers_after(text: Str) -> Text { leftovers(recording_of(text)) }
 
-test tails_after {
+test leftovers_after {
   "Downloading 100%\rDone"               => "loading 100%"
   "Loading...\rLoading"                  => "..."
   "Loading\r    "                        => "ing"
@@ -56,13 +57,13 @@ test "a leftover names its place and both writes" {
 test "erasing the tail leaves no leftover, and nor does only erasing the beginning" {
   var tidy = recording_of("Downloading\rDone")
   tidy.erase(0s, :to_line_end)
-  expect tails(tidy) == ""
+  expect leftovers(tidy) == ""
 
   var headless = recording_of("Downloading\r")
   headless.erase(0s, :cells(4))
-  expect tails(headless) == ""
+  expect leftovers(headless) == ""
   headless.write(0s, "Done")
-  expect tails(headless) == "loading"
+  expect leftovers(headless) == "loading"
 }
 
 test "the rows that a line wrapped onto are part of its tail" {
@@ -70,31 +71,31 @@ test "the rows that a line wrapped onto are part of its tail" {
   recording.move(0s, :to(Position { row: 0, column: 0 }))
   recording.erase(0s, :line)
   recording.write(0s, "ok")
-  expect tails(recording) == "efgh|ij"
+  expect leftovers(recording) == "efgh|ij"
 }
 
 test "a carriage return on a wrapped line only replaces the beginning of its last row" {
-  expect tails(recording_of("abcdefg\rx", columns: 4)) == "fg"
+  expect leftovers(recording_of("abcdefg\rx", columns: 4)) == "fg"
 }
 
 test "a row that was written afresh is no longer part of the line that wrapped onto it" {
   var recording = recording_of("abcdef\rnew", columns: 4)
   recording.move(0s, :to(Position { row: 0, column: 0 }))
   recording.write(0s, "wxyz")
-  expect tails(recording) == ""
+  expect leftovers(recording) == ""
 }
 
 // Wraps a line, moves, writes an "x", and then writes over the line's beginning.
-fn tails_after_moving(move: Move) -> Text {
+fn leftovers_after_moving(move: Move) -> Text {
   var recording = recording_of("abcdefghijkl", columns: 10)
   recording.move(0s, move)
   recording.write(0s, "x")
   recording.move(0s, :to(Position { row: 0, column: 0 }))
   recording.write(0s, "0123456789")
-  tails(recording)
+  leftovers(recording)
 }
 
-test tails_after_moving {
+test leftovers_after_moving {
   :right(2)                           => "kl  x"
   :right(99)                          => "kl       x"
   :tab                                => "kl      x"
@@ -119,17 +120,17 @@ test "the write that replaced a row's beginning is blamed before the one that re
 }
 
 // Wraps a line, erases, writes more on the second row, and then writes over the first.
-fn tails_after_erasing(erasure: Erasure) -> Text {
+fn leftovers_after_erasing(erasure: Erasure) -> Text {
   var recording = recording_of("abcdefghijkl", columns: 10)
   recording.erase(0s, erasure)
   recording.move(0s, :to(Position { row: 1, column: 4 }))
   recording.write(0s, "body")
   recording.move(0s, :to(Position { row: 0, column: 0 }))
   recording.write(0s, "Title")
-  tails(recording)
+  leftovers(recording)
 }
 
-test tails_after_erasing {
+test leftovers_after_erasing {
   :screen          => ""
   :to_screen_start => ""
   // These leave the first row standing, so the line carries on.
@@ -144,7 +145,7 @@ test "a line that wraps after the screen was erased has its own beginning" {
   recording.write(0s, "long")
   recording.move(0s, :to(Position { row: 1, column: 1 }))
   recording.write(0s, "x")
-  expect tails(recording) == "on|g"
+  expect leftovers(recording) == "on|g"
 }
 
 test "the highlighted spaces of a longer menu entry are a leftover" {
@@ -153,7 +154,7 @@ test "the highlighted spaces of a longer menu entry are a leftover" {
   recording.write(0s, "fig  ")
   recording.set_style(0s, Style {})
   recording.write(0s, "\rfig")
-  expect tails(recording) == "  "
+  expect leftovers(recording) == "  "
 }
 
 // Any text, with the characters that could go back over it left out.
@@ -190,7 +191,7 @@ test "the widest screen can be filled with spaces, and still knows where its lin
   var recording = recording_of(" ".repeat(131_069) + "ab", columns: 65_535)
   recording.move(0s, :to(Position { row: 1, column: 65_534 }))
   recording.write(0s, "x")
-  expect tails(recording) == "b"
+  expect leftovers(recording) == "b"
 }
 
 test "a tail is still a leftover once the text that replaced its beginning is erased" {
@@ -207,12 +208,12 @@ test "the rows that a line wrapped onto stay leftovers when its first row is era
   recording.move(0s, :to(Position { row: 0, column: 0 }))
   recording.write(0s, "ok\n")
   recording.erase(0s, :to_screen_start)
-  expect tails(recording) == "fgh"
+  expect leftovers(recording) == "fgh"
 }
 
 test "writing over the second half of a wide character replaces a beginning" {
   var recording = recording_of("🌑 Downloading")
   recording.move(0s, :to_column(1))
   recording.write(0s, "Done")
-  expect tails(recording) == "wnloading"
+  expect leftovers(recording) == "wnloading"
 }

@@ -3,7 +3,7 @@
 
 import inspector { Erasure, Move, Position, RawOptions, Recording, Screen, Style, standard_width }
 import random
-import ./timed { raw }
+import ./helpers { raw }
 
 type Meaning =
   | letter(Text)

@@ -1,7 +1,7 @@
 // Modes, and the sequences that do nothing.
 
 import inspector { Position, RawOptions, Style }
-import ./timed { fed, raw }
+import ./helpers { fed, raw, tails }
 
 test "each moment's screen says whether the cursor is hidden" {
   var recording = fed("␛[?25l␛[1;32mDownloading 100%␛[0m")
@@ -16,8 +16,7 @@ test "each moment's screen says whether the cursor is hidden" {
   last = recording.screen
   expect last.text() == "Done" and last.meets(:screen, :styled(Style {}))
   expect not last.is_cursor_hidden and last.cursor == Position { row: 1, column: 0 }
-  expect recording.stale_tails().map(tail => (tail.leftover.text, tail.from, tail.until))
-    == [("loading 100%", 20ms, 500ms)]
+  expect tails(recording) == [("loading 100%", 4, 20ms, 500ms)]
 }
 
 test "a link's text shows, and one sequence may set several modes" {

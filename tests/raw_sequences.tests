@@ -1,7 +1,7 @@
 // What each escape sequence does.
 
 import inspector { Position, RawOptions, Recording, Style }
-import ./timed { fed, raw }
+import ./helpers { fed, raw }
 
 // Returns the row and the column that a sequence takes the cursor to, from row 2 and column 5.
 fn moved_by(sequence: Str) -> (Int, Int) {

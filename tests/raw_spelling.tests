@@ -1,7 +1,7 @@
 // Sequences that are misspelled, which a terminal would ignore.
 
 import inspector { RawOptions, Skipped }
-import ./timed { fed, raw }
+import ./helpers { fed, raw }
 
 test "a marker that isn't first can't be played" {
   var recording = fed("")

@@ -1,7 +1,7 @@
 // The sequences that change, save and restore the style.
 
 import inspector { Position, RawOptions, Recording, Skipped, Style, Write }
-import ./timed { fed, raw }
+import ./helpers { fed, is_quiet, raw }
 
 fn style_at(recording: Recording, row: Int, column: Int) -> Style? {
   recording.screen.character(row, column)?.style
@@ -157,6 +157,5 @@ test "a menu that's redrawn cleanly has nothing to report" {
   expect recording.screen.text() == "  one\n> two"
   expect recording.screen.meets(:row(1), :styled(Style { inverse: true }))
   expect recording.screen.cursor == Position { row: 2, column: 19 }
-  expect recording.stale_tails().is_empty()
-  expect recording.vanished(100ms).is_empty() and recording.flickers(100ms).is_empty()
+  expect is_quiet(recording)
 }

@@ -1,11 +1,9 @@
 // Raw output: its text and control characters, chunks that end too soon, and refusals.
 
 import inspector { RawOptions, Recording, Skipped, Write, standard_width }
-import ./timed { fed, raw }
+import ./helpers { fed, raw, writes }
 
 const skipping = RawOptions { skip_unplayable: true }
-
-fn writes(recording: Recording) -> List<Text> { recording.screen.writes.map(write => write.text) }
 
 test "a line feed keeps the column, unless the output came from a pipe" {
   expect fed("ab\ncd").screen.text() == "ab\n  cd"
@@ -19,7 +17,8 @@ test "a line feed keeps the column, unless the output came from a pipe" {
 test "each stretch of a chunk's text is one write" {
   var recording = fed("one\r\ntwo␇\tsix\u{8}t\u{0}a\u{f}b\u{7f}c")
   recording.feed(0ms, "d")
-  expect writes(recording) == ["one", "two", "six", "t", "a", "b", "c", "d"]
+  expect writes(recording)
+    == ["one", "two", "six", "t", "a", "b", "c", "d"].map(text => (Text(text), 0ms))
   expect recording.screen.text() == "one\ntwo     sitabcd"
 }
 
@@ -100,7 +99,7 @@ test "a sequence that can't be played refuses the chunk that finishes it" {
 test "skipped sequences are listed with their times" {
   var recording = fed("a␛[2Lb␛_Gé", skipping)
   recording.feed(10ms, raw("␛\\c"))
-  expect writes(recording) == ["a", "b", "c"]
+  expect writes(recording) == [("a", 0ms), ("b", 0ms), ("c", 10ms)]
   expect recording.skipped() == [
     Skipped { time: 0ms, sequence: `\x1b[2L` },
     Skipped { time: 10ms, sequence: `\x1b_G\xc3\xa9\x1b\\` },

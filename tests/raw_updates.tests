@@ -1,7 +1,7 @@
 // Synchronized updates, which mode ?2026 begins and ends.
 
 import inspector { RawOptions, Recording, Skipped, Style }
-import ./timed { fed, raw }
+import ./helpers { fed, raw, writes }
 
 fn redrawn(begin: Str, end: Str) -> Recording {
   var recording = fed("Working")
@@ -19,10 +19,6 @@ test "a redraw doesn't flicker if it's inside an update" {
   expect plain.screen_at(505ms).meets(:screen, :blank)
   expect plain.flickers(100ms).map(flicker => (flicker.text, flicker.from, flicker.until))
     == [("Working", 500ms, 510ms)]
-}
-
-fn writes(recording: Recording) -> List<(Text, Duration)> {
-  recording.screen.writes.map(write => (write.text, write.time))
 }
 
 test "an update waits for as long as it takes, and what's around it doesn't" {

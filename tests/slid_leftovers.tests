@@ -1,7 +1,6 @@
 // Leftovers on rows that slide.
 
-import inspector { Recording }
-import ./timed { fed, raw }
+import ./helpers { fed, raw, tails }
 
 // Returns each leftover, and the write that it blames.
 fn blamed(output: Str) -> Text {
@@ -35,11 +34,6 @@ test blamed_after_wrap {
   "␛[3GX␛[H␛[99P" => "KL by X"
   "␛[99@new"      => ""
   "␛[99@␛[20GX"   => "KL by X"
-}
-
-fn tails(recording: Recording, at_least: Duration) -> List<(Text, Size, Duration, Duration?)> {
-  recording.stale_tails(at_least)
-    .map(tail => (tail.leftover.text, tail.leftover.place.column, tail.from, tail.until))
 }
 
 test "a tail that slides is the same tail, and keeps its age" {

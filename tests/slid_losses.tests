@@ -1,20 +1,7 @@
 // Vanished text and flickers on rows that slide.
 
 import inspector { Flicker, Place, Position, Recording, standard_width }
-import ./timed { fed, raw }
-
-// Feeds some chunks at 0ms, 20ms, 40ms and so on. A bar divides each from the next.
-fn edited(chunks: Str) -> Recording {
-  var recording = fed("")
-  for index, chunk in chunks.split('|').list() { recording.feed(index * 20ms, raw(chunk)) }
-  recording
-}
-
-fn is_quiet(recording: Recording) -> Bool {
-  recording.stale_tails().is_empty()
-    and recording.vanished(100ms).is_empty()
-    and recording.flickers(100ms).is_empty()
-}
+import ./helpers { edited, fed, is_quiet, losses, raw }
 
 test "a letter can be inserted at a prompt" {
   var recording = fed("$ echo wrld")
@@ -42,34 +29,27 @@ test "text that slides keeps its age" {
   time = each(60ms, 120ms)
   recording.feed(time, raw("␛[2P"))
   expect recording.screen.text() == "id: cdef"
-  expect recording.vanished(100ms).map(loss => (loss.place, loss.appeared, loss.vanished))
-    == if time == 60ms { [(Place { line: 0, column: 4 }, 0ms, 60ms)] } else { [] }
+  expect losses(recording) == if time == 60ms { "#0 'id: abcdef' 0:4 0-60" } else { "" }
 }
 
-// Returns each loss's write and column, and when it appeared and vanished.
-fn lost(chunks: Str) -> Text {
-  edited(chunks)
-    .vanished(100ms)
-    .map(loss => "{loss.write.text} {loss.place.column} {loss.appeared.ms()}-{loss.vanished.ms()}")
-    .join(", ")
-}
+fn losses_of(chunks: Str) -> Text { losses(edited(chunks)) }
 
-test lost {
+test losses_of {
   "abc\r␛[2@␛[P"                   => ""
-  "abc\r␛[P"                       => "abc 0 0-0"
-  "abc|\r␛[18@"                    => "abc 2 0-20"
-  "a日|\r␛[18@"                    => "a日 1 0-20"
-  "a日b|␛[3G␛[@"                   => "a日b 1 0-20"
-  "abc|\r␛[@|␛[K"                  => "abc 1 0-40"
-  "abc|\r␛[@␛[K"                   => "abc 0 0-20"
+  "abc\r␛[P"                       => "#0 'abc' 0:0 0-0"
+  "abc|\r␛[18@"                    => "#0 'abc' 0:2 0-20"
+  "a日|\r␛[18@"                    => "#0 'a日' 0:1 0-20"
+  "a日b|␛[3G␛[@"                   => "#0 'a日b' 0:1 0-20"
+  "abc|\r␛[@|␛[K"                  => "#0 'abc' 0:1 0-40"
+  "abc|\r␛[@␛[K"                   => "#0 'abc' 0:0 0-20"
   // The same letter is other text if it slides in, or is written where one slid away.
-  "hello|␛[3G␛[P"                  => "hello 2 0-20"
-  "hello␛[3G␛[P"                   => "hello 2 0-0"
-  "helo|␛[3G␛[@l|␛[D␛[P"           => "l 2 20-40"
+  "hello|␛[3G␛[P"                  => "#0 'hello' 0:2 0-20"
+  "hello␛[3G␛[P"                   => "#0 'hello' 0:2 0-0"
+  "helo|␛[3G␛[@l|␛[D␛[P"           => "#1 'l' 0:2 20-40"
   // Text is drawn again where it was seen or where it slid to, and nowhere else.
   "abc|\r␛[Pabc"                   => ""
-  "abc|\r␛[@␛[K abc|\r␛[K"         => " abc 1 0-40"
-  "abc|\r␛[K␛[@ abc"               => "abc 0 0-20"
+  "abc|\r␛[@␛[K abc|\r␛[K"         => "#1 ' abc' 0:1 0-40"
+  "abc|\r␛[K␛[@ abc"               => "#0 'abc' 0:0 0-20"
   "log\r\nabc|\r␛[@␛[Klog\r\n abc" => ""
 }
 

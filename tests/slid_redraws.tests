@@ -2,39 +2,18 @@
 
 import inspector { Place, Recording, standard_width }
 import random
-import ./timed { fed, raw }
-
-// Feeds some chunks at 0ms and then at some later times. A bar divides each from the next.
-fn edited(chunks: Str, times: [Duration]) -> Recording {
-  var recording = fed("")
-  for index, chunk in chunks.split('|').list() {
-    recording.feed(if index == 0 { 0ms } else { times[index - 1] }, raw(chunk))
-  }
-
-  recording
-}
-
-// Returns each loss's write, line and column, and when it appeared and vanished.
-fn losses(recording: Recording, limit: Duration = 100ms) -> Text {
-  recording.vanished(limit)
-    .map(loss => {
-      place = "{loss.place.line}:{loss.place.column}"
-      "#{loss.write.number} {place} {loss.appeared.ms()}-{loss.vanished.ms()}"
-    })
-    .join(", ")
-}
+import ./helpers { edited, losses, raw }
 
 test "a new character doesn't take the age of one that's drawn again and slides away" {
   recording = edited(" 0|\r00\r␛[@|\r␛[K", [500ms, 520ms])
-  expect recording.vanished(100ms).map(loss => loss.write.text) == ["00"]
-  expect losses(recording) == "#1 0:1 500-520"
+  expect losses(recording) == "#1 '00' 0:1 500-520"
 }
 
 test "a character that's drawn again and then deleted has vanished" {
   time = each(20ms, 200ms)
   recording = edited("hello|\rhello␛[3G␛[P", [time])
   expect recording.screen.text() == "helo"
-  expect losses(recording) == if time == 20ms { "#0 0:2 0-20" } else { "" }
+  expect losses(recording) == if time == 20ms { "#0 'hello' 0:2 0-20" } else { "" }
 }
 
 test "old text keeps its age through several redraws and a slide" {
@@ -42,19 +21,19 @@ test "old text keeps its age through several redraws and a slide" {
   expect recording.screen.text() == "Done"
   expect recording.stale_tails().is_empty() and recording.flickers(100ms).is_empty()
   expect losses(recording) == ""
-  expect losses(recording, 1s) == "#0 0:0 0-500"
+  expect losses(recording, 1s) == "#0 'Working' 0:0 0-500"
 }
 
 fn lost_soon(chunks: Str) -> Text { losses(edited(chunks, [20ms])) }
 
 test lost_soon {
-  "hello|␛[3G␛[P\rhelo"                      => "#0 0:2 0-20"
-  "hello|␛[3G␛[P\rhelo!"                     => "#0 0:2 0-20"
-  "hello|\r␛[Khello␛[3G␛[P"                  => "#0 0:2 0-20"
-  "hello|\r␛[Klog\r\nhello␛[3G␛[P"           => "#0 0:2 0-20"
-  "hello|\r␛[Klog\r\nhello␛[3G␛[P\rhelo"     => "#0 0:2 0-20"
-  "hello\rhello␛[3G␛[P"                      => "#0 0:2 0-0"
-  "hello␛[3G␛[P\rhelo"                       => "#0 0:2 0-0"
+  "hello|␛[3G␛[P\rhelo"                      => "#0 'hello' 0:2 0-20"
+  "hello|␛[3G␛[P\rhelo!"                     => "#0 'hello' 0:2 0-20"
+  "hello|\r␛[Khello␛[3G␛[P"                  => "#0 'hello' 0:2 0-20"
+  "hello|\r␛[Klog\r\nhello␛[3G␛[P"           => "#0 'hello' 0:2 0-20"
+  "hello|\r␛[Klog\r\nhello␛[3G␛[P\rhelo"     => "#0 'hello' 0:2 0-20"
+  "hello\rhello␛[3G␛[P"                      => "#0 'hello' 0:2 0-0"
+  "hello␛[3G␛[P\rhelo"                       => "#0 'hello' 0:2 0-0"
   // Text that's put back as it was hasn't vanished.
   "hello|␛[3G␛[P\rhello"                     => ""
   "hello␛[3G␛[P\rhello"                      => ""
@@ -69,12 +48,12 @@ test lost_soon {
 fn lost_later(chunks: Str) -> Text { losses(edited(chunks, [500ms, 520ms])) }
 
 test lost_later {
-  "0|\r␛[@00|\r␛[K"                => "#1 0:0 500-520"
-  " 0|\r␛[Klog\r\n00\r␛[@|\r␛[K"   => "#2 1:1 500-520"
+  "0|\r␛[@00|\r␛[K"                => "#1 '00' 0:0 500-520"
+  " 0|\r␛[Klog\r\n00\r␛[@|\r␛[K"   => "#2 '00' 1:1 500-520"
   "hello|␛[3G␛[P\rhello|\r␛[K"     => ""
   "ok|\r␛[Klog\r\nok\r␛[@ ok\r␛[K" => ""
   // A letter with another accent is other text.
-  "e\u{301}|\re\u{300}\r␛[@␛[K"    => "#1 0:0 500-500"
+  "e\u{301}|\re\u{300}\r␛[@␛[K"    => "#1 'e\u{300}' 0:0 500-500"
   // A log line that shares a letter with the status doesn't take its age away.
   "ok|\r␛[@ out\r\n ok|\r␛[K"      => ""
 }

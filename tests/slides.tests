@@ -1,7 +1,7 @@
 // What inserting and deleting do to the cells and the cursor.
 
 import inspector { Position }
-import ./timed { fed }
+import ./helpers { fed }
 
 // Each of these plays its command in column 2.
 fn after_inserting(text: Str, count: Size) -> Text {

@@ -1,6 +1,7 @@
 // A status line that's erased, and drawn again under each new line of a log.
 
 import inspector { Flicker, Place, Position, Recording, Style, standard_width }
+import ./helpers { is_quiet, losses }
 
 // Each test is run on a screen that's full, and on one that isn't.
 fn started(text: Str) -> Recording {
@@ -13,14 +14,6 @@ fn redraw(edit recording: Recording, time: Duration, text: Str) {
   recording.write(time, "\r")
   recording.erase(time, :line)
   recording.write(time, text)
-}
-
-fn lost(recording: Recording) -> List<(Text, Place, Duration, Duration)> {
-  recording.vanished(100ms).map(loss => (loss.write.text, loss.place, loss.appeared, loss.vanished))
-}
-
-fn is_quiet(recording: Recording) -> Bool {
-  recording.vanished(100ms).is_empty() and recording.flickers(100ms).is_empty()
 }
 
 test "a status line that's drawn again under each log line isn't lost" {
@@ -93,21 +86,20 @@ test "a status that's drawn again and then replaced in the same frame is judged 
   time = each(50ms, 500ms)
   redraw(edit recording, time, "one\nWorking")
   redraw(edit recording, time, "two\nDone")
-  expect lost(recording)
-    == if time < 100ms { [("Working", Place { line: 1, column: 0 }, 0ms, 50ms)] } else { [] }
+  expect losses(recording) == if time < 100ms { "#1 'Working' 1:0 0-50" } else { "" }
 }
 
 test "a status that's replaced too soon by another is lost" {
   var recording = started("start\nError")
   redraw(edit recording, 20ms, "one\nWorking")
-  expect lost(recording) == [("Error", Place { line: 1, column: 0 }, 0ms, 20ms)]
+  expect losses(recording) == "#1 'Error' 1:0 0-20"
   expect recording.flickers(100ms).is_empty()
 }
 
 test "text that moves in any other way is lost" {
   var recording = started("start\nWorking")
   redraw(edit recording, 20ms, each("one\n Working", "one\nWorking\nmore"))
-  expect lost(recording) == [("Working", Place { line: 1, column: 0 }, 0ms, 20ms)]
+  expect losses(recording) == "#1 'Working' 1:0 0-20"
 }
 
 test "text that's left standing and printed again below has its own age" {
@@ -116,7 +108,7 @@ test "text that's left standing and printed again below has its own age" {
   time = each(510ms, 500ms)
   recording.move(time, :up(1))
   recording.erase(time, :line)
-  expect lost(recording) == [("Saved", Place { line: 1, column: 0 }, 500ms, time)]
+  expect losses(recording) == "#1 'Saved' 1:0 500-{time.ms()}"
   expect recording.flickers(100ms).is_empty()
 }
 
@@ -126,7 +118,7 @@ test "text isn't drawn again by a copy that was already standing below it" {
   time = each(20ms, 0ms)
   recording.move(time, :up(1))
   redraw(edit recording, time, "\n\n")
-  expect lost(recording) == [("Saved", Place { line: 0, column: 0 }, 0ms, time)]
+  expect losses(recording) == "#0 'Saved' 0:0 0-{time.ms()}"
 }
 
 fn blink(text: Str, line: Size, column: Size) -> Flicker {
@@ -138,7 +130,7 @@ test "a status that comes back under the log in a later frame flickers, on its n
   redraw(edit recording, 500ms, each("one\n", "Warning\n"))
   recording.write(510ms, "Working")
   expect recording.flickers(100ms) == [blink("Working", 2, 0)]
-  expect recording.flickers(10ms).is_empty() and lost(recording).is_empty()
+  expect recording.flickers(10ms).is_empty() and losses(recording) == ""
 }
 
 test "a status that blinks too soon is also lost, and its age starts again" {
@@ -146,10 +138,7 @@ test "a status that blinks too soon is also lost, and its age starts again" {
   redraw(edit recording, 50ms, "one\n")
   recording.write(60ms, "Working")
   recording.erase(120ms, :line)
-  expect lost(recording) == [
-    ("Working", Place { line: 1, column: 0 }, 0ms, 50ms),
-    ("Working", Place { line: 2, column: 0 }, 60ms, 120ms),
-  ]
+  expect losses(recording) == "#1 'Working' 1:0 0-50, #3 'Working' 2:0 60-120"
 }
 
 test "a gap is judged in the cell that's as far above the end, in each of its frames" {

@@ -2,7 +2,7 @@
 
 import inspector { Period, RawOptions, Recording, standard_width }
 import random
-import ./timed { fed, raw }
+import ./helpers { fed, raw }
 
 // Feeds a chunk at 500ms, to a screen of 10 columns whose first two rows are joined.
 fn rewritten(chunk: Str, options: RawOptions = RawOptions {}) -> Recording {
