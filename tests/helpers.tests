@@ -1,6 +1,8 @@
 // The helpers that several test files share, for making a recording and for reading its reports.
 
-import inspector { RawOptions, Recording, standard_width }
+import inspector { RawOptions, Recording, Style, standard_width }
+
+pub const skipping = RawOptions { skip_unplayable: true }
 
 // Plays each text at its time, on a screen of 20 columns and 2 rows.
 pub fn played(script: [(Duration, Str)]) -> Recording {
@@ -27,6 +29,10 @@ pub fn edited(chunks: Str, times: [Duration] = [20ms, 40ms]) -> Recording {
   var recording = fed(texts[0])
   for index, text in texts[1..] { recording.feed(times[index], raw(text)) }
   recording
+}
+
+pub fn style_at(recording: Recording, row: Int, column: Int) -> Style? {
+  recording.screen.character(row, column)?.style
 }
 
 // Returns each write's text and time.

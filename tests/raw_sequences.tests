@@ -1,7 +1,7 @@
 // What each escape sequence does.
 
 import inspector { Position, RawOptions, Recording, Style }
-import ./helpers { fed, raw }
+import ./helpers { fed, is_quiet, raw }
 
 // Returns the row and the column that a sequence takes the cursor to, from row 2 and column 5.
 fn moved_by(sequence: Str) -> (Int, Int) {
@@ -60,6 +60,15 @@ test "clearing the screen keeps the scrollback" {
   shown = fed("a\r\nb\r\nc\r\nd\r\ne␛[H␛[2J␛[3J").screen
   expect shown.meets(:screen, :blank) and shown.cursor == Position { row: 0, column: 0 }
   expect shown.text(:scrollback) == "a"
+}
+
+test "a menu that's redrawn cleanly has nothing to report" {
+  var recording = fed("> one\r\n  two\r\n")
+  recording.feed(500ms, raw("␛[2A␛[2K  one␛[E␛[2K␛[7m> two␛[27m␛[0B␛[99999999999999999999C"))
+  expect recording.screen.text() == "  one\n> two"
+  expect recording.screen.meets(:row(1), :styled(Style { inverse: true }))
+  expect recording.screen.cursor == Position { row: 2, column: 19 }
+  expect is_quiet(recording)
 }
 
 fn slid_by(sequence: Str) -> Text {

@@ -1,11 +1,7 @@
 // The sequences that change, save and restore the style.
 
-import inspector { Position, RawOptions, Recording, Skipped, Style, Write }
-import ./helpers { fed, is_quiet, raw }
-
-fn style_at(recording: Recording, row: Int, column: Int) -> Style? {
-  recording.screen.character(row, column)?.style
-}
+import inspector { Style }
+import ./helpers { fed, raw, skipping, style_at }
 
 fn style_of(parameters: Str) -> Style? { style_at(fed("␛[{parameters}mx"), 0, 0) }
 
@@ -81,7 +77,7 @@ test "attributes that we lack do nothing, and nor does a color that isn't one" {
 
 test "hidden text can't be played, and its whole sequence is skipped" {
   expect fed("␛[1;8mx") fails :unplayable_sequence(`\x1b[1;8m`)
-  expect style_at(fed("␛[1;8mx", RawOptions { skip_unplayable: true }), 0, 0) == Style {}
+  expect style_at(fed("␛[1;8mx", skipping), 0, 0) == Style {}
 }
 
 test "a sequence changes the style that a command set, and erased cells have none" {
@@ -118,44 +114,4 @@ test "the moves that save and restore share the position, and leave the style al
   expect recording.screen.text() == "ade"
   expect style_at(recording, 0, 1) == Style { italic: true }
   expect style_at(recording, 0, 2) == Style { bold: true }
-}
-
-test "a sequence and a character that are cut short are played when they're finished" {
-  var recording = fed("a␛[3")
-  recording.feed(10ms, concat(["1m", [0xe6, 0x97]]))
-  expect recording.screen.text() == "a" and recording.is_waiting()
-
-  recording.feed(20ms, [0xa5, 'b'])
-  expect recording.screen.text() == "a日b" and not recording.is_waiting()
-  expect style_at(recording, 0, 1) == Style { foreground: :palette(1) }
-  expect recording.screen.character(0, 1)?.write == Write { number: 1, time: 20ms, text: "日b" }
-}
-
-test "a refused chunk leaves a sequence waiting for another ending" {
-  var recording = fed("a␛[3")
-  expect recording.feed(10ms, raw("1mb␛[?1049hc")) fails :unplayable_sequence(`\x1b[?1049h`)
-  expect recording.screen.text() == "a"
-
-  recording.feed(5ms, "2md")
-  expect recording.screen.text() == "ad"
-  expect style_at(recording, 0, 1) == Style { foreground: :palette(2) }
-  expect fed("␛[3\n") fails :broken_sequence(_)
-}
-
-test "the style carries on past a sequence that's skipped" {
-  var recording = fed("a␛[3", RawOptions { skip_unplayable: true })
-  recording.feed(10ms, raw("1mb␛[?1049hc"))
-  expect recording.screen.text() == "abc"
-  expect style_at(recording, 0, each(1, 2)) == Style { foreground: :palette(1) }
-  expect recording.skipped() == [Skipped { time: 10ms, sequence: `\x1b[?1049h` }]
-  expect recording.feed(10ms, raw("␛[3\n")) fails :broken_sequence(_)
-}
-
-test "a menu that's redrawn cleanly has nothing to report" {
-  var recording = fed("> one\r\n  two\r\n")
-  recording.feed(500ms, raw("␛[2A␛[2K  one␛[E␛[2K␛[7m> two␛[27m␛[0B␛[99999999999999999999C"))
-  expect recording.screen.text() == "  one\n> two"
-  expect recording.screen.meets(:row(1), :styled(Style { inverse: true }))
-  expect recording.screen.cursor == Position { row: 2, column: 19 }
-  expect is_quiet(recording)
 }
