@@ -88,16 +88,6 @@ test slid_by {
   "␛[99999999999999999999P" => "ab"
 }
 
-test "inserting leaves wrapped rows joined, and deleting parts them" {
-  inserted = fed("0123456789abcdefghijKL␛[1;6H␛[3@").screen
-  expect inserted.text() == "01234   56789abcdefg\nKL"
-  expect inserted.meets(:screen, :contains("gKL"))
-
-  deleted = fed("0123456789abcdefghijKL␛[1;6H␛[3P").screen
-  expect deleted.text() == "0123489abcdefghij\nKL"
-  expect deleted.meets(:screen, :lacks("jKL")) and deleted.meets(:screen, :lacks("j   KL"))
-}
-
 test "text keeps its style as it slides, and the new cells have none" {
   shown = fed("a␛[1mbc␛[0;44m␛[2G␛[2@").screen
   expect shown.text() == "a  bc"

@@ -1,3 +1,5 @@
+// Reading each kind of region, checking what it shows, and asking when it showed that.
+
 import inspector { Box, Expectation, Period, Recording, Region, Screen, Style, standard_width }
 import sim
 import tasks
@@ -68,23 +70,6 @@ test meets {
   :row(3), :styled(Style {})                     => false
 }
 
-test "a row whose end was erased no longer joins the next" {
-  var recording = Recording.new(4, 2, standard_width)
-  recording.write(0s, "abcdef")
-  recording.move(0s, :up(1))
-  recording.erase(0s, :to_line_end)
-  recording.screen.check(:screen, :reads("ab\nef"))
-  expect recording.screen.meets(:screen, :lacks("abef"))
-}
-
-test "a row that keeps its end still joins the next" {
-  var recording = Recording.new(4, 2, standard_width)
-  recording.write(0s, "abcdef")
-  recording.move(0s, :up(1))
-  recording.erase(0s, each(:to_line_start, :cells(1)))
-  expect recording.screen.meets(:screen, :contains("def"))
-}
-
 test "a mismatch shows what the region had" {
   var message = ""
   shown = sample()
@@ -121,52 +106,6 @@ test "each kind of mismatch says what was expected" {
   expect complaint(:styled(Style { bold: true })).contains("bold: true")
 }
 
-test "a search sees across a wrap that skipped a space from an earlier write" {
-  var recording = Recording.new(5, 2, standard_width)
-  recording.write(0s, "     \rab日本語")
-  recording.screen.check(:screen, :contains("日本語"))
-}
-
-test "blank cells before a wrap keep words apart" {
-  var recording = Recording.new(8, 2, standard_width)
-  recording.write(0s, "a\t日")
-  recording.screen.check(:screen, :lacks("a日"))
-  recording.screen.check(:screen, :contains("a      日"))
-}
-
-type Columns = Int where 2 <= it <= 6
-type Piece = narrow | wide | space | skip
-
-test "a line is found as it was written, wherever it wraps and however its rows were cleared" (
-  columns: Columns,
-  pieces: List<Piece>,
-  is_cleared_by_spaces: Bool,
-) {
-  var recording = Recording.new(columns, 4, standard_width), line = "<"
-  if is_cleared_by_spaces { recording.write(0s, " ".repeat(columns * 4)) }
-  recording.move(0s, :up(3))
-  recording.write(0s, "\r<")
-  for piece in pieces {
-    text = match piece {
-      :narrow => "a"
-      :wide => "日"
-      :space | :skip => " "
-    }
-
-    // A move stops at the edge, so it can't stand for a space there.
-    if piece == :skip and recording.screen.cursor.column < columns - 1 {
-      recording.move(0s, :right(1))
-    } else {
-      recording.write(0s, text)
-    }
-
-    line.add(text)
-  }
-
-  recording.write(0s, ">")
-  expect recording.screen.meets(:everything, :contains(line + ">"))
-}
-
 test "periods doesn't read a long scrollback again in every frame" {
   var recording = Recording.new(20, 2, standard_width)
   for number in 1..=20_000 { recording.write(number * 1ms, "line {number}\n") }
@@ -187,10 +126,12 @@ table Scrap  | text: Str {
   back       | "\r"
 }
 
+type Length = Int where 2 <= it <= 6
+
 test "periods agree with reading the whole region in every frame" (
   writes: List<(List<Scrap>, Bool)>,
   start: u8,
-  length: Columns,
+  length: Length,
 ) {
   var recording = Recording.new(3, 2, standard_width)
   for index, (scraps, inverse) in writes {

@@ -43,16 +43,3 @@ test after_deleting {
   "ab日c", 1        => "ab c"
   "a日本b", 2       => "a  b"
 }
-
-test "a count of 0 ends the wait to wrap, and leaves rows joined" {
-  var recording = fed("0123456789abcdefghijKL␛[1;20Hj")
-  if each(true, false) { recording.insert_cells(0ms, 0) } else { recording.delete_cells(0ms, 0) }
-  recording.write(0ms, "X")
-  expect recording.screen.meets(:screen, :contains("iXKL"))
-}
-
-test "a space that slides into the cell that a wrap skipped is still read" {
-  var recording = fed("0123456789abcdefgh 日␛[H")
-  recording.insert_cells(0ms, 1)
-  expect recording.screen.meets(:screen, :contains("h 日"))
-}

@@ -4,6 +4,92 @@ import inspector { Period, RawOptions, Recording, standard_width }
 import random
 import ./helpers { fed, raw }
 
+test "a search sees across a wrap that skipped a space from an earlier write" {
+  var recording = Recording.new(5, 2, standard_width)
+  recording.write(0s, "     \rab日本語")
+  recording.screen.check(:screen, :contains("日本語"))
+}
+
+test "blank cells before a wrap keep words apart" {
+  var recording = Recording.new(8, 2, standard_width)
+  recording.write(0s, "a\t日")
+  recording.screen.check(:screen, :lacks("a日"))
+  recording.screen.check(:screen, :contains("a      日"))
+}
+
+test "a space that slides into the cell that a wrap skipped is still read" {
+  var recording = fed("0123456789abcdefgh 日␛[H")
+  recording.insert_cells(0ms, 1)
+  expect recording.screen.meets(:screen, :contains("h 日"))
+}
+
+type Columns = Int where 2 <= it <= 6
+type Piece = narrow | wide | space | skip
+
+test "a line is found as it was written, wherever it wraps and however its rows were cleared" (
+  columns: Columns,
+  pieces: List<Piece>,
+  is_cleared_by_spaces: Bool,
+) {
+  var recording = Recording.new(columns, 4, standard_width), line = "<"
+  if is_cleared_by_spaces { recording.write(0s, " ".repeat(columns * 4)) }
+  recording.move(0s, :up(3))
+  recording.write(0s, "\r<")
+  for piece in pieces {
+    text = match piece {
+      :narrow => "a"
+      :wide => "日"
+      :space | :skip => " "
+    }
+
+    // A move stops at the edge, so it can't stand for a space there.
+    if piece == :skip and recording.screen.cursor.column < columns - 1 {
+      recording.move(0s, :right(1))
+    } else {
+      recording.write(0s, text)
+    }
+
+    line.add(text)
+  }
+
+  recording.write(0s, ">")
+  expect recording.screen.meets(:everything, :contains(line + ">"))
+}
+
+test "a row whose end was erased no longer joins the next" {
+  var recording = Recording.new(4, 2, standard_width)
+  recording.write(0s, "abcdef")
+  recording.move(0s, :up(1))
+  recording.erase(0s, :to_line_end)
+  recording.screen.check(:screen, :reads("ab\nef"))
+  expect recording.screen.meets(:screen, :lacks("abef"))
+}
+
+test "a row that keeps its end still joins the next" {
+  var recording = Recording.new(4, 2, standard_width)
+  recording.write(0s, "abcdef")
+  recording.move(0s, :up(1))
+  recording.erase(0s, each(:to_line_start, :cells(1)))
+  expect recording.screen.meets(:screen, :contains("def"))
+}
+
+test "inserting leaves wrapped rows joined, and deleting parts them" {
+  inserted = fed("0123456789abcdefghijKL␛[1;6H␛[3@").screen
+  expect inserted.text() == "01234   56789abcdefg\nKL"
+  expect inserted.meets(:screen, :contains("gKL"))
+
+  deleted = fed("0123456789abcdefghijKL␛[1;6H␛[3P").screen
+  expect deleted.text() == "0123489abcdefghij\nKL"
+  expect deleted.meets(:screen, :lacks("jKL")) and deleted.meets(:screen, :lacks("j   KL"))
+}
+
+test "a count of 0 ends the wait to wrap, and leaves rows joined" {
+  var recording = fed("0123456789abcdefghijKL␛[1;20Hj")
+  if each(true, false) { recording.insert_cells(0ms, 0) } else { recording.delete_cells(0ms, 0) }
+  recording.write(0ms, "X")
+  expect recording.screen.meets(:screen, :contains("iXKL"))
+}
+
 // Feeds a chunk at 500ms, to a screen of 10 columns whose first two rows are joined.
 fn rewritten(chunk: Str, options: RawOptions = RawOptions {}) -> Recording {
   var recording = Recording.new(10, 3, standard_width, options)
