@@ -2,7 +2,7 @@
 
 import inspector { Place, Recording, standard_width }
 import random
-import ./helpers { edited, losses, raw }
+import ./helpers { edited, is_quiet, losses, raw }
 
 test "a new character doesn't take the age of one that's drawn again and slides away" {
   recording = edited(" 0|\r00\r␛[@|\r␛[K", [500ms, 520ms])
@@ -56,6 +56,14 @@ test lost_later {
   "e\u{301}|\re\u{300}\r␛[@␛[K"    => "#1 'e\u{300}' 0:0 500-500"
   // A log line that shares a letter with the status doesn't take its age away.
   "ok|\r␛[@ out\r\n ok|\r␛[K"      => ""
+}
+
+test "a status keeps its age below a log line with the same text, on a row that slid" {
+  recording = edited("ok|\r␛[@␛[Pok\r\nok|\r␛[K", [500ms, 520ms])
+  expect recording.screen.text() == "ok" and is_quiet(recording)
+
+  // Without the log line, the first "ok" is left standing, so the second is new text.
+  expect lost_later("ok|\r␛[@␛[P\r\nok|\r␛[K") == "#1 'ok' 1:0 500-520"
 }
 
 type Edit =
