@@ -1,7 +1,7 @@
 // Modes, and the sequences that do nothing.
 
-import inspector { Position, RawOptions, Style }
-import ./helpers { fed, raw, tails }
+import inspector { Position, Style }
+import ./helpers { fed, raw, skipping, tails }
 
 test "each moment's screen says whether the cursor is hidden" {
   var recording = fed("␛[?25l␛[1;32mDownloading 100%␛[0m")
@@ -64,5 +64,5 @@ test "asking for what isn't so, or for a reset that moves the cursor, can't be p
 
 test "if one mode can't be played, none in its sequence is" {
   expect fed("␛[?25;1049l") fails :unplayable_sequence(`\x1b[?25;1049l`)
-  expect not fed("␛[?25;1049l", RawOptions { skip_unplayable: true }).screen.is_cursor_hidden
+  expect not fed("␛[?25;1049l", skipping).screen.is_cursor_hidden
 }

@@ -1,7 +1,7 @@
 // What each escape sequence does.
 
-import inspector { Position, RawOptions, Recording, Style }
-import ./helpers { fed, is_quiet, raw }
+import inspector { Position, Style }
+import ./helpers { fed, is_quiet, raw, skipping }
 
 // Returns the row and the column that a sequence takes the cursor to, from row 2 and column 5.
 fn moved_by(sequence: Str) -> (Int, Int) {
@@ -101,7 +101,7 @@ test "inserting or deleting ends the wait to wrap" {
 }
 
 test "an insertion is played even if the tester chose to skip" {
-  recording = fed("ac␛[D␛[@b", RawOptions { skip_unplayable: true })
+  recording = fed("ac␛[D␛[@b", skipping)
   expect recording.screen.text() == "abc" and recording.skipped().is_empty()
 }
 

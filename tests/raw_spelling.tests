@@ -1,7 +1,7 @@
 // Sequences that are misspelled, which a terminal would ignore.
 
-import inspector { RawOptions, Skipped }
-import ./helpers { fed, raw }
+import inspector { Skipped }
+import ./helpers { fed, raw, skipping }
 
 test "a marker that isn't first can't be played" {
   var recording = fed("")
@@ -17,7 +17,7 @@ test "a marker that's first is played" {
 }
 
 test "a misspelled sequence is skipped and listed like any other" {
-  recording = fed("a␛[25?lb␛[2026?hc", RawOptions { skip_unplayable: true })
+  recording = fed("a␛[25?lb␛[2026?hc", skipping)
   expect recording.screen.text() == "abc"
   expect not recording.screen.is_cursor_hidden and not recording.is_waiting()
   expect recording.skipped() == [

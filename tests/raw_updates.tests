@@ -1,7 +1,7 @@
 // Synchronized updates, which mode ?2026 begins and ends.
 
-import inspector { RawOptions, Recording, Skipped, Style }
-import ./helpers { fed, raw, writes }
+import inspector { Recording, Skipped, Style }
+import ./helpers { fed, raw, skipping, writes }
 
 fn redrawn(begin: Str, end: Str) -> Recording {
   var recording = fed("Working")
@@ -61,7 +61,7 @@ test "a chunk in an update is refused at once, and leaves the update as it was" 
 }
 
 test "a sequence that's skipped in an update is listed at once" {
-  var recording = fed("␛[?2026h", RawOptions { skip_unplayable: true })
+  var recording = fed("␛[?2026h", skipping)
   recording.feed(10ms, raw("␛[L"))
   expect recording.skipped() == [Skipped { time: 10ms, sequence: `\x1b[L` }]
 }
