@@ -3,7 +3,7 @@
 
 import inspector { Erasure, Move, Place, Style }
 
-// Few letters and a small screen, so that commands often land on each other.
+// There are few letters, so that the same text is often drawn twice.
 pub table Letter | char: Char | width: Int {
   a              | 'a'        | 1
   b              | 'b'        | 1
