@@ -276,7 +276,10 @@ pub fn Recording.stale_tails(self, at_least: Duration = 0s) -> List<StaleTail> {
   for index, step in @steps {
     invariant @screen_after(index) == replayed
     invariant log.at_least == at_least and log.first_line <= replayed.scrollback_size()
-    invariant every line in log.slid_lines { index > 0 and @has_slid(line, @steps[index - 1].time) }
+    invariant every line in log.ever_slid {
+      index > 0 and @has_ever_slid(line, @steps[index - 1].time)
+    }
+
     invariant every tail in log.tails { @was_left_over(tail, at_least) }
     invariant if @steps.get(index) is some(next) { log.is_ready_for(next.time) }
     invariant every tail in log.tails {
@@ -331,8 +334,8 @@ pub fn Recording.flickers(self, shorter_than: Duration) -> List<Flicker> {
 fn Recording.watch(self, limit: Duration) -> Watcher {
   claim identical(result.source, self) and result.limit == limit
 
-  has_slides = @steps.any(step => step.action is :slide(_))
-  var viewer = Watcher.new(limit, has_slides, proof_only(self)), replayed = @blank_screen()
+  any_row_ever_slides = @steps.any(step => step.action is :slide(_))
+  var viewer = Watcher.new(limit, any_row_ever_slides, proof_only(self)), replayed = @blank_screen()
   proof moment_is_prefix(@steps, 0, -1s)
   for index, step in @steps {
     invariant @screen_after(index) == replayed

@@ -85,13 +85,14 @@ pub type Line {
   // The last write that went over each column since the row last slid. An erasure leaves this,
   // since text that was left over by that write is still left over.
   last_writes: List<Size?> = [],
-  pub readonly has_slid: Bool = false,
+  // Whether cells have been inserted or deleted in this row at any time. Erasing doesn't reset it.
+  pub readonly has_ever_slid: Bool = false,
   // If text ran on from this row to the next, the column that it had reached. That's short of the
   // edge if a wide character didn't fit.
   pub wrap_column: Size? = none,
 }
   claim has_no_halves(@cells)
-  claim @has_slid or are_last_written(@cells, @last_writes)
+  claim @has_ever_slid or are_last_written(@cells, @last_writes)
 
 // Whether each character is from the last write that went over its columns.
 spec fn are_last_written(cells: [Cell], last_writes: [Size?]) -> Bool {
@@ -227,7 +228,7 @@ pub fn Line.slide(edit self, slide: Slide, cursor: Size, columns: Size) {
     }
   }
 
-  @has_slid = true
+  @has_ever_slid = true
   count = min(slide.offset().abs(), columns - cursor)
   match slide {
     :insert(_) => @insert(cursor, count, columns)
@@ -281,7 +282,10 @@ pub fn Line.follow_slide(
 }
 
 fn Line.insert(edit self, column: Size, count: Size, columns: Size) {
-  proved require @has_slid and count > 0 and column + count <= columns and @cells.size <= columns
+  proved require @has_ever_slid
+    and count > 0
+    and column + count <= columns
+    and @cells.size <= columns
   claim @cells.size <= columns and @has_cells_of(old self, :insert(count), column, columns)
 
   // A cell that the wrap skipped is the first to be pushed off.
@@ -297,7 +301,7 @@ fn Line.insert(edit self, column: Size, count: Size, columns: Size) {
 }
 
 fn Line.delete(edit self, column: Size, count: Size) {
-  proved require @has_slid and count > 0
+  proved require @has_ever_slid and count > 0
   claim @cells.size <= old @cells.size
     and @has_cells_of(old self, :delete(count), column, old @cells.size)
 

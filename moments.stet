@@ -39,14 +39,14 @@ spec fn Recording.has_all_tails(self, tails: [StaleTail], moment: Duration) -> B
   @seen_at(moment) is some(shown) and every line in shown.scrollback_size()..shown.lines.size {
     every column in 0..shown.columns {
       if shown.shows_stale(line, column) {
-        tail_log.reaches(tails, line, column, moment, @has_slid(line, moment))
+        tail_log.reaches(tails, line, column, moment, @has_ever_slid(line, moment))
       }
     }
   }
 }
 
-// Whether cells had been inserted or deleted in a line by a moment.
-spec fn Recording.has_slid(self, line: Int, moment: Duration) -> Bool {
+// Whether cells had been inserted or deleted in a line at any time up to a moment.
+spec fn Recording.has_ever_slid(self, line: Int, moment: Duration) -> Bool {
   any index, step in @steps {
     step.action is :slide(_)
       and step.time <= moment
@@ -55,7 +55,7 @@ spec fn Recording.has_slid(self, line: Int, moment: Duration) -> Bool {
 }
 
 // Whether cells were inserted or deleted in a line in the frame at a time.
-internal spec fn Recording.slides_at(self, line: Int, time: Duration) -> Bool {
+internal spec fn Recording.slid_in_frame(self, line: Int, time: Duration) -> Bool {
   any index, step in @steps {
     step.action is :slide(_)
       and step.time == time
@@ -170,7 +170,7 @@ internal spec fn Recording.moved_down(
       is some(found)
     and found.write >= earlier.writes.size
     and is_same_text(found, glyph)
-    and not @slides_at(later.output_end - (earlier.output_end - place.line), time)
+    and not @slid_in_frame(later.output_end - (earlier.output_end - place.line), time)
 }
 
 // Whether no frame comes between a moment and a later time.
@@ -195,8 +195,8 @@ internal spec fn Recording.drew(self, place: Place, glyph: Glyph, time: Duration
   }
 }
 
-// Whether a place didn't have some text at a time. If its row has slid, the same letter only counts
-// if it has been written since a given moment, and the row didn't slide in that very frame.
+// Whether a place didn't have some text at a time. If its row has ever slid, the same letter only
+// counts if it has been written since a given moment, and the row didn't slide in that very frame.
 internal spec fn Recording.lacked(
   self,
   place: Place,
@@ -208,8 +208,8 @@ internal spec fn Recording.lacked(
     and @seen_at(time) is some(shown)
     and not (shown.glyph_at(place.line, place.column) is some(found)
       and is_same_text(found, glyph)
-      and not @slides_at(place.line, time)
-      and (not shown.lines[place.line].has_slid or found.write >= earlier.writes.size))
+      and not @slid_in_frame(place.line, time)
+      and (not shown.lines[place.line].has_ever_slid or found.write >= earlier.writes.size))
 }
 
 spec fn Recording.visible_at(self, place: Place, moment: Duration) -> Glyph? {

@@ -18,9 +18,9 @@ pub type TailLog {
   // The stale characters that were on the screen in the last frame, in reading order.
   standing: List<Stale> = [],
   // For each line that has slid since then, where those characters have got to.
-  slid: Map<Size, List<Stale>> = Map(),
+  slid_in_frame: Map<Size, List<Stale>> = Map(),
   // Every line that has ever slid. On those, a character may have left its tail's columns.
-  pub readonly slid_lines: ProofOnly<List<Size>> = proof_only([]),
+  pub readonly ever_slid: ProofOnly<List<Size>> = proof_only([]),
   // The number of the first write since then.
   next_write: Size = 0,
   // The lines before this one were in the scrollback at the last frame, so they can't have changed.
@@ -35,11 +35,11 @@ pub fn TailLog.see_slide(edit self, screen: Screen, slide: Slide) {
     if (old self).is_ready_for(time) { @is_ready_for(time) }
   }
 
-  claim @slid_lines == old @slid_lines + [screen.cursor_line()]
+  claim @ever_slid == old @ever_slid + [screen.cursor_line()]
 
   line = screen.cursor_line()
-  @slid_lines = proof_only(@slid_lines + [line])
-  before = @slid.swap_remove(line) else @standing.filter(stale => stale.place.line == line)
+  @ever_slid = proof_only(@ever_slid + [line])
+  before = @slid_in_frame.swap_remove(line) else @standing.filter(stale => stale.place.line == line)
   var after = List<Stale>()
   for stale in before {
     invariant every time: Duration {
@@ -56,7 +56,7 @@ pub fn TailLog.see_slide(edit self, screen: Screen, slide: Slide) {
     }
   }
 
-  @slid[line] = after
+  @slid_in_frame[line] = after
 }
 
 // Takes in a screen that's shown from `time` until `next`, or for good if that's none.
@@ -71,7 +71,7 @@ pub fn TailLog.see_frame(edit self, time: Duration, next: Duration?, screen: Scr
       every column in 0..screen.columns {
         if screen.shows_stale(line, column) {
           any tail in @tails {
-            is_open_over(tail, line, column, @slid_lines.has(line)) and tail.from <= time
+            is_open_over(tail, line, column, @ever_slid.has(line)) and tail.from <= time
           }
         }
       }
@@ -102,7 +102,7 @@ pub fn TailLog.see_frame(edit self, time: Duration, next: Duration?, screen: Scr
   @first_line = screen.scrollback_size()
   standing.retain(stale => stale.place.line >= @first_line)
   @standing = standing
-  @slid.clear()
+  @slid_in_frame.clear()
   @next_write = screen.writes.size
 }
 
@@ -178,7 +178,7 @@ fn TailLog.with_ages(self, time: Duration, screen: Screen, line: Size, span: Spa
 
 // Returns the stale character that one carries on from. `at` is where its place is in `standing`.
 fn TailLog.earlier(self, place: Place, glyph: Glyph, at: Size) -> Stale? {
-  if @slid.get(place.line) is some(row) {
+  if @slid_in_frame.get(place.line) is some(row) {
     if row.get(row.partition_point(stale => stale.place < place)) is some(known)
         and known.place == place
         and known.char == glyph.char {
@@ -263,26 +263,27 @@ pub fn TailLog.report(self) -> List<StaleTail> {
 
 // The claims above are written in terms of these definitions.
 
-// Whether a cell is in a tail that stood at a moment. If its line has slid, so may the tail have.
+// Whether a cell is in a tail that stood at a moment. If its line has ever slid, so may the tail
+// have.
 pub spec fn reaches(
   tails: [StaleTail],
   line: Int,
   column: Int,
   moment: Duration,
-  has_slid: Bool,
+  has_ever_slid: Bool,
 ) -> Bool {
   any tail in tails {
     tail.leftover.place.line == line
-      and (has_slid or tail.leftover.place.column <= column < tail.leftover.end_column)
+      and (has_ever_slid or tail.leftover.place.column <= column < tail.leftover.end_column)
       and tail.from <= moment
       and (if tail.until is some(until) { moment < until })
   }
 }
 
-spec fn is_open_over(tail: StaleTail, line: Int, column: Int, has_slid: Bool) -> Bool {
+spec fn is_open_over(tail: StaleTail, line: Int, column: Int, has_ever_slid: Bool) -> Bool {
   tail.until is none
     and tail.leftover.place.line == line
-    and (has_slid or tail.leftover.place.column <= column < tail.leftover.end_column)
+    and (has_ever_slid or tail.leftover.place.column <= column < tail.leftover.end_column)
 }
 
 spec fn has_place(characters: [Stale], line: Int, column: Int) -> Bool {
@@ -317,7 +318,7 @@ spec fn TailLog.tracks(self, stale: Stale, time: Duration) -> Bool {
           @tails[index],
           stale.place.line,
           stale.place.column,
-          @slid_lines.has(stale.place.line),
+          @ever_slid.has(stale.place.line),
         )
     } else {
       true
@@ -337,7 +338,7 @@ spec fn TailLog.is_current(self, stale: Stale, time: Duration) -> Bool {
 pub spec fn TailLog.is_ready_for(self, time: Duration) -> Bool {
   time >= 0s
     and every stale in @standing { @tracks(stale, time) and @is_settled(stale, time) }
-    and every line, row in @slid {
+    and every line, row in @slid_in_frame {
       every stale in row {
         stale.place.line == line and @tracks(stale, time) and @is_settled(stale, time)
       }

@@ -20,7 +20,7 @@ data Repeat { original: Origin, is_over_itself: Bool }
 data Occupant { origin: Origin, last_write: Size }
 
 type Trails {
-  slid_lines: Set<Size> = Set(),
+  lines_slid_in_frame: Set<Size> = Set(),
   // The visible characters that the frame has removed, in order.
   removals: List<Removal> = [],
   // `join` fills in the rest when the frame ends.
@@ -54,11 +54,11 @@ fn Trails.find_repeats(edit self, drawn: [Drawing]) {
   var vacated = Map<(Place, Char), List<Removal>>(), next = 0
   for drawing in drawn {
     Drawing { place, glyph, course, .. } = drawing
-    if not @slid_lines.has(place.line) { continue }
+    if not @lines_slid_in_frame.has(place.line) { continue }
 
     while @removals.get(next) is some(removal) and removal.removed.next_write <= glyph.write {
       cell = Place { line: removal.origin.place.line, column: removal.column }
-      if @slid_lines.has(cell.line) {
+      if @lines_slid_in_frame.has(cell.line) {
         vacated.get_or_insert((cell, removal.glyph.char), []).push(removal)
       }
 
@@ -99,7 +99,7 @@ fn Trails.find_occupants(edit self, drawn: [Drawing]) {
   var last_writes = Map<Origin, Size>()
   for drawing in drawn {
     Drawing { place, glyph, course, .. } = drawing
-    if not @slid_lines.has(place.line) { continue }
+    if not @lines_slid_in_frame.has(place.line) { continue }
 
     origin = @original(drawing.origin())
     is_over_itself = @repeats.get(drawing.origin())?.is_over_itself == true
@@ -159,7 +159,7 @@ fn Trails.spare_copy(
 
 // This keeps the memory for the next frame.
 fn Trails.clear(edit self) {
-  @slid_lines.clear()
+  @lines_slid_in_frame.clear()
   @removals.clear()
   @repeats.clear()
   @courses.clear()

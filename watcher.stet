@@ -47,8 +47,8 @@ data Comeback { first: Size, last: Size, has_left: Bool = false }
 
 pub type Watcher {
   pub readonly limit: Duration,
-  // Whether any row ever slides. If none does, some of the work can be left out.
-  has_slides: Bool,
+  // If no row slides in the whole recording, some of the work can be left out.
+  any_row_ever_slides: Bool,
   // The recording that's being watched, and the time of its last frame so far.
   pub readonly source: ProofOnly<Recording>,
   last_frame: ProofOnly<Duration> = proof_only(-1s),
@@ -84,8 +84,12 @@ pub type Watcher {
 
   claim every method { identical(@source, old @source) and @limit == old @limit }
 
-pub fn Watcher.new(limit: Duration, has_slides: Bool, source: ProofOnly<Recording>) -> Watcher {
-  Watcher { limit, has_slides, source }
+pub fn Watcher.new(
+  limit: Duration,
+  any_row_ever_slides: Bool,
+  source: ProofOnly<Recording>,
+) -> Watcher {
+  Watcher { limit, any_row_ever_slides, source }
 }
 
 // Notes what the latest step took away, given how far the output had got before it.
@@ -101,14 +105,14 @@ pub fn Watcher.see_removals(edit self, screen: Screen, touched: Bounds, before: 
     row = screen.lines[line]
     if edit @seen.get(line - @first_line) is some(seen) {
       // A character that has slid is remembered in the column where it was seen.
-      first = if row.has_slid { 0 } else { touched.first_column }
-      end = if row.has_slid { seen.size } else { min(touched.end_column, seen.size) }
+      first = if row.has_ever_slid { 0 } else { touched.first_column }
+      end = if row.has_ever_slid { seen.size } else { min(touched.end_column, seen.size) }
       for column in first..end {
         if edit seen[column] is :showing(sighting)
             and sighting.course.removed is none
             and not stands(row, sighting.course.column, sighting.glyph) {
           sighting.course.removed = before
-          if @has_slides {
+          if @any_row_ever_slides {
             @trails.see(Place { line, column }, sighting.glyph, sighting.course, by_write)
           }
         }
@@ -121,7 +125,7 @@ pub fn Watcher.see_removals(edit self, screen: Screen, touched: Bounds, before: 
       if stands(row, drawing.course.column, drawing.glyph) { return true }
 
       drawing.course.removed = before
-      if @has_slides {
+      if @any_row_ever_slides {
         @trails.see(drawing.place, drawing.glyph, drawing.course, by_write)
       }
 
@@ -136,7 +140,7 @@ pub fn Watcher.see_slide(edit self, screen: Screen, slide: Slide, step: ProofOnl
   claim @is_ready_for(@source.steps[step].time) and @end_line() == (old self).end_line()
 
   @carry_row(screen, slide)
-  if slide.offset() != 0 { @trails.slid_lines.add(screen.cursor_line()) }
+  if slide.offset() != 0 { @trails.lines_slid_in_frame.add(screen.cursor_line()) }
 }
 
 // Notes where the text in the cursor's row has just slid to, and what was deleted or pushed off.
@@ -188,7 +192,7 @@ pub fn Watcher.see_write(edit self, screen: Screen, touched: Bounds, step: Proof
       invariant @is_ready_for(@source.steps[step].time)
 
       glyph = screen.lines[line].glyph(column) else continue
-      if glyph.write == screen.writes.size - 1 and (@has_slides or glyph.is_visible()) {
+      if glyph.write == screen.writes.size - 1 and (@any_row_ever_slides or glyph.is_visible()) {
         standing.push(@drawn.size)
         place = Place { line, column }
         @drawn.push(Drawing {
@@ -207,14 +211,14 @@ pub fn Watcher.see_frame(edit self, time: Duration, screen: Screen) {
   proved require @end_line() <= screen.lines.size
   claim @end_line() <= screen.lines.size
   claim @last_frame == time and @drawn.is_empty() and @remembers(0, @seen.size, time)
-  claim @trails.slid_lines.is_empty()
+  claim @trails.lines_slid_in_frame.is_empty()
   claim @arrivals.is_empty() and @progress == Progress.of(screen) and @has_true_gaps(time)
 
   while @first_line + @seen.size < screen.lines.size { @seen.push_back([]) }
 
   @standing.clear()
   var drawn = replace(edit @drawn, [])
-  if @has_slides { @trace_slides(screen, drawn) }
+  if @any_row_ever_slides { @trace_slides(screen, drawn) }
   for drawing in drawn {
     if @has_dropped(screen, drawing) {
       sighting = Sighting { glyph: drawing.glyph, since: time, course: drawing.course }
@@ -250,11 +254,11 @@ pub fn Watcher.see_frame(edit self, time: Duration, screen: Screen) {
 // last come first.
 fn Watcher.trace_slides(edit self, screen: Screen, drawn: [Drawing]) {
   @slid_on.clear()
-  if @trails.slid_lines.is_empty() { return }
+  if @trails.lines_slid_in_frame.is_empty() { return }
 
   @trails.join(drawn)
   for drawing in reverse drawn {
-    if not @has_slid(drawing.place.line) or @trails.is_echo(drawing) { continue }
+    if not @slid_in_frame(drawing.place.line) or @trails.is_echo(drawing) { continue }
 
     ends: List<Place> = if drawing.course.removed is none {
       [Place { line: drawing.place.line, column: drawing.course.column }]
@@ -270,8 +274,9 @@ fn Watcher.trace_slides(edit self, screen: Screen, drawn: [Drawing]) {
   }
 }
 
-// Whether a line has slid in this frame.
-fn Watcher.has_slid(self, line: Size) -> Bool { @trails.slid_lines.has(line) }
+// Whether a line has slid in this frame, so that a column can't say which character a letter is.
+// A row's `has_ever_slid` can't take its place: the rules for repeats only apply in such a frame.
+fn Watcher.slid_in_frame(self, line: Size) -> Bool { @trails.lines_slid_in_frame.has(line) }
 
 // Whether a frame drew a new character, and ended without it. One that was only drawn again has the
 // age of the one before it, which `see_line` judges.
@@ -280,7 +285,7 @@ fn Watcher.has_dropped(self, screen: Screen, drawing: Drawing) -> Bool {
   if course.removed is none or not glyph.is_visible() or @trails.is_repeat(drawing) { return false }
 
   removed = @trails.course(place, glyph, course).removed else panic("it has been removed")
-  if not @has_slid(place.line)
+  if not @slid_in_frame(place.line)
       and holds(screen.lines[place.line], place.column, glyph, removed.next_write) {
     return false
   }
@@ -318,7 +323,7 @@ fn Watcher.has_removed(
   is_wanted: fn(Place, Sighting) -> Bool,
 ) -> Bool {
   seen = @seen.get(place.line - @first_line) else return false
-  (first, end) = if screen.lines[place.line].has_slid {
+  (first, end) = if screen.lines[place.line].has_ever_slid {
     (0, seen.size)
   } else {
     (place.column, place.column + 1)
@@ -360,7 +365,7 @@ fn Watcher.later_places(self, screen: Screen, drawing: Drawing) -> List<Place> {
 // line, or as far above the end as it was, either in the last frame or when it was removed.
 fn Watcher.places(self, screen: Screen, place: Place, sighting: Sighting) -> List<Place> {
   spec below = shifted(place, @progress.output_end, screen.output_end)
-  claim if not @has_slid(below.line)
+  claim if not @slid_in_frame(below.line)
       and is_redrawn(screen, sighting.glyph, below, @progress.next_write) {
     result.has(below)
   }
@@ -378,7 +383,7 @@ fn Watcher.places(self, screen: Screen, place: Place, sighting: Sighting) -> Lis
 
 // Returns those places, but for the one that it was seen in.
 fn Watcher.new_places(self, screen: Screen, place: Place, sighting: Sighting) -> List<Place> {
-  if not @has_slides and screen.output_end == @progress.output_end { return [] }
+  if not @any_row_ever_slides and screen.output_end == @progress.output_end { return [] }
 
   var places = @places(screen, place, sighting)
   places.retain(target => target != place)
@@ -399,11 +404,11 @@ fn Watcher.find_again(
 ) {
   spec first = Place { line, column: origin.column }
   claim every known in old places { places.has(known) }
-  claim if not @has_slid(line) and is_redrawn(screen, glyph, first, first_write) {
+  claim if not @slid_in_frame(line) and is_redrawn(screen, glyph, first, first_write) {
     places.has(first)
   }
 
-  has_slid = @has_slid(line)
+  has_slid = @slid_in_frame(line)
   if has_slid
       and line == origin.line
       and course.back_in is some(column)
@@ -524,7 +529,7 @@ fn Watcher.see_line(edit self, time: Duration, screen: Screen, line: Size) {
   has_grown = screen.output_end > @progress.output_end
   var seen = replace(edit @seen[line - @first_line], [])
   seen.grow_to(row.cells.size, :nothing)
-  if row.has_slid { @send_ages(screen, line, seen) }
+  if row.has_ever_slid { @send_ages(screen, line, seen) }
 
   // What has just come back, by when it went blank.
   var comebacks = Map<Duration, Comeback>()
@@ -551,7 +556,7 @@ fn Watcher.see_line(edit self, time: Duration, screen: Screen, line: Size) {
 
     place = Place { line, column }
     if memory is :showing(before) {
-      if row.has_slid and before.course.removed is none {
+      if row.has_ever_slid and before.course.removed is none {
         // Text that only slid away leaves no gap.
         if before.course.column != column { memory = :nothing }
       } else if not @keeps(screen, place, before) {
@@ -637,13 +642,13 @@ fn stands(row: Line, column: Size, glyph: Glyph) -> Bool { row.glyph(column)?.wr
 fn holds(row: Line, column: Size, glyph: Glyph, first_write: Size) -> Bool {
   row.glyph(column) is some(current)
     and current.reads_as(glyph)
-    and (not row.has_slid or current.write >= first_write)
+    and (not row.has_ever_slid or current.write >= first_write)
 }
 
 // Like `holds`, but if the row has just slid, the letter in the cell has to be this character's.
 fn Watcher.is_in_place(self, screen: Screen, place: Place, sighting: Sighting) -> Bool {
   holds(screen.lines[place.line], place.column, sighting.glyph, @progress.next_write)
-    and (not @has_slid(place.line) or @places(screen, place, sighting).has(place))
+    and (not @slid_in_frame(place.line) or @places(screen, place, sighting).has(place))
 }
 
 // Like `is_in_place`, but for flickers.
@@ -709,7 +714,7 @@ spec fn Watcher.comes_before(self, time: Duration) -> Bool {
   @source.is_just_before(@last_frame, time)
     and @source.seen_at(@last_frame) is some(shown)
     and @progress == Progress.of(shown)
-    and every line in @trails.slid_lines { @source.slides_at(line, time) }
+    and every line in @trails.lines_slid_in_frame { @source.slid_in_frame(line, time) }
 }
 
 spec fn Watcher.has_true_gaps(self, time: Duration) -> Bool {
