@@ -3,13 +3,14 @@
 
 part of screen
 
-// Whether `start` is the first visible character of its row, and that row wraps all the way onto a
-// later line.
-spec fn wraps_onto(lines: [Line], start: Place, line: Int) -> Bool {
-  start.line < line < lines.size
-    and lines[start.line].shows_at(start.column)
-    and lines[start.line].is_blank_before(start.column)
-    and every above in start.line..line { lines[above].wrap_column is not none }
+// Whether a line begins at the first visible character of its first row, with no write over it, and
+// that row wraps all the way onto a later line.
+spec fn wraps_onto(lines: [Line], first_row: FirstRow, line: Int) -> Bool {
+  first_row.line < line < lines.size
+    and lines[first_row.line].shows_at(first_row.beginning.column)
+    and lines[first_row.line].is_blank_before(first_row.beginning.column)
+    and first_row.beginning.earlier_cover is none
+    and every above in first_row.line..line { lines[above].wrap_column is not none }
 }
 
 // Whether a move keeps the cursor in the line that's being written.
@@ -30,12 +31,15 @@ spec fn Screen.has_true_beginnings(self, write: Int) -> Bool {
   every number, line in @lines {
     every column, cell in line.cells {
       if cell is :narrow(glyph) | :wide(glyph) and glyph.write == write {
-        line.begins_at(glyph.row_start, column)
-          and glyph.write_over_row_start is none
-          and glyph.write_over_line_start is none
+        line.begins_at(glyph.row_beginning.column, column)
+          and glyph.row_beginning.earlier_cover is none
           and number <= @cursor_line()
           and glyph.wrapped_from
-            == if @wrapped_from is some(start) and start.line < number { start } else { none }
+            == if @wrapped_from is some(first_row) and first_row.line < number {
+              first_row
+            } else {
+              none
+            }
       }
     }
   }
@@ -45,13 +49,13 @@ spec fn Screen.has_true_beginnings(self, write: Int) -> Bool {
 // it begins in the first row since then that shows anything.
 spec fn Screen.continues(self, earlier: Screen) -> Bool {
   first_line = earlier.cursor_line()
-  start_line = @wrapped_from?.line else @cursor_line()
+  beginning_line = @wrapped_from?.line else @cursor_line()
   first_line <= @cursor_line()
-    and if earlier.wrapped_from is some(start) {
-      @wrapped_from == start
+    and if earlier.wrapped_from is some(first_row) {
+      @wrapped_from == first_row
     } else {
-      first_line <= start_line
-        and every line in first_line..start_line { @lines[line].is_blank_before(@columns) }
+      first_line <= beginning_line
+        and every line in first_line..beginning_line { @lines[line].is_blank_before(@columns) }
     }
 }
 

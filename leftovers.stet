@@ -84,12 +84,14 @@ internal fn Screen.leftover(self, line: Size, span: Span) -> Leftover {
 
 // Returns the later write, if there is one, that last went over where a character's line began.
 fn Screen.replacing_write(self, line: Size, glyph: Glyph) -> Size? {
-  @write_after(glyph.write, Place { line, column: glyph.row_start }, glyph.write_over_row_start)
-    else @write_after(glyph.write, try glyph.wrapped_from, glyph.write_over_line_start)
+  if @write_after(glyph.write, line, glyph.row_beginning) is some(later) { return later }
+
+  first_row = try glyph.wrapped_from
+  @write_after(glyph.write, first_row.line, first_row.beginning)
 }
 
-fn Screen.write_after(self, write: Size, place: Place, before_sliding: Size?) -> Size? {
-  last = try (@lines[place.line].last_write(place.column) else before_sliding)
+fn Screen.write_after(self, write: Size, line: Size, beginning: Beginning) -> Size? {
+  last = try (@lines[line].last_write(beginning.column) else beginning.earlier_cover)
   if last > write { last } else { none }
 }
 
@@ -170,13 +172,13 @@ spec fn is_later(cover: Size?, write: Int) -> Bool { cover is some(number) and n
 
 // The last write over the cell where a character's row began, wherever that cell was at the time.
 spec fn Screen.row_cover(self, line: Int, glyph: Glyph) -> Size? {
-  last_write_in(@lines, line, glyph.row_start) else glyph.write_over_row_start
+  last_write_in(@lines, line, glyph.row_beginning.column) else glyph.row_beginning.earlier_cover
 }
 
 // The same for the cell where its wrapped line began.
 spec fn Screen.line_cover(self, glyph: Glyph) -> Size? {
-  start = try glyph.wrapped_from
-  last_write_in(@lines, start.line, start.column) else glyph.write_over_line_start
+  FirstRow { line, beginning } = try glyph.wrapped_from
+  last_write_in(@lines, line, beginning.column) else beginning.earlier_cover
 }
 
 // The write of the character that covers a cell.

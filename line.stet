@@ -9,6 +9,16 @@ pub data Place { line: Size, column: Size }
 
 Place is Ordered
 
+// The cell in which a row or a wrapped line began. It slides along with the rest of its row.
+pub data Beginning {
+  column: Size,
+  // The last write that went over it before its row last slid. The row knows of any since then.
+  earlier_cover: Size? = none,
+}
+
+// The row that a wrapped line began on, and its beginning there.
+pub data FirstRow { line: Size, beginning: Beginning }
+
 // A character in a cell.
 pub data Glyph {
   char: Char,
@@ -20,14 +30,11 @@ pub data Glyph {
   // Whether that write had nothing but spaces, as a bar that's drawn with a colored background
   // does.
   is_of_bar: Bool = false,
-  // The column where its row began when it was written: that of the first visible character before
-  // it, or else its own. Each beginning slides with its cell.
-  row_start: Size = 0,
+  // Where its row began when it was written: at the first visible character before it, or else at
+  // itself.
+  row_beginning: Beginning = Beginning { column: 0 },
   // Where its line began, if the line had wrapped onto this row.
-  wrapped_from: Place? = none,
-  // The last writes that went over those two beginnings before their rows last slid.
-  write_over_row_start: Size? = none,
-  write_over_line_start: Size? = none,
+  wrapped_from: FirstRow? = none,
 }
 
 pub fn Glyph.text(self) -> Text { "{@char}{@marks}" }
@@ -74,9 +81,14 @@ pub fn Slide.new_column(self, column: Size, cursor: Size) -> Size? {
   if column + @offset() < cursor { none } else { Size.of(column + @offset()) }
 }
 
-// Returns where a beginning goes. One that's deleted or pushed off stops where it was lost.
-fn Slide.new_start(self, start: Size, cursor: Size, columns: Size) -> Size {
-  if start < cursor { start } else { (start + @offset()).clamp(cursor, columns - 1) }
+// Takes a beginning along with a slide, given its row's last writes. One that's deleted or pushed
+// off stops where it was lost. That can bring several into one cell, so each keeps its own record
+// of what went over it.
+fn Beginning.slide(edit self, last_writes: [Size?], slide: Slide, cursor: Size, columns: Size) {
+  if last_writes.get(@column) is some(some(write)) { @earlier_cover = write }
+  if @column >= cursor {
+    @column = (@column + slide.offset()).clamp(cursor, columns - 1)
+  }
 }
 
 pub type Line {
@@ -151,8 +163,9 @@ pub spec fn Line.is_blank_before(self, end: Int) -> Bool {
 }
 
 // For a character in `column`, a row begins at the first visible one before it, or else at its own.
-pub spec fn Line.begins_at(self, start: Int, column: Int) -> Bool {
-  @is_blank_before(start) and (start == column or (start < column and @shows_at(start)))
+pub spec fn Line.begins_at(self, beginning: Int, column: Int) -> Bool {
+  @is_blank_before(beginning)
+    and (beginning == column or (beginning < column and @shows_at(beginning)))
 }
 
 // Returns the column of the first visible character, if there's one before `end`.
@@ -167,12 +180,13 @@ pub fn Line.first_visible(self, end: Size) -> Size? {
   none
 }
 
-// Returns the `row_start` of a character that a write is about to put in a column.
-pub fn Line.start_for(self, column: Size, write: Size) -> Size {
+// Returns where the row begins for a character that a write is about to put in a column.
+pub fn Line.beginning_for(self, column: Size, write: Size) -> Size {
   proved require if column > 0
       and @glyph(@first_column(column - 1)) is some(previous)
       and previous.write == write {
-    @begins_at(previous.row_start, @first_column(column - 1)) and @first_column(column) == column
+    @begins_at(previous.row_beginning.column, @first_column(column - 1))
+      and @first_column(column) == column
   }
 
   claim @is_blank_before(min(result, @first_column(column)))
@@ -182,7 +196,11 @@ pub fn Line.start_for(self, column: Size, write: Size) -> Size {
   if column > 0
       and @glyph(@first_column(column - 1)) is some(previous)
       and previous.write == write {
-    return if @visible_glyph(previous.row_start) is none { column } else { previous.row_start }
+    return if @visible_glyph(previous.row_beginning.column) is none {
+      column
+    } else {
+      previous.row_beginning.column
+    }
   }
 
   // A wide character that this one cuts in half is about to go, so it can't be the row's beginning.
@@ -215,7 +233,7 @@ pub fn Line.slide(edit self, slide: Slide, cursor: Size, columns: Size) {
   claim every column in 0..columns {
     if (old self).source(column, slide, cursor, columns) is some(from) {
       column < @cells.size
-        and has_slid_row_start(
+        and carries_row_beginning(
           @cells[column],
           (old @cells)[from],
           old @last_writes,
@@ -235,31 +253,26 @@ pub fn Line.slide(edit self, slide: Slide, cursor: Size, columns: Size) {
     :delete(_) => @delete(cursor, count)
   }
 
-  // A deletion can bring several beginnings into one cell, so each character takes its own record
-  // of what went over its beginning.
   spec moved = @cells
   for index, edit cell in @cells {
     invariant every column, other in @cells {
       if column < index {
-        has_slid_row_start(other, moved[column], @last_writes, slide, cursor, columns)
+        carries_row_beginning(other, moved[column], @last_writes, slide, cursor, columns)
       } else {
         other == moved[column]
       }
     }
 
     if edit cell is :narrow(glyph) | :wide(glyph) {
-      if @last_writes.get(glyph.row_start) is some(some(write)) {
-        glyph.write_over_row_start = write
-      }
-
-      glyph.row_start = slide.new_start(glyph.row_start, cursor, columns)
+      glyph.row_beginning.slide(@last_writes, slide, cursor, columns)
     }
   }
 
   @last_writes.clear()
 }
 
-// Does the same for the characters that wrapped here from a row above, just before that row slides.
+// Slides the beginnings that this row's characters have in a row above, just before that row
+// slides.
 pub fn Line.follow_slide(
   edit self,
   above: Line,
@@ -273,10 +286,9 @@ pub fn Line.follow_slide(
 
   for edit cell in @cells {
     if edit cell is :narrow(glyph) | :wide(glyph)
-        and glyph.wrapped_from is some(Place { line, column })
-        and line == its_number {
-      if above.last_write(column) is some(write) { glyph.write_over_line_start = write }
-      glyph.wrapped_from = Place { line, column: slide.new_start(column, cursor, columns) }
+        and edit glyph.wrapped_from is some(first_row)
+        and first_row.line == its_number {
+      first_row.beginning.slide(above.last_writes, slide, cursor, columns)
     }
   }
 }
@@ -405,12 +417,26 @@ pub spec fn Cell.is_like(self, other: Cell) -> Bool {
 }
 
 // Where a beginning is after a slide.
-pub spec fn Slide.start_after(self, start: Int, cursor: Int, columns: Int) -> Int {
+pub spec fn Slide.beginning_after(self, column: Int, cursor: Int, columns: Int) -> Int {
   match self {
-    _ if start < cursor => start
-    :insert(count) => min(start + count, columns - 1)
-    :delete(count) => min(max(start - count, cursor), columns - 1)
+    _ if column < cursor => column
+    :insert(count) => min(column + count, columns - 1)
+    :delete(count) => min(max(column - count, cursor), columns - 1)
   }
+}
+
+// Whether a beginning is where a slide takes an earlier one, and names the last write over that.
+spec fn Beginning.is_carried_from(
+  self,
+  was: Beginning,
+  last_writes: [Size?],
+  slide: Slide,
+  cursor: Size,
+  columns: Size,
+) -> Bool {
+  @column == slide.beginning_after(was.column, cursor, columns)
+    and @earlier_cover
+      == if last_writes.get(was.column) is some(some(write)) { write } else { was.earlier_cover }
 }
 
 // The column of the character that a slide takes to a column. Nothing comes from a deleted cell,
@@ -448,7 +474,7 @@ spec fn Line.has_cells_of(self, earlier: Line, slide: Slide, cursor: Int, column
 }
 
 // Whether a cell is the same, but for its row's beginning, which has slid.
-spec fn has_slid_row_start(
+spec fn carries_row_beginning(
   cell: Cell,
   earlier: Cell,
   last_writes: [Size?],
@@ -458,15 +484,8 @@ spec fn has_slid_row_start(
 ) -> Bool {
   cell.is_like(earlier)
     and if cell is :narrow(glyph) | :wide(glyph) and earlier is :narrow(was) | :wide(was) {
-      glyph.row_start == slide.start_after(was.row_start, cursor, columns)
-        and glyph.write_over_row_start
-          == if last_writes.get(was.row_start) is some(some(write)) {
-            write
-          } else {
-            was.write_over_row_start
-          }
+      glyph.row_beginning.is_carried_from(was.row_beginning, last_writes, slide, cursor, columns)
         and glyph.wrapped_from == was.wrapped_from
-        and glyph.write_over_line_start == was.write_over_line_start
     }
 }
 
@@ -484,11 +503,11 @@ pub spec fn Line.has_followed(
     and @last_writes == earlier.last_writes
     and @cells.size == earlier.cells.size
     and every column, cell in @cells {
-      has_slid_line_start(cell, earlier.cells[column], above, its_number, slide, cursor, columns)
+      carries_line_beginning(cell, earlier.cells[column], above, its_number, slide, cursor, columns)
     }
 }
 
-spec fn has_slid_line_start(
+spec fn carries_line_beginning(
   cell: Cell,
   earlier: Cell,
   above: Line,
@@ -498,17 +517,16 @@ spec fn has_slid_line_start(
   columns: Size,
 ) -> Bool {
   if earlier is :narrow(was) | :wide(was)
-      and was.wrapped_from is some(start)
-      and start.line == its_number {
+      and was.wrapped_from is some(first_row)
+      and first_row.line == its_number {
     cell.is_like(earlier)
       and cell is :narrow(glyph) | :wide(glyph)
       and glyph.wrapped_from is some(moved)
-      and moved.line == start.line
-      and moved.column == slide.start_after(start.column, cursor, columns)
-      and glyph.write_over_line_start
-        == (above.last_write(start.column) else was.write_over_line_start)
-      and glyph.row_start == was.row_start
-      and glyph.write_over_row_start == was.write_over_row_start
+      and moved.line == first_row.line
+      and moved.beginning.is_carried_from(
+        first_row.beginning, above.last_writes, slide, cursor, columns,
+      )
+      and glyph.row_beginning == was.row_beginning
   } else {
     cell == earlier
   }

@@ -3,7 +3,7 @@
 part beginnings, leftovers, lookout, regions, search, slides
 
 import unicode
-import ./line { Cell, Glyph, Line, Marks, Place, Slide }
+import ./line { Beginning, Cell, FirstRow, Glyph, Line, Marks, Place, Slide }
 import ./style { Style, StyleChange }
 
 const tab_stop = 8
@@ -65,7 +65,7 @@ pub type Screen {
   // Whether the last character filled its row, and only returns have moved the cursor since.
   has_filled_row: Bool = false,
   // Where the line that's being written began, if it has wrapped onto the cursor's row.
-  wrapped_from: Place? = none,
+  wrapped_from: FirstRow? = none,
   saved_cursor: Position = Position { row: 0, column: 0 },
   style: Style = Style {},
   saved_style: Style = Style {},
@@ -83,15 +83,15 @@ pub type Screen {
   // A line only wraps downward.
   claim every number, line in @lines {
     every cell in line.cells {
-      if cell is :narrow(glyph) | :wide(glyph) and glyph.wrapped_from is some(start) {
-        start.line < number
+      if cell is :narrow(glyph) | :wide(glyph) and glyph.wrapped_from is some(first_row) {
+        first_row.line < number
       }
     }
   }
 
   // The line that's being written can't be said to begin at text that has gone.
-  claim if @wrapped_from is some(start) {
-    wraps_onto(@lines, start, @lines.size - @rows + @cursor.row)
+  claim if @wrapped_from is some(first_row) {
+    wraps_onto(@lines, first_row, @lines.size - @rows + @cursor.row)
   }
 
   claim every method { @keeps_scrollback(old self) }
@@ -127,10 +127,8 @@ spec fn keeps_origins(before: [Line], after: [Line], write_count: Int) -> Bool {
           and before[number].glyph(column) is some(earlier)
           and earlier.write == glyph.write
           and earlier.char == glyph.char
-          and earlier.row_start == glyph.row_start
+          and earlier.row_beginning == glyph.row_beginning
           and earlier.wrapped_from == glyph.wrapped_from
-          and earlier.write_over_row_start == glyph.write_over_row_start
-          and earlier.write_over_line_start == glyph.write_over_line_start
       }
     }
   }
@@ -254,8 +252,16 @@ fn Screen.print(edit self, char: Char, width: Int, write: Size, is_of_bar: Bool)
 
   line = @cursor_line()
 
-  row_start = @lines[line].start_for(@cursor.column, write)
-  glyph = Glyph { char, style: @style, write, is_of_bar, row_start, wrapped_from: @wrapped_from }
+  row_beginning = Beginning { column: @lines[line].beginning_for(@cursor.column, write) }
+  glyph = Glyph {
+    char,
+    style: @style,
+    write,
+    is_of_bar,
+    row_beginning,
+    wrapped_from: @wrapped_from,
+  }
+
   @lines[line].put(@cursor.column, glyph, width == 2)
   @is_wrap_pending = @cursor.column + width == @columns
   @has_filled_row = @is_wrap_pending
@@ -267,10 +273,10 @@ fn Screen.wrap(edit self) {
 
   line = @cursor_line()
   @lines[line].wrap_column = if @is_wrap_pending { @columns } else { @cursor.column }
-  line_start =
-    @wrapped_from else @lines[line].first_visible(@columns).map(column => Place { line, column })
+  first_row = @wrapped_from else @lines[line].first_visible(@columns)
+    .map(column => FirstRow { line, beginning: Beginning { column } })
   @go_to_next_row(0)
-  @wrapped_from = line_start
+  @wrapped_from = first_row
 }
 
 fn Screen.add_mark(edit self, mark: Char) {
@@ -361,7 +367,7 @@ internal fn Screen.slide(edit self, slide: Slide) {
   claim @lines.size == old @lines.size
   claim if slide.offset() == 0 { identical(@lines, old @lines) }
   claim if slide.offset() != 0 {
-    @has_slid_row(old self, slide) and @keeps_other_rows(old self, slide)
+    @has_carried_row(old self, slide) and @keeps_other_rows(old self, slide)
   }
 
   @is_wrap_pending = false

@@ -3,7 +3,7 @@
 part of screen
 
 // Whether each cell of the cursor's row has the character that slid there whole, or else none.
-spec fn Screen.has_slid_row(self, earlier: Screen, slide: Slide) -> Bool {
+spec fn Screen.has_carried_row(self, earlier: Screen, slide: Slide) -> Bool {
   line = @cursor_line()
   every column in 0..@columns {
     if earlier.lines[line].source(column, slide, @cursor.column, @columns) is some(source) {
@@ -37,14 +37,19 @@ spec fn Screen.has_carried(
     and if @glyph_at(line, column) is some(glyph) and earlier.glyph_at(line, source) is some(was) {
       @row_cover(line, glyph) == earlier.row_cover(line, was)
         and @line_cover(glyph) == earlier.line_cover(was)
-        and glyph.row_start == @slid_start(slide, line, was.row_start)
+        and glyph.row_beginning.column == @slid_beginning(slide, line, was.row_beginning.column)
         and glyph.wrapped_from?.line == was.wrapped_from?.line
-        and if was.wrapped_from is some(start) {
-          glyph.wrapped_from?.column == @slid_start(slide, start.line, start.column)
+        and if was.wrapped_from is some(first_row) {
+          glyph.wrapped_from?.beginning.column
+            == @slid_beginning(slide, first_row.line, first_row.beginning.column)
         }
     }
 }
 
-spec fn Screen.slid_start(self, slide: Slide, line: Int, column: Int) -> Int {
-  if line == @cursor_line() { slide.start_after(column, @cursor.column, @columns) } else { column }
+spec fn Screen.slid_beginning(self, slide: Slide, line: Int, column: Int) -> Int {
+  if line == @cursor_line() {
+    slide.beginning_after(column, @cursor.column, @columns)
+  } else {
+    column
+  }
 }
