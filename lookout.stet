@@ -16,17 +16,24 @@ internal type Lookout {
 
 // An expectation, and what the lines before `first_line` have done toward it.
 type Goal =
-  // The size is how much of the text those lines have matched.
-  | reads(Text, Marks, Size)
-  // The Bool is whether the text should be found.
-  | finds(Search, Bool)
-  | looks(Expectation)
+  | whole_text(Reading)
+  | some_text(Finding)
+  // This is `:blank` or `:styled`, which only ask which styles can be seen.
+  | styles(Expectation)
+
+// The text that a region should read as, and how much of it those lines have matched.
+data Reading { text: Text, marks: Marks, bytes_matched: Size = 0 }
+
+fn Reading.unmatched(self) -> Str { @text[@bytes_matched..] }
+
+data Finding { search: Search, should_be_found: Bool }
 
 internal fn Lookout.new(region: Region, take expected: Expectation) -> Lookout {
   goal: Goal = match expected {
-    :reads(text) => :reads(text, marks_to_compare(text), 0)
-    :contains(text) | :lacks(text) => :finds(Search.new(text), expected is :contains(_))
-    :blank | :styled(_) => :looks(expected)
+    :reads(text) => :whole_text(Reading { text, marks: marks_to_compare(text) })
+    :contains(text) => :some_text(Finding { search: Search.new(text), should_be_found: true })
+    :lacks(text) => :some_text(Finding { search: Search.new(text), should_be_found: false })
+    :blank | :styled(_) => :styles(expected)
   }
 
   Lookout { region, goal }
@@ -42,9 +49,9 @@ internal fn Lookout.is_met(edit self, screen: Screen) -> Bool {
   }
 
   match edit @goal {
-    :reads(text, marks, matched) => screen.text_within(rest, marks) == text[matched..]
-    :finds(search, is_wanted) => search.peek(screen, rest) == is_wanted
-    :looks(expected) => screen.meets_within(rest, expected)
+    :whole_text(reading) => screen.text_within(rest, reading.marks) == reading.unmatched()
+    :some_text(finding) => finding.search.peek(screen, rest) == finding.should_be_found
+    :styles(expected) => screen.meets_within(rest, expected)
   }
 }
 
@@ -56,20 +63,23 @@ fn Lookout.read_scrollback(edit self, screen: Screen) {
   settled = Bounds { ..screen.bounds(:scrollback), first_line: @first_line, end_line: last + 1 }
 
   match edit @goal {
-    :reads(text, marks, matched) => {
-      found = screen.text_within(settled, marks)
-      if not text[matched..].starts_with(found) { @verdict = false }
+    :whole_text(reading) => {
+      found = screen.text_within(settled, reading.marks)
+      if not reading.unmatched().starts_with(found) { @verdict = false }
 
       // The last row is read again, since only what follows says whether a newline does.
-      matched += (found.bytes.find_last('\n') else -1) + 1
+      reading.bytes_matched += (found.bytes.find_last('\n') else -1) + 1
       @first_line = last
     }
-    :finds(search, is_wanted) => {
-      if search.read(screen, settled) { @verdict = is_wanted }
+    :some_text(finding) => {
+      if finding.search.read(screen, settled) { @verdict = finding.should_be_found }
       @first_line = last + 1
     }
-    :looks(expected) => {
+    :styles(expected) => {
       if not screen.meets_within(settled, expected) { @verdict = false }
+
+      // The last row is read again, since `:styled` needs something visible, and the rows after
+      // it may all be blank.
       @first_line = last
     }
   }

@@ -2,11 +2,13 @@
 
 part of screen
 
+// The rows are kept in two forms, since a tester may write a wrap in either way. If "abcdef" wraps
+// after its "d", then "d\ne" is only in `rows`, and "de" is only in `lines`.
 type Search {
   // The parts of the text between its newlines.
   pieces: List<Text>,
   marks: Marks,
-  // What has been read so far, as `text` gives it.
+  // What has been read so far, as `text` gives it, with a break after every row.
   rows: List<Text> = [],
   // The same as it was written, with the spaces that end its lines and no break where it wrapped.
   lines: List<Text> = [""],
@@ -18,8 +20,8 @@ fn Search.new(text: Str) -> Search {
   Search { pieces: text.split('\n').map(piece => Text(piece)), marks: marks_to_compare(text) }
 }
 
-// Reads the next rows, and returns whether they finish a match. Empty rows at the bottom are left
-// out as they are by `text`, so more can only be read after a row that has something in it.
+// Reads the next rows, and returns whether they finish a match. `rows` leaves out empty rows at the
+// bottom, as `text` does, so more can only be read after a row that has something in it.
 fn Search.read(edit self, screen: Screen, bounds: Bounds) -> Bool {
   Bounds { first_line, end_line, first_column, end_column } = bounds
   first_row = @rows.size
