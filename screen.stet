@@ -292,13 +292,7 @@ internal fn Screen.move(edit self, move: Move) {
   claim @wrapped_from
     == if carries_on(move, old @cursor, old @saved_cursor) { old @wrapped_from } else { none }
 
-  // A full row that a newline ends is a whole line, even if the text that it replaced had wrapped.
-  line = @cursor_line()
-  if @has_filled_row and move is :new_line | :line_feed { @lines[line].wrap_column = none }
-
-  is_idle = move is :save or (move is :tab and @is_wrap_pending)
-  if not is_idle and move is not :to_column(0) { @has_filled_row = false }
-
+  @part_full_row(move)
   Position { row, column } = @cursor
   match move {
     :to(position) => @go_to(position.row, position.column)
@@ -314,6 +308,17 @@ internal fn Screen.move(edit self, move: Move) {
     :save => @saved_cursor = @cursor
     :restore => @go_to(@saved_cursor.row, @saved_cursor.column)
   }
+}
+
+// Parts a full row from the next, if the move that's about to be made is a newline that ends it.
+// Such a row is a whole line, even if the text that it replaced had wrapped.
+fn Screen.part_full_row(edit self, move: Move) {
+  line = @cursor_line()
+  if @has_filled_row and move is :new_line | :line_feed { @lines[line].wrap_column = none }
+
+  // Only a return, or a move that leaves the cursor alone, may come before that newline.
+  is_idle = move is :save or (move is :tab and @is_wrap_pending)
+  if not is_idle and move is not :to_column(0) { @has_filled_row = false }
 }
 
 fn Screen.go_to(edit self, row: Int, column: Int) {
