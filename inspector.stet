@@ -7,12 +7,13 @@ part moments
 
 import unicode
 import ./decoder { Decoder }
+import ./frame_log { Progress }
 import ./line { Glyph }
 import ./screen { Lookout }
 import ./steps { Action, Step }
 import ./style
 import ./tail_log { TailLog }
-import ./watcher { Progress, Watcher }
+import ./watcher { Watcher }
 
 pub type Box = screen.Box
 pub type Character = screen.Character

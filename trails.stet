@@ -4,14 +4,6 @@
 
 part of watcher
 
-// A character, by the place in which it was seen or written, and its write.
-data Origin { place: Place, write: Size }
-
-fn Drawing.origin(self) -> Origin { Origin { place: @place, write: @glyph.write } }
-
-// A character, the column that it was taken from, when that was, and any write that did it.
-data Removal { origin: Origin, glyph: Glyph, column: Size, removed: Progress, by_write: Size? }
-
 // The character that a repeat stands for, and whether it was written straight over it.
 data Repeat { original: Origin, is_over_itself: Bool }
 
@@ -20,10 +12,6 @@ data Repeat { original: Origin, is_over_itself: Bool }
 data Occupant { origin: Origin, last_write: Size }
 
 type Trails {
-  lines_slid_in_frame: Set<Size> = Set(),
-  // The visible characters that the frame has removed, in order.
-  removals: List<Removal> = [],
-  // `join` fills in the rest when the frame ends.
   repeats: Map<Origin, Repeat> = Map(),
   // What has become of the characters that were repeated.
   courses: Map<Origin, Course> = Map(),
@@ -35,30 +23,22 @@ type Trails {
   occupants: Map<Place, Occupant> = Map(),
 }
 
-// Notes a character's removal, if it has just had one.
-fn Trails.see(edit self, place: Place, glyph: Glyph, course: Course, by_write: Size? = none) {
-  if course.removed is some(removed) and glyph.is_visible() {
-    origin = Origin { place, write: glyph.write }
-    @removals.push(Removal { origin, glyph, column: course.column, removed, by_write })
-  }
-}
-
-fn Trails.join(edit self, drawn: [Drawing]) {
-  @find_repeats(drawn)
-  @find_missing()
-  @find_occupants(drawn)
+fn Trails.join(edit self, frame: FrameLog) {
+  @find_repeats(frame)
+  @find_missing(frame)
+  @find_occupants(frame)
 }
 
 // A repeat stands for the last character of its letter that was taken from its cell.
-fn Trails.find_repeats(edit self, drawn: [Drawing]) {
+fn Trails.find_repeats(edit self, frame: FrameLog) {
   var vacated = Map<(Place, Char), List<Removal>>(), next = 0
-  for drawing in drawn {
+  for drawing in frame.drawn {
     Drawing { place, glyph, course, .. } = drawing
-    if not @lines_slid_in_frame.has(place.line) { continue }
+    if not frame.slid_in_frame(place.line) { continue }
 
-    while @removals.get(next) is some(removal) and removal.removed.next_write <= glyph.write {
+    while frame.removals.get(next) is some(removal) and removal.removed.next_write <= glyph.write {
       cell = Place { line: removal.origin.place.line, column: removal.column }
-      if @lines_slid_in_frame.has(cell.line) {
+      if frame.slid_in_frame(cell.line) {
         vacated.get_or_insert((cell, removal.glyph.char), []).push(removal)
       }
 
@@ -86,8 +66,8 @@ fn Trails.find_repeats(edit self, drawn: [Drawing]) {
 // Either one may still be waiting for an accent, which can come in a later write.
 fn is_same_letter(a: Glyph, b: Glyph) -> Bool { a.reads_as(b) or b.reads_as(a) }
 
-fn Trails.find_missing(edit self) {
-  for Removal { origin, glyph, .. } in @removals {
+fn Trails.find_missing(edit self, frame: FrameLog) {
+  for Removal { origin, glyph, .. } in frame.removals {
     if @repeats.has(origin) or @courses.get(origin)?.back_in is not none { continue }
 
     edit first = @missing.get_or_insert((origin.place, glyph.char), origin.write)
@@ -95,11 +75,11 @@ fn Trails.find_missing(edit self) {
   }
 }
 
-fn Trails.find_occupants(edit self, drawn: [Drawing]) {
+fn Trails.find_occupants(edit self, frame: FrameLog) {
   var last_writes = Map<Origin, Size>()
-  for drawing in drawn {
+  for drawing in frame.drawn {
     Drawing { place, glyph, course, .. } = drawing
-    if not @lines_slid_in_frame.has(place.line) { continue }
+    if not frame.slid_in_frame(place.line) { continue }
 
     origin = @original(drawing.origin())
     is_over_itself = @repeats.get(drawing.origin())?.is_over_itself == true
@@ -159,8 +139,6 @@ fn Trails.spare_copy(
 
 // This keeps the memory for the next frame.
 fn Trails.clear(edit self) {
-  @lines_slid_in_frame.clear()
-  @removals.clear()
   @repeats.clear()
   @courses.clear()
   @adding_writes.clear()

@@ -5,6 +5,9 @@
 
 part trails
 
+import ./frame_log {
+  Course, Drawing, FrameLog, Memory, Origin, Progress, Removal, Sighting, has_same_write,
+}
 import ./gaps { Gap, Gaps }
 import ./inspector { Recording }
 import ./line { Glyph, Line, Place, Slide }
@@ -18,28 +21,8 @@ pub data Vanished { write: Write, place: Place, appeared: Duration, vanished: Du
 // `until`. `place` is where the first came back.
 pub data Flicker { text: Text, place: Place, from: Duration, until: Duration }
 
-// How far the output had got at some point, which may be in the middle of a frame.
-pub data Progress { output_end: Size = 0, next_write: Size = 0 }
-
-pub fn Progress.of(screen: Screen) -> Progress {
-  Progress { output_end: screen.output_end, next_write: screen.writes.size }
-}
-
-// Where the frame that's being played has slid a character to, and when it erased it or wrote over
-// it. If a repeat has then brought it back, `back_in` is the column in which that ends the frame.
-data Course { column: Size, removed: Progress? = none, back_in: Size? = none }
-
-// A visible character, and since when its place has shown it, whichever writes drew it there.
-data Sighting { glyph: Glyph, since: Duration, course: Course }
-
-// A character that no frame has shown yet, and where the output ended after its write.
-data Drawing { place: Place, glyph: Glyph, output_end: Size, course: Course }
-
 // The column that a drawing ended in, and the line that it was drawn on if it was a repeat.
 data Ending { column: Size, repeated_on: Size? }
-
-// What a person remembers of a cell. If it has gone blank, that's what it had and when that went.
-type Memory = nothing | showing(Sighting) | blanked(Glyph, Duration)
 
 // The first and last columns of a row that have just come back. It's only a flicker if one of them
 // had left its own line.
@@ -47,23 +30,11 @@ data Comeback { first: Size, last: Size, has_left: Bool = false }
 
 pub type Watcher {
   pub readonly limit: Duration,
-  // If no row slides in the whole recording, some of the work can be left out.
-  any_row_ever_slides: Bool,
   // The recording that's being watched, and the time of its last frame so far.
   pub readonly source: ProofOnly<Recording>,
   last_frame: ProofOnly<Duration> = proof_only(-1s),
-  // How far the output had got in that frame.
-  progress: Progress = Progress {},
-  // What the last frame showed, by line and column, from `first_line` down. The lines above that
-  // are in the scrollback, where nothing changes.
-  seen: Deque<List<Memory>> = Deque(),
-  first_line: Size = 0,
+  frame: FrameLog,
   gaps: Gaps = Gaps.new(),
-  // The visible characters that have been written since the last frame. If rows slide, it has plain
-  // spaces too, since one can stand for a highlighted space.
-  drawn: List<Drawing> = [],
-  // The indexes of those that haven't been removed, by their line.
-  standing: Map<Size, List<Size>> = Map(),
   trails: Trails = Trails {},
   // For a place in which this frame drew characters on a row that slid, where they ended, each with
   // the last write that it came from.
@@ -89,7 +60,7 @@ pub fn Watcher.new(
   any_row_ever_slides: Bool,
   source: ProofOnly<Recording>,
 ) -> Watcher {
-  Watcher { limit, any_row_ever_slides, source }
+  Watcher { limit, source, frame: FrameLog.new(any_row_ever_slides) }
 }
 
 // Notes what the latest step took away, given how far the output had got before it.
@@ -100,38 +71,7 @@ pub fn Watcher.see_removals(edit self, screen: Screen, touched: Bounds, before: 
 
   claim @end_line() == (old self).end_line()
 
-  by_write: Size? = if screen.writes.size > before.next_write { before.next_write } else { none }
-  for line in touched.first_line..touched.end_line {
-    row = screen.lines[line]
-    if edit @seen.get(line - @first_line) is some(seen) {
-      // A character that has slid is remembered in the column where it was seen.
-      first = if row.has_ever_slid { 0 } else { touched.first_column }
-      end = if row.has_ever_slid { seen.size } else { min(touched.end_column, seen.size) }
-      for column in first..end {
-        if edit seen[column] is :showing(sighting)
-            and sighting.course.removed is none
-            and not stands(row, sighting.course.column, sighting.glyph) {
-          sighting.course.removed = before
-          if @any_row_ever_slides {
-            @trails.see(Place { line, column }, sighting.glyph, sighting.course, by_write)
-          }
-        }
-      }
-    }
-
-    edit standing = @standing.get(line) else continue
-    standing.retain(index => {
-      edit drawing = @drawn[index]
-      if stands(row, drawing.course.column, drawing.glyph) { return true }
-
-      drawing.course.removed = before
-      if @any_row_ever_slides {
-        @trails.see(drawing.place, drawing.glyph, drawing.course, by_write)
-      }
-
-      false
-    })
-  }
+  @frame.see_removals(screen, touched, before)
 }
 
 pub fn Watcher.see_slide(edit self, screen: Screen, slide: Slide, step: ProofOnly<Size>) {
@@ -139,45 +79,7 @@ pub fn Watcher.see_slide(edit self, screen: Screen, slide: Slide, step: ProofOnl
   proved require @source.steps[step].action is :slide(_) and @is_ready_for(@source.steps[step].time)
   claim @is_ready_for(@source.steps[step].time) and @end_line() == (old self).end_line()
 
-  @carry_row(screen, slide)
-  if slide.offset() != 0 { @trails.lines_slid_in_frame.add(screen.cursor_line()) }
-}
-
-// Notes where the text in the cursor's row has just slid to, and what was deleted or pushed off.
-fn Watcher.carry_row(edit self, screen: Screen, slide: Slide) {
-  claim every time: Duration {
-    if (old self).is_ready_for(time) { @is_ready_for(time) }
-  }
-
-  claim @end_line() == (old self).end_line()
-
-  line = screen.cursor_line()
-  if edit @seen.get(line - @first_line) is some(seen) {
-    for column in 0..seen.size {
-      if edit seen[column] is :showing(sighting) and sighting.course.removed is none {
-        sighting.course.carry(sighting.glyph, screen, slide)
-        @trails.see(Place { line, column }, sighting.glyph, sighting.course)
-      }
-    }
-  }
-
-  edit standing = @standing.get(line) else return
-  standing.retain(index => {
-    edit drawing = @drawn[index]
-    drawing.course.carry(drawing.glyph, screen, slide)
-    @trails.see(drawing.place, drawing.glyph, drawing.course)
-    drawing.course.removed is none
-  })
-}
-
-// Takes a character along with a slide, unless the slide removed it.
-fn Course.carry(edit self, glyph: Glyph, screen: Screen, slide: Slide) {
-  if slide.new_column(@column, screen.cursor.column) is some(target)
-      and stands(screen.lines[screen.cursor_line()], target, glyph) {
-    @column = target
-  } else {
-    @removed = Progress.of(screen)
-  }
+  @frame.see_slide(screen, slide)
 }
 
 // Notes what the screen's latest write drew, since it may be gone by the end of the frame.
@@ -186,53 +88,30 @@ pub fn Watcher.see_write(edit self, screen: Screen, touched: Bounds, step: Proof
   proved require @is_ready_for(@source.steps[step].time)
   claim @is_ready_for(@source.steps[step].time) and @end_line() == (old self).end_line()
 
-  for line in touched.first_line..touched.end_line {
-    edit standing = @standing.get_or_insert(line, [])
-    for column in touched.first_column..min(touched.end_column, screen.lines[line].cells.size) {
-      invariant @is_ready_for(@source.steps[step].time)
-
-      glyph = screen.lines[line].glyph(column) else continue
-      if glyph.write == screen.writes.size - 1 and (@any_row_ever_slides or glyph.is_visible()) {
-        standing.push(@drawn.size)
-        place = Place { line, column }
-        @drawn.push(Drawing {
-          place,
-          glyph,
-          output_end: screen.output_end,
-          course: Course { column },
-        })
-      }
-    }
-  }
+  @frame.see_write(screen, touched)
 }
 
 pub fn Watcher.see_frame(edit self, time: Duration, screen: Screen) {
   proved require @source.seen_at(time) == screen and @is_ready_for(time)
   proved require @end_line() <= screen.lines.size
   claim @end_line() <= screen.lines.size
-  claim @last_frame == time and @drawn.is_empty() and @remembers(0, @seen.size, time)
-  claim @trails.lines_slid_in_frame.is_empty()
-  claim @arrivals.is_empty() and @progress == Progress.of(screen) and @has_true_gaps(time)
+  claim @last_frame == time and @frame.drawn.is_empty() and @remembers(0, @frame.seen.size, time)
+  claim @frame.lines_slid_in_frame.is_empty()
+  claim @arrivals.is_empty() and @frame.start == Progress.of(screen) and @has_true_gaps(time)
 
-  while @first_line + @seen.size < screen.lines.size { @seen.push_back([]) }
+  while @frame.first_line + @frame.seen.size < screen.lines.size { @frame.seen.push_back([]) }
 
-  @standing.clear()
-  var drawn = replace(edit @drawn, [])
-  if @any_row_ever_slides { @trace_slides(screen, drawn) }
-  for drawing in drawn {
-    if @has_dropped(screen, drawing) {
-      sighting = Sighting { glyph: drawing.glyph, since: time, course: drawing.course }
-      @lose(screen, drawing.place, sighting, time)
+  if @frame.any_row_ever_slides { @trace_slides(screen) }
+  for index in 0..@frame.drawn.size {
+    if @has_dropped(screen, @frame.drawn[index]) {
+      Drawing { place, glyph, course, .. } = @frame.drawn[index]
+      @lose(screen, place, Sighting { glyph, since: time, course }, time)
     }
   }
 
-  // The next frame uses the list's memory again.
-  drawn.clear()
-  @drawn = drawn
-
-  for line in @first_line..screen.lines.size {
-    invariant @remembers(0, line - @first_line, time)
-    invariant @remembers(line - @first_line, @seen.size, @last_frame)
+  for line in @frame.first_line..screen.lines.size {
+    invariant @remembers(0, line - @frame.first_line, time)
+    invariant @remembers(line - @frame.first_line, @frame.seen.size, @last_frame)
 
     // The gaps and arrivals that one line leaves for the next are true.
     invariant @is_watching(time, screen)
@@ -243,22 +122,18 @@ pub fn Watcher.see_frame(edit self, time: Duration, screen: Screen) {
   @arrivals.clear()
   @trails.clear()
   @last_frame = proof_only(time)
-  @progress = Progress.of(screen)
-  while @first_line < screen.scrollback_size() {
-    _ = @seen.pop_front()
-    @first_line += 1
-  }
+  @frame.begin_after(screen)
 }
 
 // Fills in `trails` and `slid_on`. A character may slide, be drawn again and slide again, so the
 // last come first.
-fn Watcher.trace_slides(edit self, screen: Screen, drawn: [Drawing]) {
+fn Watcher.trace_slides(edit self, screen: Screen) {
   @slid_on.clear()
-  if @trails.lines_slid_in_frame.is_empty() { return }
+  if @frame.lines_slid_in_frame.is_empty() { return }
 
-  @trails.join(drawn)
-  for drawing in reverse drawn {
-    if not @slid_in_frame(drawing.place.line) or @trails.is_echo(drawing) { continue }
+  @trails.join(@frame)
+  for drawing in reverse @frame.drawn {
+    if not @frame.slid_in_frame(drawing.place.line) or @trails.is_echo(drawing) { continue }
 
     ends: List<Place> = if drawing.course.removed is none {
       [Place { line: drawing.place.line, column: drawing.course.column }]
@@ -274,10 +149,6 @@ fn Watcher.trace_slides(edit self, screen: Screen, drawn: [Drawing]) {
   }
 }
 
-// Whether a line has slid in this frame, so that a column can't say which character a letter is.
-// A row's `has_ever_slid` can't take its place: the rules for repeats only apply in such a frame.
-fn Watcher.slid_in_frame(self, line: Size) -> Bool { @trails.lines_slid_in_frame.has(line) }
-
 // Whether a frame drew a new character, and ended without it. One that was only drawn again has the
 // age of the one before it, which `see_line` judges.
 fn Watcher.has_dropped(self, screen: Screen, drawing: Drawing) -> Bool {
@@ -285,7 +156,7 @@ fn Watcher.has_dropped(self, screen: Screen, drawing: Drawing) -> Bool {
   if course.removed is none or not glyph.is_visible() or @trails.is_repeat(drawing) { return false }
 
   removed = @trails.course(place, glyph, course).removed else panic("it has been removed")
-  if not @slid_in_frame(place.line)
+  if not @frame.slid_in_frame(place.line)
       and holds(screen.lines[place.line], place.column, glyph, removed.next_write) {
     return false
   }
@@ -296,9 +167,9 @@ fn Watcher.has_dropped(self, screen: Screen, drawing: Drawing) -> Bool {
   if @has_removed(screen, glyph, place, place.line, (_, _) => true) { return false }
   if not @later_places(screen, drawing).is_empty() { return false }
 
-  for end in drawing.output_end..=min(removed.output_end, place.line + @progress.output_end) {
+  for end in drawing.output_end..=min(removed.output_end, place.line + @frame.start.output_end) {
     // It's new text if it was printed below a copy that was left standing.
-    above = shifted(place, end, @progress.output_end)
+    above = shifted(place, end, @frame.start.output_end)
     if @has_removed(screen, glyph, above, place.line, (origin, before) => {
       before.course.removed is some(made_way)
         and (made_way.next_write <= glyph.write
@@ -322,7 +193,7 @@ fn Watcher.has_removed(
   line: Size,
   is_wanted: fn(Place, Sighting) -> Bool,
 ) -> Bool {
-  seen = @seen.get(place.line - @first_line) else return false
+  seen = @frame.seen.get(place.line - @frame.first_line) else return false
   (first, end) = if screen.lines[place.line].has_ever_slid {
     (0, seen.size)
   } else {
@@ -364,18 +235,18 @@ fn Watcher.later_places(self, screen: Screen, drawing: Drawing) -> List<Place> {
 // Returns the places in which this frame has drawn a removed character again. They're on its own
 // line, or as far above the end as it was, either in the last frame or when it was removed.
 fn Watcher.places(self, screen: Screen, place: Place, sighting: Sighting) -> List<Place> {
-  spec below = shifted(place, @progress.output_end, screen.output_end)
-  claim if not @slid_in_frame(below.line)
-      and is_redrawn(screen, sighting.glyph, below, @progress.next_write) {
+  spec below = shifted(place, @frame.start.output_end, screen.output_end)
+  claim if not @frame.slid_in_frame(below.line)
+      and is_redrawn(screen, sighting.glyph, below, @frame.start.next_write) {
     result.has(below)
   }
 
   var places = List<Place>()
   course = @trails.course(place, sighting.glyph, sighting.course)
-  removed_at = course.removed?.output_end else @progress.output_end
-  for end in [screen.output_end, @progress.output_end, removed_at] {
+  removed_at = course.removed?.output_end else @frame.start.output_end
+  for end in [screen.output_end, @frame.start.output_end, removed_at] {
     line = shifted(place, end, screen.output_end).line
-    @find_again(edit places, screen, sighting.glyph, place, course, line, @progress.next_write)
+    @find_again(edit places, screen, sighting.glyph, place, course, line, @frame.start.next_write)
   }
 
   places
@@ -383,7 +254,7 @@ fn Watcher.places(self, screen: Screen, place: Place, sighting: Sighting) -> Lis
 
 // Returns those places, but for the one that it was seen in.
 fn Watcher.new_places(self, screen: Screen, place: Place, sighting: Sighting) -> List<Place> {
-  if not @any_row_ever_slides and screen.output_end == @progress.output_end { return [] }
+  if not @frame.any_row_ever_slides and screen.output_end == @frame.start.output_end { return [] }
 
   var places = @places(screen, place, sighting)
   places.retain(target => target != place)
@@ -404,11 +275,11 @@ fn Watcher.find_again(
 ) {
   spec first = Place { line, column: origin.column }
   claim every known in old places { places.has(known) }
-  claim if not @slid_in_frame(line) and is_redrawn(screen, glyph, first, first_write) {
+  claim if not @frame.slid_in_frame(line) and is_redrawn(screen, glyph, first, first_write) {
     places.has(first)
   }
 
-  has_slid = @slid_in_frame(line)
+  has_slid = @frame.slid_in_frame(line)
   if has_slid
       and line == origin.line
       and course.back_in is some(column)
@@ -478,8 +349,8 @@ fn Watcher.follow(
   proved require @is_watching(time, screen)
   proved require is_true(:showing(before), @source, place, @last_frame)
   proved require not @keeps(screen, place, before)
-    or (screen.output_end > @progress.output_end
-      and not stands(screen.lines[place.line], place.column, before.glyph))
+    or (screen.output_end > @frame.start.output_end
+      and not has_same_write(screen.lines[place.line], place.column, before.glyph))
   claim @is_watching(time, screen)
   claim if not result and not @keeps(screen, place, before) {
     @source.took(place, before.glyph, @last_frame, time, true)
@@ -493,12 +364,12 @@ fn Watcher.follow(
   @arrive(targets, before.since)
   if targets.any(target => not is_wiped(screen, target, before.glyph)) { return true }
 
-  cell = shifted(place, @progress.output_end, screen.output_end)
+  cell = shifted(place, @frame.start.output_end, screen.output_end)
   if screen.lines[cell.line].visible_glyph(cell.column) is none {
     has_left = not @keeps(screen, place, before)
     prove @source.took(place, before.glyph, @last_frame, time, has_left)
     prove @source.end_at(time) == screen.output_end
-      and @source.end_at(@last_frame) == @progress.output_end
+      and @source.end_at(@last_frame) == @frame.start.output_end
     prove @source.went_blank_above_end(
       screen.output_end - cell.line,
       cell.column,
@@ -516,18 +387,18 @@ fn Watcher.follow(
 // Text only moves down, so the lines above this one have to have been seen first.
 fn Watcher.see_line(edit self, time: Duration, screen: Screen, line: Size) {
   proved require @is_watching(time, screen)
-  proved require @first_line <= line < @end_line()
-    and @remembers(line - @first_line, line - @first_line + 1, @last_frame)
+  proved require @frame.first_line <= line < @end_line()
+    and @remembers(line - @frame.first_line, line - @frame.first_line + 1, @last_frame)
   claim @is_watching(time, screen)
-  claim @seen.size == old @seen.size
-    and @remembers(line - @first_line, line - @first_line + 1, time)
-  claim every index in 0..@seen.size {
-    index == line - @first_line or identical(@seen[index], (old @seen)[index])
+  claim @frame.seen.size == old @frame.seen.size
+    and @remembers(line - @frame.first_line, line - @frame.first_line + 1, time)
+  claim every index in 0..@frame.seen.size {
+    index == line - @frame.first_line or identical(@frame.seen[index], (old @frame.seen)[index])
   }
 
   row = screen.lines[line]
-  has_grown = screen.output_end > @progress.output_end
-  var seen = replace(edit @seen[line - @first_line], [])
+  has_grown = screen.output_end > @frame.start.output_end
+  var seen = replace(edit @frame.seen[line - @frame.first_line], [])
   seen.grow_to(row.cells.size, :nothing)
   if row.has_ever_slid { @send_ages(screen, line, seen) }
 
@@ -562,7 +433,7 @@ fn Watcher.see_line(edit self, time: Duration, screen: Screen, line: Size) {
       } else if not @keeps(screen, place, before) {
         has_moved = @follow(time, screen, place, before)
         memory = if has_moved { :nothing } else { :blanked(before.glyph, time) }
-      } else if has_grown and not stands(row, column, before.glyph) {
+      } else if has_grown and not has_same_write(row, column, before.glyph) {
         // Text that's still on its own line can only be on another too if the output has grown.
         _ = @follow(time, screen, place, before)
       }
@@ -592,7 +463,7 @@ fn Watcher.see_line(edit self, time: Duration, screen: Screen, line: Size) {
       add_comeback(edit comebacks, went, column, true)
     } else if gap is some(Gap { glyph: before, went, has_left })
         and time - went < @limit
-        and is_redrawn(screen, before, place, @progress.next_write) {
+        and is_redrawn(screen, before, place, @frame.start.next_write) {
       prove @source.end_at(time) == screen.output_end
       prove @source.went_blank_above_end(screen.output_end - line, column, before, went, has_left)
       prove went < time
@@ -603,7 +474,7 @@ fn Watcher.see_line(edit self, time: Duration, screen: Screen, line: Size) {
     memory = :showing(Sighting { glyph, since, course: Course { column } })
   }
 
-  @seen[line - @first_line] = seen
+  @frame.seen[line - @frame.first_line] = seen
   for from, Comeback { first, last, has_left } in comebacks {
     if not has_left { continue }
 
@@ -634,9 +505,6 @@ fn is_redrawn(screen: Screen, glyph: Glyph, place: Place, first_write: Size) -> 
     and current.reads_as(glyph)
 }
 
-// Whether a character has been neither erased nor written over.
-fn stands(row: Line, column: Size, glyph: Glyph) -> Bool { row.glyph(column)?.write == glyph.write }
-
 // Whether a cell still has a character, or has had it drawn again. Older text that slid in doesn't
 // count, even if it's the same letter.
 fn holds(row: Line, column: Size, glyph: Glyph, first_write: Size) -> Bool {
@@ -647,8 +515,8 @@ fn holds(row: Line, column: Size, glyph: Glyph, first_write: Size) -> Bool {
 
 // Like `holds`, but if the row has just slid, the letter in the cell has to be this character's.
 fn Watcher.is_in_place(self, screen: Screen, place: Place, sighting: Sighting) -> Bool {
-  holds(screen.lines[place.line], place.column, sighting.glyph, @progress.next_write)
-    and (not @slid_in_frame(place.line) or @places(screen, place, sighting).has(place))
+  holds(screen.lines[place.line], place.column, sighting.glyph, @frame.start.next_write)
+    and (not @frame.slid_in_frame(place.line) or @places(screen, place, sighting).has(place))
 }
 
 // Like `is_in_place`, but for flickers.
@@ -689,15 +557,15 @@ pub fn Watcher.vanished(self) -> List<Vanished> {
 
 // The claims above are written in terms of these definitions.
 
-pub spec fn Watcher.end_line(self) -> Int { @first_line + @seen.size }
+pub spec fn Watcher.end_line(self) -> Int { @frame.first_line + @frame.seen.size }
 
 // Whether all that it remembers is from an earlier frame, and all that was drawn is from this one.
 pub spec fn Watcher.is_ready_for(self, time: Duration) -> Bool {
   @comes_before(time)
-    and @remembers(0, @seen.size, @last_frame)
+    and @remembers(0, @frame.seen.size, @last_frame)
     and @has_true_gaps(@last_frame)
     and @arrivals.is_empty()
-    and every drawing in @drawn {
+    and every drawing in @frame.drawn {
       if drawing.glyph.is_visible() { @source.drew(drawing.place, drawing.glyph, time) }
     }
 }
@@ -713,8 +581,8 @@ spec fn Watcher.is_watching(self, time: Duration, screen: Screen) -> Bool {
 spec fn Watcher.comes_before(self, time: Duration) -> Bool {
   @source.is_just_before(@last_frame, time)
     and @source.seen_at(@last_frame) is some(shown)
-    and @progress == Progress.of(shown)
-    and every line in @trails.lines_slid_in_frame { @source.slid_in_frame(line, time) }
+    and @frame.start == Progress.of(shown)
+    and every line in @frame.lines_slid_in_frame { @source.slid_in_frame(line, time) }
 }
 
 spec fn Watcher.has_true_gaps(self, time: Duration) -> Bool {
@@ -729,8 +597,9 @@ spec fn Watcher.has_true_gaps(self, time: Duration) -> Bool {
 }
 
 spec fn Watcher.remembers(self, start: Int, end: Int, time: Duration) -> Bool {
-  every index in max(start, 0)..min(end, @seen.size) {
-    Size.of(@first_line + index) is some(line) and is_true_row(@seen[index], @source, line, time)
+  every index in max(start, 0)..min(end, @frame.seen.size) {
+    Size.of(@frame.first_line + index) is some(line)
+      and is_true_row(@frame.seen[index], @source, line, time)
   }
 }
 
