@@ -1,8 +1,14 @@
-// Tells apart the copies of a letter on the rows that slide in a frame, where a column can't.
-// A letter that's drawn in the cell that it was taken from is a repeat. It isn't new text, but the
-// same character, which goes wherever the repeat goes.
+// Works out where each character went in a frame, from the frame's log and its last screen.
+//
+// On a row that slides, a column can't tell the copies of a letter apart. There, a letter that's
+// drawn in the cell that it was taken from is a repeat. It isn't new text, but the same character,
+// which goes wherever the repeat goes.
 
-part of watcher
+part redraws
+
+import ./frame_log { Course, Drawing, FrameLog, Origin, Removal, Sighting }
+import ./line { Glyph, Line, Place }
+import ./screen { Screen }
 
 // The character that a repeat stands for, and whether it was written straight over it.
 data Repeat { original: Origin, is_over_itself: Bool }
@@ -11,7 +17,11 @@ data Repeat { original: Origin, is_over_itself: Bool }
 // writes that only put text over itself.
 data Occupant { origin: Origin, last_write: Size }
 
-type Trails {
+// The column that a drawing ended in, and the line that it was drawn on if it was a repeat.
+data Ending { column: Size, repeated_on: Size? }
+
+// All of this is about the rows that slid in the frame, so it's empty if none did.
+pub type Trails {
   repeats: Map<Origin, Repeat> = Map(),
   // What has become of the characters that were repeated.
   courses: Map<Origin, Course> = Map(),
@@ -21,12 +31,22 @@ type Trails {
   missing: Map<(Place, Char), Size> = Map(),
   // The cells that have been drawn in, wherever they've slid to.
   occupants: Map<Place, Occupant> = Map(),
+  // For a place in which characters were drawn, where they ended, each with the last write that it
+  // came from.
+  endings: Map<Place, Map<Ending, Size>> = Map(),
 }
 
-fn Trails.join(edit self, frame: FrameLog) {
+pub fn Trails.new() -> Trails { Trails {} }
+
+// Works out the trails of a frame that has just ended, in place of those of the one before.
+pub fn Trails.trace(edit self, frame: FrameLog, screen: Screen) {
+  @clear()
+  if frame.lines_slid_in_frame.is_empty() { return }
+
   @find_repeats(frame)
   @find_missing(frame)
   @find_occupants(frame)
+  @find_endings(frame, screen)
 }
 
 // A repeat stands for the last character of its letter that was taken from its cell.
@@ -91,6 +111,25 @@ fn Trails.find_occupants(edit self, frame: FrameLog) {
   }
 }
 
+// A character may slide, be drawn again and slide again, so the last come first.
+fn Trails.find_endings(edit self, frame: FrameLog, screen: Screen) {
+  for drawing in reverse frame.drawn {
+    if not frame.slid_in_frame(drawing.place.line) or @is_echo(drawing) { continue }
+
+    ends: List<Place> = if drawing.course.removed is none {
+      [Place { line: drawing.place.line, column: drawing.course.column }]
+    } else {
+      @redraws_of_drawing(frame, screen, drawing)
+    }
+
+    repeated_on: Size? = if @is_repeat(drawing) { drawing.place.line } else { none }
+    for Place { line, column } in ends {
+      edit endings = @endings.get_or_insert(Place { line, column: drawing.place.column }, Map())
+      _ = endings.get_or_insert(Ending { column, repeated_on }, drawing.glyph.write)
+    }
+  }
+}
+
 fn Trails.original(self, origin: Origin) -> Origin { @repeats.get(origin)?.original else origin }
 
 fn Trails.is_repeat(self, drawing: Drawing) -> Bool { @repeats.has(drawing.origin()) }
@@ -105,38 +144,6 @@ fn Trails.course(self, place: Place, glyph: Glyph, own: Course) -> Course {
   @courses.get(@original(Origin { place, write: glyph.write })) else own
 }
 
-// Returns a copy of a removed character that has been drawn since and has slid into a place, if it
-// stands for no other character of the same line. If it does, that other one may have a copy to
-// spare in its own first column, as when a row is put back as it was.
-fn Trails.spare_copy(
-  self,
-  screen: Screen,
-  glyph: Glyph,
-  own_line: Size,
-  target: Place,
-  first_write: Size,
-) -> Place? {
-  var place = target, tried = Set<Place>(), last_new: Place? = none
-  while not tried.has(place) {
-    Occupant { origin, last_write } = try @occupants.get(place)
-    if last_write < first_write or not is_redrawn(screen, glyph, place, first_write) { return none }
-
-    if origin.write >= first_write {
-      other = @missing.get((Place { line: own_line, column: origin.place.column }, glyph.char))
-      if not (other is some(write) and write < first_write) { return place }
-      last_new = place
-    } else if place.line != own_line {
-      return place
-    }
-
-    tried.add(place)
-    place = origin.place
-  }
-
-  // Two copies came from one column, so a new one is spare.
-  last_new
-}
-
 // This keeps the memory for the next frame.
 fn Trails.clear(edit self) {
   @repeats.clear()
@@ -144,4 +151,5 @@ fn Trails.clear(edit self) {
   @adding_writes.clear()
   @missing.clear()
   @occupants.clear()
+  @endings.clear()
 }

@@ -2,16 +2,16 @@
 // and text that flickered. A character is in the same place if it's drawn again on its own line, or
 // as far above the end of the output as it was, as a status line under a log is. Text that
 // slides along its row takes its place with it.
+//
+// A `FrameLog` records what each frame did, and `Trails` works out where each character went. This
+// module judges which of them were lost, and which flickered.
 
-part trails
-
-import ./frame_log {
-  Course, Drawing, FrameLog, Memory, Origin, Progress, Removal, Sighting, has_same_write,
-}
+import ./frame_log { Course, Drawing, FrameLog, Memory, Progress, Sighting, has_same_write }
 import ./gaps { Gap, Gaps }
 import ./inspector { Recording }
 import ./line { Glyph, Line, Place, Slide }
 import ./screen { Bounds, Screen, Write }
+import ./trails { Trails, is_redrawn, is_wiped, shifted }
 
 // A write of which some part was overwritten or erased too soon to be read. `place` is that of the
 // first such character, and the times are equal if it never lasted to the end of a frame.
@@ -20,9 +20,6 @@ pub data Vanished { write: Write, place: Place, appeared: Duration, vanished: Du
 // A stretch of one row whose first and last characters went blank at `from`, and came back at
 // `until`. `place` is where the first came back.
 pub data Flicker { text: Text, place: Place, from: Duration, until: Duration }
-
-// The column that a drawing ended in, and the line that it was drawn on if it was a repeat.
-data Ending { column: Size, repeated_on: Size? }
 
 // The first and last columns of a row that have just come back. It's only a flicker if one of them
 // had left its own line.
@@ -35,10 +32,7 @@ pub type Watcher {
   last_frame: ProofOnly<Duration> = proof_only(-1s),
   frame: FrameLog,
   gaps: Gaps = Gaps.new(),
-  trails: Trails = Trails {},
-  // For a place in which this frame drew characters on a row that slid, where they ended, each with
-  // the last write that it came from.
-  slid_on: Map<Place, Map<Ending, Size>> = Map(),
+  trails: Trails = Trails.new(),
   // The places to which this frame has moved characters, and since when those have been on show.
   arrivals: Map<Place, Duration> = Map(),
   // The first loss of each write, by its number.
@@ -101,7 +95,7 @@ pub fn Watcher.see_frame(edit self, time: Duration, screen: Screen) {
 
   while @frame.first_line + @frame.seen.size < screen.lines.size { @frame.seen.push_back([]) }
 
-  if @frame.any_row_ever_slides { @trace_slides(screen) }
+  @trails.trace(@frame, screen)
   for index in 0..@frame.drawn.size {
     if @has_dropped(screen, @frame.drawn[index]) {
       Drawing { place, glyph, course, .. } = @frame.drawn[index]
@@ -120,197 +114,19 @@ pub fn Watcher.see_frame(edit self, time: Duration, screen: Screen) {
   }
 
   @arrivals.clear()
-  @trails.clear()
   @last_frame = proof_only(time)
   @frame.begin_after(screen)
-}
-
-// Fills in `trails` and `slid_on`. A character may slide, be drawn again and slide again, so the
-// last come first.
-fn Watcher.trace_slides(edit self, screen: Screen) {
-  @slid_on.clear()
-  if @frame.lines_slid_in_frame.is_empty() { return }
-
-  @trails.join(@frame)
-  for drawing in reverse @frame.drawn {
-    if not @frame.slid_in_frame(drawing.place.line) or @trails.is_echo(drawing) { continue }
-
-    ends: List<Place> = if drawing.course.removed is none {
-      [Place { line: drawing.place.line, column: drawing.course.column }]
-    } else {
-      @later_places(screen, drawing)
-    }
-
-    repeated_on: Size? = if @trails.is_repeat(drawing) { drawing.place.line } else { none }
-    for Place { line, column } in ends {
-      edit endings = @slid_on.get_or_insert(Place { line, column: drawing.place.column }, Map())
-      _ = endings.get_or_insert(Ending { column, repeated_on }, drawing.glyph.write)
-    }
-  }
 }
 
 // Whether a frame drew a new character, and ended without it. One that was only drawn again has the
 // age of the one before it, which `see_line` judges.
 fn Watcher.has_dropped(self, screen: Screen, drawing: Drawing) -> Bool {
-  Drawing { place, glyph, course, .. } = drawing
-  if course.removed is none or not glyph.is_visible() or @trails.is_repeat(drawing) { return false }
-
-  removed = @trails.course(place, glyph, course).removed else panic("it has been removed")
-  if not @frame.slid_in_frame(place.line)
-      and holds(screen.lines[place.line], place.column, glyph, removed.next_write) {
-    return false
-  }
+  if not @trails.has_left_its_cell(@frame, screen, drawing) { return false }
 
   // A write is only reported once, so this spares the rest of its characters the search below.
-  if @limit <= 0s or @losses.has(glyph.write) { return false }
+  if @limit <= 0s or @losses.has(drawing.glyph.write) { return false }
 
-  if @has_removed(screen, glyph, place, place.line, (_, _) => true) { return false }
-  if not @later_places(screen, drawing).is_empty() { return false }
-
-  for end in drawing.output_end..=min(removed.output_end, place.line + @frame.start.output_end) {
-    // It's new text if it was printed below a copy that was left standing.
-    above = shifted(place, end, @frame.start.output_end)
-    if @has_removed(screen, glyph, above, place.line, (origin, before) => {
-      before.course.removed is some(made_way)
-        and (made_way.next_write <= glyph.write
-          or not @new_places(screen, origin, before).is_empty())
-    }) {
-      return false
-    }
-  }
-
-  true
-}
-
-// Whether this frame has removed a character that reads as one on a given line and passes a test,
-// which the last frame showed in a place or which slid there. One that a repeat has brought back to
-// that line doesn't count.
-fn Watcher.has_removed(
-  self,
-  screen: Screen,
-  glyph: Glyph,
-  place: Place,
-  line: Size,
-  is_wanted: fn(Place, Sighting) -> Bool,
-) -> Bool {
-  seen = @frame.seen.get(place.line - @frame.first_line) else return false
-  (first, end) = if screen.lines[place.line].has_ever_slid {
-    (0, seen.size)
-  } else {
-    (place.column, place.column + 1)
-  }
-
-  for column in first..min(end, seen.size) {
-    :showing(sighting) = seen[column] else continue
-    if sighting.course.removed is none or not sighting.glyph.reads_as(glyph) { continue }
-
-    origin = Place { line: place.line, column }
-    course = @trails.course(origin, sighting.glyph, sighting.course)
-    if (column == place.column or course.column == place.column)
-        and (course.back_in is none or place.line != line)
-        and is_wanted(origin, Sighting { ..sighting, course }) {
-      return true
-    }
-  }
-
-  false
-}
-
-// Returns the places in which a character has been drawn again since it was removed. No frame
-// showed it, so it counts as having been at each distance from the end that it passed.
-fn Watcher.later_places(self, screen: Screen, drawing: Drawing) -> List<Place> {
-  Drawing { place, glyph, .. } = drawing
-  course = @trails.course(place, glyph, drawing.course)
-  removed = course.removed else panic("it has been removed")
-  var places = List<Place>()
-  @find_again(edit places, screen, glyph, place, course, place.line, removed.next_write)
-  for end in drawing.output_end..=removed.output_end {
-    line = shifted(place, end, screen.output_end).line
-    @find_again(edit places, screen, glyph, place, course, line, removed.next_write)
-  }
-
-  places
-}
-
-// Returns the places in which this frame has drawn a removed character again. They're on its own
-// line, or as far above the end as it was, either in the last frame or when it was removed.
-fn Watcher.places(self, screen: Screen, place: Place, sighting: Sighting) -> List<Place> {
-  spec below = shifted(place, @frame.start.output_end, screen.output_end)
-  claim if not @frame.slid_in_frame(below.line)
-      and is_redrawn(screen, sighting.glyph, below, @frame.start.next_write) {
-    result.has(below)
-  }
-
-  var places = List<Place>()
-  course = @trails.course(place, sighting.glyph, sighting.course)
-  removed_at = course.removed?.output_end else @frame.start.output_end
-  for end in [screen.output_end, @frame.start.output_end, removed_at] {
-    line = shifted(place, end, screen.output_end).line
-    @find_again(edit places, screen, sighting.glyph, place, course, line, @frame.start.next_write)
-  }
-
-  places
-}
-
-// Returns those places, but for the one that it was seen in.
-fn Watcher.new_places(self, screen: Screen, place: Place, sighting: Sighting) -> List<Place> {
-  if not @frame.any_row_ever_slides and screen.output_end == @frame.start.output_end { return [] }
-
-  var places = @places(screen, place, sighting)
-  places.retain(target => target != place)
-  places
-}
-
-// Adds to a list where on a line a character has been drawn again, in its first column or in the
-// one that it slid to. What was drawn there may have slid on.
-fn Watcher.find_again(
-  self,
-  edit places: List<Place>,
-  screen: Screen,
-  glyph: Glyph,
-  origin: Place,
-  course: Course,
-  line: Size,
-  first_write: Size,
-) {
-  spec first = Place { line, column: origin.column }
-  claim every known in old places { places.has(known) }
-  claim if not @frame.slid_in_frame(line) and is_redrawn(screen, glyph, first, first_write) {
-    places.has(first)
-  }
-
-  has_slid = @frame.slid_in_frame(line)
-  if has_slid
-      and line == origin.line
-      and course.back_in is some(column)
-      and is_redrawn(screen, glyph, Place { line, column }, first_write) {
-    places.push_unique(Place { line, column })
-    return
-  }
-
-  targets = [Place { line, column: origin.column }, Place { line, column: course.column }]
-  for target in targets {
-    if not has_slid and is_redrawn(screen, glyph, target, first_write) {
-      places.push_unique(target)
-    }
-
-    endings = @slid_on.get(target) else continue
-    for Ending { column, repeated_on }, write in endings {
-      // A repeat stands for just one character of its own line, but a status can move down onto it.
-      if repeated_on == origin.line or write < first_write { continue }
-
-      end = Place { line, column }
-      if is_redrawn(screen, glyph, end, first_write) { places.push_unique(end) }
-    }
-  }
-
-  if not has_slid or places.any(place => place.line == line) { return }
-
-  for target in targets {
-    if @trails.spare_copy(screen, glyph, origin.line, target, first_write) is some(spare) {
-      places.push_unique(spare)
-    }
-  }
+  not @trails.has_other_copy(@frame, screen, drawing)
 }
 
 fn Watcher.arrive(edit self, places: [Place], since: Duration) {
@@ -330,7 +146,10 @@ fn Watcher.send_ages(edit self, screen: Screen, line: Size, seen: [Memory]) {
   for column, memory in seen {
     :showing(before) = memory else continue
     if before.course.removed is not none {
-      @arrive(@new_places(screen, Place { line, column }, before), before.since)
+      @arrive(
+        @trails.redraws_elsewhere(@frame, screen, Place { line, column }, before),
+        before.since,
+      )
     } else if before.course.column != column {
       @arrive([Place { line, column: before.course.column }], before.since)
     }
@@ -348,16 +167,16 @@ fn Watcher.follow(
 ) -> Bool {
   proved require @is_watching(time, screen)
   proved require is_true(:showing(before), @source, place, @last_frame)
-  proved require not @keeps(screen, place, before)
+  proved require not @trails.keeps(@frame, screen, place, before)
     or (screen.output_end > @frame.start.output_end
       and not has_same_write(screen.lines[place.line], place.column, before.glyph))
   claim @is_watching(time, screen)
-  claim if not result and not @keeps(screen, place, before) {
+  claim if not result and not @trails.keeps(@frame, screen, place, before) {
     @source.took(place, before.glyph, @last_frame, time, true)
   }
 
-  targets = @new_places(screen, place, before)
-  if targets.is_empty() and not @is_in_place(screen, place, before) {
+  targets = @trails.redraws_elsewhere(@frame, screen, place, before)
+  if targets.is_empty() and not @trails.is_in_place(@frame, screen, place, before) {
     @lose(screen, place, before, time)
   }
 
@@ -366,7 +185,7 @@ fn Watcher.follow(
 
   cell = shifted(place, @frame.start.output_end, screen.output_end)
   if screen.lines[cell.line].visible_glyph(cell.column) is none {
-    has_left = not @keeps(screen, place, before)
+    has_left = not @trails.keeps(@frame, screen, place, before)
     prove @source.took(place, before.glyph, @last_frame, time, has_left)
     prove @source.end_at(time) == screen.output_end
       and @source.end_at(@last_frame) == @frame.start.output_end
@@ -430,7 +249,7 @@ fn Watcher.see_line(edit self, time: Duration, screen: Screen, line: Size) {
       if row.has_ever_slid and before.course.removed is none {
         // Text that only slid away leaves no gap.
         if before.course.column != column { memory = :nothing }
-      } else if not @keeps(screen, place, before) {
+      } else if not @trails.keeps(@frame, screen, place, before) {
         has_moved = @follow(time, screen, place, before)
         memory = if has_moved { :nothing } else { :blanked(before.glyph, time) }
       } else if has_grown and not has_same_write(row, column, before.glyph) {
@@ -492,41 +311,6 @@ fn add_comeback(
   edit comeback = comebacks.get_or_insert(went, Comeback { first: column, last: column })
   comeback.last = column
   if has_left { comeback.has_left = true }
-}
-
-// Returns the place that's as far above a new end of the output as another was above the old one.
-fn shifted(place: Place, old_end: Size, new_end: Size) -> Place {
-  Place { line: place.line + new_end - old_end, column: place.column }
-}
-
-fn is_redrawn(screen: Screen, glyph: Glyph, place: Place, first_write: Size) -> Bool {
-  screen.lines[place.line].glyph(place.column) is some(current)
-    and current.write >= first_write
-    and current.reads_as(glyph)
-}
-
-// Whether a cell still has a character, or has had it drawn again. Older text that slid in doesn't
-// count, even if it's the same letter.
-fn holds(row: Line, column: Size, glyph: Glyph, first_write: Size) -> Bool {
-  row.glyph(column) is some(current)
-    and current.reads_as(glyph)
-    and (not row.has_ever_slid or current.write >= first_write)
-}
-
-// Like `holds`, but if the row has just slid, the letter in the cell has to be this character's.
-fn Watcher.is_in_place(self, screen: Screen, place: Place, sighting: Sighting) -> Bool {
-  holds(screen.lines[place.line], place.column, sighting.glyph, @frame.start.next_write)
-    and (not @frame.slid_in_frame(place.line) or @places(screen, place, sighting).has(place))
-}
-
-// Like `is_in_place`, but for flickers.
-fn Watcher.keeps(self, screen: Screen, place: Place, sighting: Sighting) -> Bool {
-  @is_in_place(screen, place, sighting) and not is_wiped(screen, place, sighting.glyph)
-}
-
-// A bar has no other text, so it goes blank when it loses its color.
-fn is_wiped(screen: Screen, place: Place, glyph: Glyph) -> Bool {
-  glyph.is_of_bar and screen.lines[place.line].visible_glyph(place.column) is none
 }
 
 fn Watcher.lose(edit self, screen: Screen, place: Place, sighting: Sighting, time: Duration) {
