@@ -158,7 +158,7 @@ pub fn Trails.has_left_its_cell(self, frame: FrameLog, screen: Screen, drawing: 
 
   removed = @course(place, glyph, course).removed else panic("it has been removed")
   frame.slid_in_frame(place.line)
-    or not holds(screen.lines[place.line], place.column, glyph, removed.next_write)
+    or not has_same_letter(screen.lines[place.line], place.column, glyph, removed.next_write)
 }
 
 // Whether such a character has been drawn again, or was itself a redraw of one that the last frame
@@ -230,36 +230,39 @@ pub fn is_redrawn(screen: Screen, glyph: Glyph, place: Place, first_write: Size)
     and current.reads_as(glyph)
 }
 
-// Whether a cell still has a character, or has had it drawn again. Older text that slid in doesn't
-// count, even if it's the same letter.
-fn holds(row: Line, column: Size, glyph: Glyph, first_write: Size) -> Bool {
+// Whether a cell has a character's letter, either still standing or drawn again. Older text that
+// slid in doesn't count, even if it's the same letter.
+fn has_same_letter(row: Line, column: Size, glyph: Glyph, first_write: Size) -> Bool {
   row.glyph(column) is some(current)
     and current.reads_as(glyph)
     and (not row.has_ever_slid or current.write >= first_write)
 }
 
-// Like `holds`, but if the row has just slid, the letter in the cell has to be this character's.
-pub fn Trails.is_in_place(
+// Like `has_same_letter`, but if the row slid in this frame, the letter has to be a redraw of this
+// character and not of another.
+pub fn Trails.has_same_character(
   self,
   frame: FrameLog,
   screen: Screen,
   place: Place,
   sighting: Sighting,
 ) -> Bool {
-  holds(screen.lines[place.line], place.column, sighting.glyph, frame.start.next_write)
+  has_same_letter(screen.lines[place.line], place.column, sighting.glyph, frame.start.next_write)
     and (not frame.slid_in_frame(place.line)
       or @redraws_of_sighting(frame, screen, place, sighting).has(place))
 }
 
-// Like `is_in_place`, but for flickers.
-pub fn Trails.keeps(
+// Like `has_same_character`, but it has to be on show, which a wiped bar isn't. Flickers go by
+// this, and losses by the other.
+pub fn Trails.shows_same_character(
   self,
   frame: FrameLog,
   screen: Screen,
   place: Place,
   sighting: Sighting,
 ) -> Bool {
-  @is_in_place(frame, screen, place, sighting) and not is_wiped(screen, place, sighting.glyph)
+  @has_same_character(frame, screen, place, sighting)
+    and not is_wiped(screen, place, sighting.glyph)
 }
 
 // A bar has no other text, so it goes blank when it loses its color.

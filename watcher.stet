@@ -167,16 +167,16 @@ fn Watcher.follow(
 ) -> Bool {
   proved require @is_watching(time, screen)
   proved require is_true(:showing(before), @source, place, @last_frame)
-  proved require not @trails.keeps(@frame, screen, place, before)
+  proved require not @trails.shows_same_character(@frame, screen, place, before)
     or (screen.output_end > @frame.start.output_end
       and not has_same_write(screen.lines[place.line], place.column, before.glyph))
   claim @is_watching(time, screen)
-  claim if not result and not @trails.keeps(@frame, screen, place, before) {
+  claim if not result and not @trails.shows_same_character(@frame, screen, place, before) {
     @source.took(place, before.glyph, @last_frame, time, true)
   }
 
   targets = @trails.redraws_elsewhere(@frame, screen, place, before)
-  if targets.is_empty() and not @trails.is_in_place(@frame, screen, place, before) {
+  if targets.is_empty() and not @trails.has_same_character(@frame, screen, place, before) {
     @lose(screen, place, before, time)
   }
 
@@ -185,7 +185,7 @@ fn Watcher.follow(
 
   cell = shifted(place, @frame.start.output_end, screen.output_end)
   if screen.lines[cell.line].visible_glyph(cell.column) is none {
-    has_left = not @trails.keeps(@frame, screen, place, before)
+    has_left = not @trails.shows_same_character(@frame, screen, place, before)
     prove @source.took(place, before.glyph, @last_frame, time, has_left)
     prove @source.end_at(time) == screen.output_end
       and @source.end_at(@last_frame) == @frame.start.output_end
@@ -249,7 +249,7 @@ fn Watcher.see_line(edit self, time: Duration, screen: Screen, line: Size) {
       if row.has_ever_slid and before.course.removed is none {
         // Text that only slid away leaves no gap.
         if before.course.column != column { memory = :nothing }
-      } else if not @trails.keeps(@frame, screen, place, before) {
+      } else if not @trails.shows_same_character(@frame, screen, place, before) {
         has_moved = @follow(time, screen, place, before)
         memory = if has_moved { :nothing } else { :blanked(before.glyph, time) }
       } else if has_grown and not has_same_write(row, column, before.glyph) {
