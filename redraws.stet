@@ -127,6 +127,18 @@ fn Trails.add_redraws(
 // Returns a copy of a removed character that has been drawn since and has slid into a place, if it
 // stands for no other character of the same line. If it does, that other one may have a copy to
 // spare in its own first column, as when a row is put back as it was.
+//
+// Say that the last frame showed "hello". This one deletes the first "l", and then writes "hello":
+//
+//   column          0 1 2 3 4
+//   last frame      h e l l o
+//   after deleting  h e l o
+//   after writing   h e l l o
+//
+// The search for the deleted "l" begins in column 2. The letter there is a repeat of the second
+// "l", which had slid into that cell, so it's taken. The loop goes on to column 3, where the second
+// "l" came from. That letter is new, and the "l" that began there isn't missing, so it's the spare
+// one.
 fn Trails.spare_copy(self, screen: Screen, sought: Sought, target: Place) -> Place? {
   Sought { glyph, first_write, .. } = sought
   own_line = sought.origin.line
@@ -136,10 +148,12 @@ fn Trails.spare_copy(self, screen: Screen, sought: Sought, target: Place) -> Pla
     if last_write < first_write or not sought.is_redrawn(screen, place) { return none }
 
     if origin.write >= first_write {
+      // A new copy is spare, unless a letter that began in its column needs it.
       other = @missing.get((Place { line: own_line, column: origin.place.column }, glyph.char))
       if not (other is some(write) and write < first_write) { return place }
       last_new = place
     } else if place.line != own_line {
+      // It repeats a character of another line, and a status can move down onto that.
       return place
     }
 
