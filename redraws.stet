@@ -266,8 +266,8 @@ pub fn Trails.has_same_character(
       or @redraws_of_sighting(frame, screen, place, sighting).has(place))
 }
 
-// Like `has_same_character`, but it has to be on show, which a wiped bar isn't. Flickers go by
-// this, and losses by the other.
+// Like `has_same_character`, but a bar that's wiped doesn't count. Flickers go by this one, and
+// losses by the other.
 pub fn Trails.shows_same_character(
   self,
   frame: FrameLog,

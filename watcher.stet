@@ -21,6 +21,9 @@ pub data Vanished { write: Write, place: Place, appeared: Duration, vanished: Du
 // `until`. `place` is where the first came back.
 pub data Flicker { text: Text, place: Place, from: Duration, until: Duration }
 
+// When a character that has just come back went blank, and whether it had left its own line.
+data Blink { went: Duration, has_left: Bool }
+
 // The first and last columns of a row that have just come back. It's only a flicker if one of them
 // had left its own line.
 data Comeback { first: Size, last: Size, has_left: Bool = false }
@@ -156,6 +159,94 @@ fn Watcher.send_ages(edit self, screen: Screen, line: Size, seen: [Memory]) {
   }
 }
 
+// Judges each cell of a line. Text only moves down, so the lines above have to have been seen
+// first. The helpers that run for every cell are `inline`, since calling them makes the reports
+// slower.
+fn Watcher.see_line(edit self, time: Duration, screen: Screen, line: Size) {
+  proved require @is_watching(time, screen)
+  proved require @frame.first_line <= line < @end_line()
+    and @remembers(line - @frame.first_line, line - @frame.first_line + 1, @last_frame)
+  claim @is_watching(time, screen)
+  claim @frame.seen.size == old @frame.seen.size
+    and @remembers(line - @frame.first_line, line - @frame.first_line + 1, time)
+  claim every index in 0..@frame.seen.size {
+    index == line - @frame.first_line or identical(@frame.seen[index], (old @frame.seen)[index])
+  }
+
+  row = screen.lines[line]
+  var seen = replace(edit @frame.seen[line - @frame.first_line], [])
+  seen.grow_to(row.cells.size, :nothing)
+  if row.has_ever_slid { @send_ages(screen, line, seen) }
+
+  // What has just come back, by when it went blank.
+  var comebacks = Map<Duration, Comeback>()
+  for column, edit memory in seen {
+    invariant every other, known in seen {
+      is_true(
+        known,
+        @source,
+        Place { line, column: other },
+        if other < column { time } else { @last_frame },
+      )
+    }
+
+    invariant @is_watching(time, screen)
+    invariant every went, span in comebacks {
+      time - went < @limit
+        and span.first <= column
+        and (@source.came_back(Place { line, column: span.first }, went, time, true)
+          or @source.came_back(Place { line, column: span.first }, went, time, false))
+        and if span.has_left {
+          @source.really_flickered(Place { line, column: span.first }, went, time)
+        }
+    }
+
+    place = Place { line, column }
+    @see_departure(time, screen, place, edit memory)
+    if row.visible_glyph(column) is some(glyph) {
+      blink = @see_character(time, screen, place, glyph, edit memory) else continue
+      add_comeback(edit comebacks, blink, column)
+    } else if row.visible_glyph(row.first_column(column)) is not none {
+      // The second half of a wide character isn't a gap.
+      memory = :nothing
+      _ = @gaps.close(screen.output_end - line, column)
+    } else if memory is :showing(_) {
+      // A space that has lost its highlight didn't leave, but there's no more of it to follow.
+      memory = :nothing
+    }
+  }
+
+  @frame.seen[line - @frame.first_line] = seen
+  @report_flickers(time, row, line, comebacks)
+}
+
+// Judges the character that the last frame showed in a cell, if this one has slid or removed it.
+inline fn Watcher.see_departure(
+  edit self,
+  time: Duration,
+  screen: Screen,
+  place: Place,
+  edit memory: Memory,
+) {
+  proved require @is_watching(time, screen) and is_true(memory, @source, place, @last_frame)
+  claim @is_watching(time, screen)
+  claim is_true_so_far(memory, @source, place, time)
+
+  :showing(before) = memory else return
+  row = screen.lines[place.line]
+  if row.has_ever_slid and before.course.removed is none {
+    // Text that only slid away leaves no gap.
+    if before.course.column != place.column { memory = :nothing }
+  } else if not @trails.shows_same_character(@frame, screen, place, before) {
+    has_moved = @follow(time, screen, place, before)
+    memory = if has_moved { :nothing } else { :blanked(before.glyph, time) }
+  } else if screen.output_end > @frame.start.output_end
+      and not has_same_write(row, place.column, before.glyph) {
+    // Text that's still on its own line can only be on another too if the output has grown.
+    _ = @follow(time, screen, place, before)
+  }
+}
+
 // Judges a character that the last frame showed and this one removed, and returns whether a person
 // can now see it in another place.
 fn Watcher.follow(
@@ -203,114 +294,74 @@ fn Watcher.follow(
   false
 }
 
-// Text only moves down, so the lines above this one have to have been seen first.
-fn Watcher.see_line(edit self, time: Duration, screen: Screen, line: Size) {
-  proved require @is_watching(time, screen)
-  proved require @frame.first_line <= line < @end_line()
-    and @remembers(line - @frame.first_line, line - @frame.first_line + 1, @last_frame)
-  claim @is_watching(time, screen)
-  claim @frame.seen.size == old @frame.seen.size
-    and @remembers(line - @frame.first_line, line - @frame.first_line + 1, time)
-  claim every index in 0..@frame.seen.size {
-    index == line - @frame.first_line or identical(@frame.seen[index], (old @frame.seen)[index])
+// Remembers a visible character with its age, and returns any short gap that it has just ended. A
+// gap in its own cell comes before one that's as far above the end.
+inline fn Watcher.see_character(
+  edit self,
+  time: Duration,
+  screen: Screen,
+  place: Place,
+  glyph: Glyph,
+  edit memory: Memory,
+) -> Blink? {
+  proved require @is_watching(time, screen) and @source.showed(place, glyph, time)
+  proved require is_true_so_far(memory, @source, place, time)
+  claim @is_watching(time, screen) and is_true(memory, @source, place, time)
+  claim if result is some(Blink { went, has_left }) {
+    time - went < @limit and @source.came_back(place, went, time, has_left)
   }
 
-  row = screen.lines[line]
-  has_grown = screen.output_end > @frame.start.output_end
-  var seen = replace(edit @frame.seen[line - @frame.first_line], [])
-  seen.grow_to(row.cells.size, :nothing)
-  if row.has_ever_slid { @send_ages(screen, line, seen) }
-
-  // What has just come back, by when it went blank.
-  var comebacks = Map<Duration, Comeback>()
-  for column, edit memory in seen {
-    invariant every other, known in seen {
-      is_true(
-        known,
-        @source,
-        Place { line, column: other },
-        if other < column { time } else { @last_frame },
-      )
-    }
-
-    invariant @is_watching(time, screen)
-    invariant every went, span in comebacks {
-      time - went < @limit
-        and span.first <= column
-        and (@source.came_back(Place { line, column: span.first }, went, time, true)
-          or @source.came_back(Place { line, column: span.first }, went, time, false))
-        and if span.has_left {
-          @source.really_flickered(Place { line, column: span.first }, went, time)
-        }
-    }
-
-    place = Place { line, column }
-    if memory is :showing(before) {
-      if row.has_ever_slid and before.course.removed is none {
-        // Text that only slid away leaves no gap.
-        if before.course.column != column { memory = :nothing }
-      } else if not @trails.shows_same_character(@frame, screen, place, before) {
-        has_moved = @follow(time, screen, place, before)
-        memory = if has_moved { :nothing } else { :blanked(before.glyph, time) }
-      } else if has_grown and not has_same_write(row, column, before.glyph) {
-        // Text that's still on its own line can only be on another too if the output has grown.
-        _ = @follow(time, screen, place, before)
-      }
-    }
-
-    glyph = row.visible_glyph(column) else {
-      if row.visible_glyph(row.first_column(column)) is not none {
-        // The second half of a wide character isn't a gap.
-        memory = :nothing
-        _ = @gaps.close(screen.output_end - line, column)
-      } else if memory is :showing(_) {
-        // A space that has lost its highlight didn't leave, but there's no more of it to follow.
-        memory = :nothing
-      }
-
-      continue
-    }
-
-    gap = @gaps.close(screen.output_end - line, column)
-    var since = if memory is :showing(before) { before.since } else { time }
-    if @arrivals.get(place) is some(earlier) {
-      since = min(since, earlier)
-    } else if memory is :blanked(before, went)
-        and 0s < time - went < @limit
-        and glyph.reads_as(before) {
-      prove @source.came_back(place, went, time, true)
-      add_comeback(edit comebacks, went, column, true)
-    } else if gap is some(Gap { glyph: before, went, has_left })
-        and time - went < @limit
-        and is_redrawn(screen, before, place, @frame.start.next_write) {
-      prove @source.end_at(time) == screen.output_end
-      prove @source.went_blank_above_end(screen.output_end - line, column, before, went, has_left)
-      prove went < time
-      prove @source.came_back(place, went, time, has_left)
-      add_comeback(edit comebacks, went, column, has_left)
-    }
-
-    memory = :showing(Sighting { glyph, since, course: Course { column } })
+  distance = screen.output_end - place.line
+  gap = @gaps.close(distance, place.column)
+  var since = if memory is :showing(before) { before.since } else { time }
+  var blink: Blink? = none
+  if @arrivals.get(place) is some(earlier) {
+    since = min(since, earlier)
+  } else if memory is :blanked(before, went)
+      and 0s < time - went < @limit
+      and glyph.reads_as(before) {
+    prove @source.came_back(place, went, time, true)
+    blink = Blink { went, has_left: true }
+  } else if gap is some(Gap { glyph: before, went, has_left })
+      and time - went < @limit
+      and is_redrawn(screen, before, place, @frame.start.next_write) {
+    prove @source.end_at(time) == screen.output_end
+    prove @source.went_blank_above_end(distance, place.column, before, went, has_left)
+    prove went < time
+    prove @source.came_back(place, went, time, has_left)
+    blink = Blink { went, has_left }
   }
 
-  @frame.seen[line - @frame.first_line] = seen
+  memory = :showing(Sighting { glyph, since, course: Course { column: place.column } })
+  blink
+}
+
+fn add_comeback(edit comebacks: Map<Duration, Comeback>, blink: Blink, column: Size) {
+  edit comeback = comebacks.get_or_insert(blink.went, Comeback { first: column, last: column })
+  comeback.last = column
+  if blink.has_left { comeback.has_left = true }
+}
+
+fn Watcher.report_flickers(
+  edit self,
+  time: Duration,
+  row: Line,
+  line: Size,
+  comebacks: Map<Duration, Comeback>,
+) {
+  proved require every went, span in comebacks {
+    time - went < @limit
+      and if span.has_left {
+        @source.really_flickered(Place { line, column: span.first }, went, time)
+      }
+  }
+
   for from, Comeback { first, last, has_left } in comebacks {
     if not has_left { continue }
 
     place = Place { line, column: first }
     @flickers.push(Flicker { text: row.text(first, last + 1), place, from, until: time })
   }
-}
-
-fn add_comeback(
-  edit comebacks: Map<Duration, Comeback>,
-  went: Duration,
-  column: Size,
-  has_left: Bool,
-) {
-  edit comeback = comebacks.get_or_insert(went, Comeback { first: column, last: column })
-  comeback.last = column
-  if has_left { comeback.has_left = true }
 }
 
 fn Watcher.lose(edit self, screen: Screen, place: Place, sighting: Sighting, time: Duration) {
@@ -373,11 +424,21 @@ spec fn Watcher.has_true_gaps(self, time: Duration) -> Bool {
   every distance: Int {
     every column: Size {
       if @gaps.get(distance, column) is some(gap) {
-        gap.went <= time
-          and @source.went_blank_above_end(distance, column, gap.glyph, gap.went, gap.has_left)
+        is_true_gap(gap, @source, distance, column, time)
       }
     }
   }
+}
+
+spec fn is_true_gap(
+  gap: Gap,
+  source: Recording,
+  distance: Int,
+  column: Size,
+  time: Duration,
+) -> Bool {
+  gap.went <= time
+    and source.went_blank_above_end(distance, column, gap.glyph, gap.went, gap.has_left)
 }
 
 spec fn Watcher.remembers(self, start: Int, end: Int, time: Duration) -> Bool {
@@ -397,5 +458,14 @@ spec fn is_true(memory: Memory, source: Recording, place: Place, time: Duration)
     :nothing => true
     :showing(sighting) => sighting.since <= time and source.showed(place, sighting.glyph, time)
     :blanked(glyph, went) => went <= time and source.went_blank(place, glyph, went)
+  }
+}
+
+// The same for a cell whose old character has been judged, but whose new one hasn't been taken in.
+spec fn is_true_so_far(memory: Memory, source: Recording, place: Place, time: Duration) -> Bool {
+  match memory {
+    :showing(sighting) => sighting.since <= time
+    :blanked(_, went) if went == time and source.visible_at(place, time) is not none => true
+    else => is_true(memory, source, place, time)
   }
 }
