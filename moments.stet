@@ -212,7 +212,7 @@ internal spec fn Recording.lacked(
       and (not shown.lines[place.line].has_ever_slid or found.write >= earlier.writes.size))
 }
 
-internal spec fn Recording.visible_at(self, place: Place, moment: Duration) -> Glyph? {
+spec fn Recording.visible_at(self, place: Place, moment: Duration) -> Glyph? {
   visible_on(try @seen_at(moment), place)
 }
 

@@ -21,6 +21,9 @@ pub data Vanished { write: Write, place: Place, appeared: Duration, vanished: Du
 // `until`. `place` is where the first came back.
 pub data Flicker { text: Text, place: Place, from: Duration, until: Duration }
 
+// What a frame did with a character that was on show. Text that moved or slid away leaves no gap.
+type Fate = stayed | moved | gone
+
 // When a character that has just come back went blank, and whether it had left its own line.
 data Blink { went: Duration, has_left: Bool }
 
@@ -160,8 +163,8 @@ fn Watcher.send_ages(edit self, screen: Screen, line: Size, seen: [Memory]) {
 }
 
 // Judges each cell of a line. Text only moves down, so the lines above have to have been seen
-// first. The helpers that run for every cell are `inline`, since calling them makes the reports
-// slower.
+// first. For speed, the helpers that run for every cell are `inline`, and only this edits a cell's
+// memory.
 fn Watcher.see_line(edit self, time: Duration, screen: Screen, line: Size) {
   proved require @is_watching(time, screen)
   proved require @frame.first_line <= line < @end_line()
@@ -202,10 +205,25 @@ fn Watcher.see_line(edit self, time: Duration, screen: Screen, line: Size) {
     }
 
     place = Place { line, column }
-    @see_departure(time, screen, place, edit memory)
+    if memory is :showing(before) {
+      match @judge(time, screen, row, place, before) {
+        :stayed => {}
+        :moved => memory = :nothing
+        :gone => memory = :blanked(before.glyph, time)
+      }
+    }
+
     if row.visible_glyph(column) is some(glyph) {
-      blink = @see_character(time, screen, place, glyph, edit memory) else continue
-      add_comeback(edit comebacks, blink, column)
+      // A character has the age of the oldest that it carries on from, here or in another cell.
+      var since = if memory is :showing(before) { before.since } else { time }
+      gap = @gaps.close(screen.output_end - line, column)
+      if @arrivals.get(place) is some(earlier) {
+        since = min(since, earlier)
+      } else if @blink(time, screen, place, glyph, memory, gap) is some(blink) {
+        add_comeback(edit comebacks, blink, column)
+      }
+
+      memory = :showing(Sighting { glyph, since, course: Course { column } })
     } else if row.visible_glyph(row.first_column(column)) is not none {
       // The second half of a wide character isn't a gap.
       memory = :nothing
@@ -220,31 +238,37 @@ fn Watcher.see_line(edit self, time: Duration, screen: Screen, line: Size) {
   @report_flickers(time, row, line, comebacks)
 }
 
-// Judges the character that the last frame showed in a cell, if this one has slid or removed it.
-inline fn Watcher.see_departure(
+// Returns what has become of a character that the last frame showed in a row, and follows it if it
+// was removed.
+inline fn Watcher.judge(
   edit self,
   time: Duration,
   screen: Screen,
+  row: Line,
   place: Place,
-  edit memory: Memory,
-) {
-  proved require @is_watching(time, screen) and is_true(memory, @source, place, @last_frame)
+  before: Sighting,
+) -> Fate {
+  proved require @is_watching(time, screen)
+    and is_true(:showing(before), @source, place, @last_frame)
+  proved require place.line < screen.lines.size and identical(row, screen.lines[place.line])
   claim @is_watching(time, screen)
-  claim is_true_so_far(memory, @source, place, time)
+  claim if result is :gone { @source.took(place, before.glyph, @last_frame, time, true) }
 
-  :showing(before) = memory else return
-  row = screen.lines[place.line]
   if row.has_ever_slid and before.course.removed is none {
-    // Text that only slid away leaves no gap.
-    if before.course.column != place.column { memory = :nothing }
-  } else if not @trails.shows_same_character(@frame, screen, place, before) {
-    has_moved = @follow(time, screen, place, before)
-    memory = if has_moved { :nothing } else { :blanked(before.glyph, time) }
-  } else if screen.output_end > @frame.start.output_end
+    return if before.course.column == place.column { :stayed } else { :moved }
+  }
+
+  if not @trails.shows_same_character(@frame, screen, place, before) {
+    return if @follow(time, screen, place, before) { :moved } else { :gone }
+  }
+
+  // Text that's still on its own line can only be on another too if the output has grown.
+  if screen.output_end > @frame.start.output_end
       and not has_same_write(row, place.column, before.glyph) {
-    // Text that's still on its own line can only be on another too if the output has grown.
     _ = @follow(time, screen, place, before)
   }
+
+  :stayed
 }
 
 // Judges a character that the last frame showed and this one removed, and returns whether a person
@@ -294,46 +318,43 @@ fn Watcher.follow(
   false
 }
 
-// Remembers a visible character with its age, and returns any short gap that it has just ended. A
-// gap in its own cell comes before one that's as far above the end.
-inline fn Watcher.see_character(
-  edit self,
+// Returns any short gap that a visible character has just ended. One that its own cell remembers
+// comes before `gap`, which is as far above the end.
+inline fn Watcher.blink(
+  self,
   time: Duration,
   screen: Screen,
   place: Place,
   glyph: Glyph,
-  edit memory: Memory,
+  memory: Memory,
+  gap: Gap?,
 ) -> Blink? {
-  proved require @is_watching(time, screen) and @source.showed(place, glyph, time)
-  proved require is_true_so_far(memory, @source, place, time)
-  claim @is_watching(time, screen) and is_true(memory, @source, place, time)
+  proved require @source.seen_at(time) == screen and @source.showed(place, glyph, time)
+  proved require if memory is :blanked(before, went) and went < time {
+    @source.went_blank(place, before, went)
+  }
+
+  proved require if gap is some(known) {
+    is_true_gap(known, @source, screen.output_end - place.line, place.column, time)
+  }
+
   claim if result is some(Blink { went, has_left }) {
     time - went < @limit and @source.came_back(place, went, time, has_left)
   }
 
-  distance = screen.output_end - place.line
-  gap = @gaps.close(distance, place.column)
-  var since = if memory is :showing(before) { before.since } else { time }
-  var blink: Blink? = none
-  if @arrivals.get(place) is some(earlier) {
-    since = min(since, earlier)
-  } else if memory is :blanked(before, went)
-      and 0s < time - went < @limit
-      and glyph.reads_as(before) {
-    prove @source.came_back(place, went, time, true)
-    blink = Blink { went, has_left: true }
-  } else if gap is some(Gap { glyph: before, went, has_left })
+  if memory is :blanked(before, went) and 0s < time - went < @limit and glyph.reads_as(before) {
+    return Blink { went, has_left: true }
+  }
+
+  if gap is some(Gap { glyph: before, went, has_left })
       and time - went < @limit
       and is_redrawn(screen, before, place, @frame.start.next_write) {
     prove @source.end_at(time) == screen.output_end
-    prove @source.went_blank_above_end(distance, place.column, before, went, has_left)
     prove went < time
-    prove @source.came_back(place, went, time, has_left)
-    blink = Blink { went, has_left }
+    return Blink { went, has_left }
   }
 
-  memory = :showing(Sighting { glyph, since, course: Course { column: place.column } })
-  blink
+  none
 }
 
 fn add_comeback(edit comebacks: Map<Duration, Comeback>, blink: Blink, column: Size) {
@@ -458,14 +479,5 @@ spec fn is_true(memory: Memory, source: Recording, place: Place, time: Duration)
     :nothing => true
     :showing(sighting) => sighting.since <= time and source.showed(place, sighting.glyph, time)
     :blanked(glyph, went) => went <= time and source.went_blank(place, glyph, went)
-  }
-}
-
-// The same for a cell whose old character has been judged, but whose new one hasn't been taken in.
-spec fn is_true_so_far(memory: Memory, source: Recording, place: Place, time: Duration) -> Bool {
-  match memory {
-    :showing(sighting) => sighting.since <= time
-    :blanked(_, went) if went == time and source.visible_at(place, time) is not none => true
-    else => is_true(memory, source, place, time)
   }
 }
