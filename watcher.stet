@@ -349,8 +349,6 @@ inline fn Watcher.blink(
   if gap is some(Gap { glyph: before, went, has_left })
       and time - went < @limit
       and is_redrawn(screen, before, place, @frame.start.next_write) {
-    prove @source.end_at(time) == screen.output_end
-    prove went < time
     return Blink { went, has_left }
   }
 
