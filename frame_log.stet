@@ -97,7 +97,7 @@ pub fn FrameLog.see_slide(edit self, screen: Screen, slide: Slide) {
 
 // Looks for each character that was standing before a step, in the column that the step took its
 // cell to. If it isn't there, the step has removed it.
-fn FrameLog.update_courses(
+inline fn FrameLog.update_courses(
   edit self,
   screen: Screen,
   touched: Bounds,

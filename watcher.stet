@@ -224,7 +224,7 @@ fn Watcher.see_line(edit self, time: Duration, screen: Screen, line: Size) {
       }
 
       memory = :showing(Sighting { glyph, since, course: Course { column } })
-    } else if row.visible_glyph(row.first_column(column)) is not none {
+    } else if row.first_column(column) < column and row.visible_glyph(column - 1) is not none {
       // The second half of a wide character isn't a gap.
       memory = :nothing
       _ = @gaps.close(screen.output_end - line, column)
